@@ -1,0 +1,34 @@
+// Where a host says what, when and where a cookoff is.
+import editing { Draft }
+import router
+import ../../share/details { Details }
+import ../../src/cookoffs
+import ./layout { Field, FormShell }
+
+view NewCookoffScreen() at "/new" in FormShell {
+  var draft = Draft<Details>.blank()
+
+  <title>"Host a cookoff"</title>
+  <hgroup>
+    <h1>"Host a cookoff"</h1>
+    <p>"You'll get a link to send to the cooks. You can enter a dish yourself, too."</p>
+  </hgroup>
+  <form
+    class="card"
+    edits={edit @draft}
+    key={1}
+    on.submit={
+      _ = await Server.cookoffs.create(form)
+      router.push("/")
+    }
+  >
+    <DetailsFields details={edit @draft}/>
+    <footer><button class="primary">"Create the cookoff"</button></footer>
+  </form>
+}
+
+view DetailsFields(edit details: Draft<Details>) {
+  <Field label="Name of the cookoff" value={edit @details.title} required/>
+  <Field label="Date" type="date" value={edit @details.date}/>
+  <Field label="Place and time" value={edit @details.place}/>
+}

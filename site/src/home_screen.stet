@@ -1,0 +1,35 @@
+// The first screen lists the cookoffs that someone hosts or cooks in.
+import icons { Icon }
+import ../../src/cookoffs { Overview }
+import ./facts { Facts }
+import ./layout { Shell }
+
+view HomeScreen() at "/" in Shell {
+  live mine = await Server.cookoffs.mine()
+
+  <title>"Your cookoffs"</title>
+  <main class="flow">
+    <header>
+      <h1>"Your cookoffs"</h1>
+      <a class="button primary" href="/new"><Icon name={icons.plus}/>"Host a cookoff"</a>
+    </header>
+    if @mine.is_empty() {
+      <div class="empty">
+        <Icon name={icons.cooking_pot}/>
+        <h2>"Nothing on the stove yet"</h2>
+        <p>"Host a cookoff of your own, or enter one with the code from its host."</p>
+      </div>
+    } else {
+      <div class="cookoffs">
+        for cookoff in @mine { <CookoffCard cookoff={cookoff}/> }
+      </div>
+    }
+  </main>
+}
+
+view CookoffCard(cookoff: Overview) {
+  <div class="card stack">
+    <h2>{cookoff.details.title}</h2>
+    <Facts details={cookoff.details} host={cookoff.host}/>
+  </div>
+}

@@ -1,0 +1,31 @@
+// The words and sizes of a cookoff, which both the server and the page use.
+
+pub table Table | label: Str {
+  a | "Table A"
+  b | "Table B"
+}
+
+pub table Stage | label: Str {
+  entries     | "Entries"
+  first_round | "First round"
+  final       | "Final"
+  results     | "Results"
+}
+
+// The pots that are ranked against each other, and the stage in which that happens.
+pub table Group | label: Str | stage: Stage {
+  table_a | "Table A"   | :first_round
+  table_b | "Table B"   | :first_round
+  final   | "The final" | :final
+}
+
+pub const finalists_per_table = 2
+
+// The result of a single ballot would be that ballot, for everyone to see.
+pub const min_ballots = 2
+
+// This leaves the final enough judges.
+pub const min_cooks = 2 * finalists_per_table + min_ballots
+
+// Each cook then has thirty pots to taste.
+pub const max_cooks = 60

@@ -1,0 +1,132 @@
+// The contest itself: which pots are in which group, who judges them, and what has been decided.
+// A cook judges exactly the groups that their own pot isn't in.
+import random
+import ../share/terms { Group, Stage, Table, finalists_per_table, min_cooks }
+import ./scoring { Tally }
+
+pub data Pot { number: Int, cook_id: Text, table: Table }
+pub data FirstRound { a: Tally, b: Tally }
+
+// These are filled in one after another, so the stage and the finalists needn't be saved.
+pub data Contest { pots: List<Pot> = [], first_round: FirstRound? = none, final: Tally? = none }
+  where are_distinct(pots)
+
+// No two pots share a number or a cook.
+fn are_distinct(pots: [Pot]) -> Bool {
+  claim result == every i in 0..pots.size {
+    every j in 0..i { are_apart(pots[i], pots[j]) }
+  }
+
+  for index, pot in pots {
+    if not pots[..index].all(earlier => are_apart(pot, earlier)) { return false }
+  }
+
+  true
+}
+
+fn are_apart(one: Pot, other: Pot) -> Bool {
+  one.number != other.number and one.cook_id != other.cook_id
+}
+
+// Returns why tables of these sizes can't start, or none if they can.
+pub fn split_refusal(size_a: Size, size_b: Size) -> Text? {
+  // Each table fills its two places in the final, and has someone left to judge it.
+  claim if result is none { size_a >= 3 and size_b >= 3 }
+
+  missing = min_cooks - Int(size_a) - size_b
+  if missing > 0 {
+    return "It takes {min_cooks} cooks to start, so you need {missing} more."
+  }
+
+  if (Int(size_a) - size_b).abs() > 1 {
+    return "The tables have {size_a} and {size_b} cooks. Even them out to within one."
+  }
+
+  none
+}
+
+// Numbers the pots from 1, in an order that says nothing about their cooks or their tables.
+pub fn draw(cooks: [(Text, Table)], seed: u64) -> Contest {
+  var rng = random.new(seed), pots = List<Pot>()
+  for index, (cook_id, table) in rng.sample(cooks, cooks.size) {
+    pots.push(Pot { number: index + 1, cook_id, table })
+  }
+
+  Contest { pots }
+}
+
+pub fn Contest.stage(self) -> Stage {
+  if @final is not none { return :results }
+  if @first_round is not none { return :final }
+  if @pots.is_empty() { :entries } else { :first_round }
+}
+
+pub fn Contest.pot_of(self, cook_id: Str) -> Pot? {
+  @pots.first_where(pot => pot.cook_id == cook_id)
+}
+
+pub fn Contest.is_in(self, pot: Pot, group: Group) -> Bool {
+  match group {
+    :table_a => pot.table == :a
+    :table_b => pot.table == :b
+    :final => @first_round is some(round) and (qualifies(round.a, pot) or qualifies(round.b, pot))
+  }
+}
+
+fn qualifies(tally: Tally, pot: Pot) -> Bool {
+  claim result == (tally.scores.get(0)?.pot == pot.number or tally.scores.get(1)?.pot == pot.number)
+
+  tally.scores.find_where(score => score.pot == pot.number) is some(place)
+    and place < finalists_per_table
+}
+
+pub fn Contest.pots_in(self, group: Group) -> List<Pot> { @pots.filter(pot => @is_in(pot, group)) }
+
+pub fn Contest.numbers_in(self, group: Group) -> List<Int> {
+  @pots_in(group).map(pot => pot.number)
+}
+
+pub fn Contest.judges_of(self, group: Group) -> List<Text> {
+  @pots.filter(pot => not @is_in(pot, group)).map(pot => pot.cook_id)
+}
+
+// The groups that are being ranked now.
+pub fn Contest.open_groups(self) -> List<Group> {
+  Group.all.filter(group => group.stage == @stage())
+}
+
+// This is none for a finalist in the final, and for everyone while no round is open.
+pub fn Contest.group_to_rank(self, cook_id: Str) -> Group? {
+  own = try @pot_of(cook_id)
+  @open_groups().first_where(group => not @is_in(own, group))
+}
+
+// Returns why this ballot can't be taken, or none if it can.
+pub fn Contest.ballot_refusal(self, cook_id: Str, group: Group, ranking: [Int]) -> Text? {
+  claim (result is none)
+    == (@pot_of(cook_id) is some(pot)
+      and not @is_in(pot, group)
+      and group.stage == @stage()
+      and scoring.places_each_once(ranking, @numbers_in(group)))
+
+  // Whatever the groups are, nobody gets to place their own pot.
+  claim if result is none {
+    every pot in @pots { pot.cook_id != cook_id or not ranking.has(pot.number) }
+  }
+
+  if Int(group.stage) > Int(@stage()) { return "That round hasn't started yet." }
+  if group.stage != @stage() {
+    return "The host has closed that round, so this ballot wasn't counted."
+  }
+
+  own = @pot_of(cook_id) else return "Only the cooks get a ballot."
+  if @is_in(own, group) {
+    return "You can't rank a group that has your own dish in it."
+  }
+
+  if not scoring.places_each_once(ranking, @numbers_in(group)) {
+    return "Place every pot on your tasting list exactly once."
+  }
+
+  none
+}

@@ -1,22 +1,29 @@
 // The words and sizes of a cookoff, which both the server and the page use.
 
 pub table Table | label: Str {
-  a | "Table A"
-  b | "Table B"
+  a             | "Table A"
+  b             | "Table B"
+}
+
+// What someone is to a cookoff.
+pub table Part | label: Str            | is_host: Bool {
+  cook         | "Cooking"             | false
+  host         | "Hosting"             | true
+  cooking_host | "Hosting and cooking" | true
 }
 
 pub table Stage | label: Str {
-  entries     | "Entries"
-  first_round | "First round"
-  final       | "Final"
-  results     | "Results"
+  entries       | "Entries"
+  first_round   | "First round"
+  final         | "Final"
+  results       | "Results"
 }
 
 // The pots that are ranked against each other, and the stage in which that happens.
-pub table Group | label: Str | stage: Stage {
-  table_a | "Table A"   | :first_round
-  table_b | "Table B"   | :first_round
-  final   | "The final" | :final
+pub table Group | label: Str  | stage: Stage {
+  table_a       | "Table A"   | :first_round
+  table_b       | "Table B"   | :first_round
+  final         | "The final" | :final
 }
 
 pub const finalists_per_table = 2

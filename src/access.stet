@@ -1,9 +1,50 @@
 // Who may see and do what. Queries and mutations get their rows from these functions, and don't
-// test the user themselves.
+// test the user themselves. A role on the site, such as admin, counts for nothing here.
+import calls
 import server/backend { User }
-import ./state { Cookoff, State }
+import ../share/terms { Part }
+import ./codes
+import ./state { Cookoff, Entry, State }
 
-// The cookoffs that the user hosts, each with its id.
-pub fn own_cookoffs(db: State, user: User) -> List<(Text, Cookoff)> {
-  db.cookoffs.all_with_key(it => it.host, user.id).to_list()
+// ## Cookoffs
+
+const not_yours = "That cookoff has been canceled, or you aren't part of it."
+
+// A stranger gets the same answer as for a cookoff that doesn't exist.
+pub fn part(db: State, user: User, id: Str) -> Part {
+  match (db.cookoffs.get(id)?.host_id == user.id, db.entries.has((id, user.id))) {
+    (true, true) => :cooking_host
+    (true, false) => :host
+    (false, true) => :cook
+    (false, false) => fail calls.not_found(not_yours)
+  }
 }
+
+// A cookoff that the user hosts or cooks in.
+pub fn cookoff(db: State, user: User, id: Str) -> Cookoff {
+  _ = part(db, user, id)
+  db.cookoffs.get(id) else fail calls.not_found(not_yours)
+}
+
+// The ids of all of those, newest first.
+pub fn cookoff_ids(db: State, user: User) -> List<Text> {
+  hosting = db.cookoffs.all_with_key(it => it.host, user.id).keys()
+  entered = db.entries.all_with_key(it => it.cook, user.id).keys().map(key => key.0)
+  (hosting + entered.filter(id => not hosting.has(id))).sorted().reversed()
+}
+
+pub fn hosted(db: State, user: User, id: Str) -> Cookoff {
+  found = cookoff(db, user, id)
+  if found.host_id != user.id { fail calls.forbidden("Only the host can do that.") }
+  found
+}
+
+// Whoever has a cookoff's code is invited to it. This gives its id too.
+pub fn by_code(db: State, code: Str) -> (Text, Cookoff) {
+  db.cookoffs.find(it => it.code, codes.key(code))
+    else fail calls.not_found("No cookoff has that code. Check it with your host.")
+}
+
+// ## Entries
+
+pub fn own_entry(db: State, user: User, id: Str) -> Entry? { db.entries.get((id, user.id)) }

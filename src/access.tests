@@ -1,9 +1,14 @@
 import server/access_test { Customer }
-import server/scenarios { anonymous }
+import server/scenarios { TestClient, anonymous }
 import server/two_worlds
+import ../share/details { Details }
+import ../share/dish { Dish }
 import ./account { joined, signed_in }
 import ./main { play }
 import ./people { invited }
+import ./cookoffs
+import ./lineup
+import ./entries
 
 // This fails if a user can see or change what's another's, or use what's only for staff. It finds
 // each export by itself. What the app is meant to share is listed here.
@@ -12,6 +17,10 @@ test "each route keeps users apart" with scenarios {
   access_test.run(play, set_up_users, [
     :shared("/_calls/account/join"),
     :shared("/_calls/reset/*"),
+    // A code is meant to work for whoever has it, and entering makes them part of the cookoff.
+    :shared("/_calls/entries/invitation"),
+    :shared_input("/_calls/entries/enter", "code"),
+    :grants_access("/_calls/entries/enter"),
   ])
 }
 
@@ -44,6 +53,7 @@ fn set_up_users(name: Str) -> Customer {
   expect signed_out.post("/_calls/sign_out", "").status() == 204
   ((clerk, _), (leaver, leaver_id)) =
     (invited("clerk-{name}", :staff), invited("left-{name}", :staff))
+  hold_cookoffs(user, name)
   Customer {
     people: [user],
     staff: [copy admin, copy clerk],  // They may see every user's data.
@@ -51,4 +61,12 @@ fn set_up_users(name: Str) -> Customer {
     refused: [(signed_out, "/_calls/account/my_name"), (clerk, only_for_admins)],
     leavers: [(leaver, admin.new_call(Server.people.set_disabled(leaver_id, true)))],
   }
+}
+
+// The test learns from these calls how to make each export work.
+fn hold_cookoffs(host: TestClient, name: Str) {
+  id = host.send(Server.cookoffs.create(Details { title: "{name}'s cookoff" }))
+  (code, dish) = (host.send(Server.lineup.get(id)).code, Dish { name: "{name}'s chili" })
+  _ = host.send(Server.entries.enter(code, dish))
+  _ = host.send(Server.entries.change_dish(id, calls.Edit.of(dish, dish)))
 }

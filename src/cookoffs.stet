@@ -1,24 +1,52 @@
 // Setting up a cookoff, and finding your own.
-import server/backend { Tx, User }
+import server/backend { After, Tx, User }
 import ../share/details { Details }
+import ../share/dish { Dish }
+import ../share/terms { Part, Stage }
 import ./access
 import ./account
+import ./codes
 import ./state { Cookoff, State }
 
-// What everyone who takes part in a cookoff may know about it.
-pub data Overview { key id: Text, details: Details, host: Text }
-
-fn overview_of(db: State, id: Str, cookoff: Cookoff) -> Overview {
-  Overview { id, details: cookoff.details, host: account.name_of(db, cookoff.host_id) }
+// What everyone who takes part in a cookoff may know about it, with the user's own part and dish.
+pub data Overview {
+  key id: Text,
+  details: Details,
+  host: Text,
+  stage: Stage,
+  cook_count: Int,
+  part: Part,
+  dish: Dish?,
 }
 
-// Gives the newest first.
+export query overview(user: User, db: State, id: Text) -> Overview {
+  cookoff = access.cookoff(db, user, id)
+  Overview {
+    id,
+    details: cookoff.details,
+    host: account.name_of(db, cookoff.host_id),
+    stage: cookoff.contest.stage(),
+    cook_count: db.entries.count_under(id),
+    part: access.part(db, user, id),
+    dish: access.own_entry(db, user, id)?.dish,
+  }
+}
+
 export query mine(user: User, db: State) -> List<Overview> {
-  access.own_cookoffs(db, user).reversed().map(((id, cookoff)) => overview_of(db, id, cookoff))
+  access.cookoff_ids(db, user).map(id => overview(user, db, id))
 }
 
-export mutation create(user: User, edit db: State, edit tx: Tx, details: Details) -> Text {
-  id = tx.new_id()
-  db.cookoffs.insert(id, Cookoff { host_id: user.id, details })
-  id
+// A transaction can't make a random code, so that's done first. The result is the cookoff's id.
+export mutation create(_user: User, details: Details) -> After<NewCookoff, Text> {
+  After(NewCookoff { details, code: codes.new() })
+}
+
+data NewCookoff { details: Details, code: Text }
+
+NewCookoff is backend.Change {
+  fn save(self, user: User, edit db: State, edit tx: Tx) -> Text {
+    id = tx.new_id()
+    db.cookoffs.insert(id, Cookoff { host_id: user.id, code: @code, details: @details })
+    id
+  }
 }

@@ -1,27 +1,61 @@
 // What the server saves, and the rules that it follows. Rows are held in memory, and each change is
 // synced to a log on disk before the reply is sent.
+import calls
 import server/members
 import server/saved_state
 import server/store
 import ../share/details { Details }
+import ../share/dish { Dish }
+import ../share/terms { Table }
+import ./codes
+import ./contest { Contest }
 import ./roles { Role }
+import ./rules
 
 // A form shows the message that follows each `where`.
 pub type UserName = Text
   where not it.is_blank() and it.char_count() <= 100, "Enter a name of up to 100 characters."
 
-pub data Cookoff { host_id: Text, details: Details }
+pub data Cookoff { host_id: Text, code: Text, details: Details, contest: Contest = Contest {} }
 
-pub data CookoffIndexes { host: store.Index<Text> }
+pub fn Cookoff.takes_entries(self) -> Bool { @contest.stage() == :entries }
+pub fn Cookoff.is_over(self) -> Bool { @contest.stage() == :results }
+
+pub fn Cookoff.check_takes_entries(self) {
+  if not @takes_entries() {
+    fail calls.invalid("The pots have their numbers, so the tables can't change now.")
+  }
+}
+
+pub fn Cookoff.check_not_over(self) {
+  if @is_over() {
+    fail calls.invalid("This cookoff is over, so it stays as it is.")
+  }
+}
+
+pub data CookoffIndexes { host: store.Index<Text>, code: store.Index<Text> }
 
 pub CookoffIndexes is store.Indexes<Text, Cookoff> {
-  fn add_keys(edit self, _id: Text, cookoff: Cookoff) { @host.add(cookoff.host_id) }
+  fn add_keys(edit self, _id: Text, cookoff: Cookoff) {
+    @host.add(cookoff.host_id)
+    @code.add_unique(codes.key(cookoff.code))
+  }
+}
+
+pub data Entry { dish: Dish, table: Table }
+pub data EntryIndexes { cook: store.Index<Text> }
+
+pub EntryIndexes is store.Indexes<(Text, Text), Entry> {
+  fn add_keys(edit self, key: (Text, Text), _entry: Entry) { @cook.add(key.1) }
 }
 
 pub type State {
   // By user id. Show these to others, and not email addresses.
   pub names: store.Table<Text, UserName> = store.Table(),
   pub cookoffs: store.Table<Text, Cookoff, store.InMemory, CookoffIndexes> = store.Table(),
+
+  // By the cookoff's id and the cook's, so that a cook has one dish in each.
+  pub entries: store.Table<(Text, Text), Entry, store.InMemory, EntryIndexes> = store.Table(),
 }
 
 pub State is store.Tables
@@ -48,7 +82,7 @@ pub State is saved_state.Stored {
   // nothing is saved. state.tests breaks each one on purpose.
   fn rules(before: State, after: State, edit tx: saved_state.Tx) {
     // A new table won't compile until it's listed here. Give it a rule, or write `name: _`.
-    State { names, cookoffs } = after
+    State { names, cookoffs, entries } = after
 
     only_own_name = names.all_changes(before.names, (member_id, _, _) => member_id == tx.user_id)
     tx.guard_rule(
@@ -64,5 +98,21 @@ pub State is saved_state.Stored {
       )
     kept_only_host = tx.keeps_rule("only its host can run a cookoff", only_host)
     proved require kept_only_host
+
+    only_own_dish = entries.all_changes(before.entries, (key, was, now) => {
+      rules.may_change_entry(before, tx.user_id, key, was, now)
+    })
+
+    kept_only_own_dish =
+      tx.keeps_rule("a dish is its cook's to change, and a table the host's", only_own_dish)
+    proved require kept_only_own_dish
+
+    field_is_fixed = entries.all_changes(before.entries, (key, was, now) => {
+      rules.entry_changes_in_time(cookoffs.get(key.0), was, now)
+    })
+
+    kept_field_is_fixed =
+      tx.keeps_rule("nobody enters, leaves or moves while the pots have numbers", field_is_fixed)
+    proved require kept_field_is_fixed
   }
 }

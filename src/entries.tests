@@ -1,0 +1,70 @@
+import tasks
+import time
+import server/scenarios { anonymous }
+import ./account { joined }
+import ./fair { with_cooks }
+import ./main { play }
+import ./lineup
+import ./cookoffs
+
+with scenarios
+
+test "each new cook joins the smaller table" {
+  play(() => {
+    event = with_cooks(4)
+    event.cooks[1].send(Server.entries.withdraw(event.id))
+    _ = event.entered("Ed")
+    seats = event.host.send(Server.lineup.get(event.id)).seats
+    expect seats.map(seat => Text("{seat.name} {seat.table.name}"))
+      == ["Ann a", "Cy a", "Di b", "Ed b"]
+    expect event.cooks[1].send(Server.cookoffs.mine()).is_empty()
+  })
+}
+
+test "entering takes an account and the code, however that's typed" {
+  play(() => {
+    (event, mal, dish) = (with_cooks(0), joined("Mal"), Dish { name: "Red" })
+    expect anonymous().send(Server.entries.enter(event.code, dish)) fails e
+      and e.kind is :signed_out
+    expect mal.send(Server.entries.enter(event.id, dish)) fails e and e.kind is :not_found
+    expect mal.send(Server.cookoffs.overview(event.id)) fails e and e.kind is :not_found
+    expect mal.send(Server.entries.enter(event.code.lower_ascii().replace("-", " "), dish))
+      == event.id
+  })
+}
+
+test "a cook who enters from three devices at once has one dish" {
+  play(() => {
+    (event, ann) = (with_cooks(0), joined("Ann"))
+    replies = tasks.map_index(3, i => ann.post_call(Server.entries.enter(event.code, Dish {
+      name: "Try {i}",
+    })))
+
+    expect replies.count(reply => reply.contains("You already have a dish in this cookoff.")) == 2
+    expect ann.send(Server.cookoffs.overview(event.id)).cook_count == 1
+  })
+}
+
+test "a date that has passed doesn't close the entries, and a host who cooks is listed once" {
+  play(() => {
+    hal = joined("Hal")
+    id = hal.send(Server.cookoffs.create(Details {
+      title: "Late",
+      date: time.Date.parse("2020-01-01"),
+    }))
+
+    _ = hal.send(Server.entries.enter(hal.send(Server.lineup.get(id)).code, Dish { name: "Red" }))
+    expect hal.send(Server.cookoffs.mine()).map(it => it.part) == [:cooking_host]
+  })
+}
+
+test "the sixtieth cook is the last" {
+  cookoff = Cookoff { host_id: "hal", code: "FAIR", details: Details { title: "Fair" } }
+  var db = State {}
+  for cook in 0..60 {
+    expect entry_refusal(db, "fair", cookoff) is none
+    db.entries.insert(("fair", "{cook}"), Entry { dish: Dish { name: "Red" }, table: :a })
+  }
+
+  expect entry_refusal(db, "fair", cookoff) == "This cookoff is full, with 60 cooks."
+}

@@ -21,3 +21,21 @@ main { overflow-wrap: anywhere }
 .sign-in-again > .row { order: -1 }
 .sign-in-again::backdrop { background: var(--background) }
 fieldset[name=code] { display: contents }
+
+h1 { font-size: clamp(1.6rem, 5vw, 2.25rem) }
+h2 { font-size: 1.4rem }
+h3 { font-size: 1.15rem }
+
+.heading { display: grid; gap: .4rem }
+.eyebrow { color: var(--primary-text); font-size: .78rem; font-weight: 700; letter-spacing: .07em; text-transform: uppercase }
+
+/* White text can be read on both of these. */
+.table-a { --table-color: #c23b1e }
+.table-b { --table-color: #1f7a6d }
+
+/* A main column, and a narrow one that goes below it on a phone. */
+.with-side { display: grid; grid-template-columns: minmax(0, 1fr); gap: 1.25rem; align-items: start }
+
+@media (min-width: 56rem) {
+  .with-side { grid-template-columns: minmax(0, 1fr) 20rem }
+}

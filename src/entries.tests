@@ -1,7 +1,8 @@
 import tasks
+import test_tabs { css, open_tab }
 import time
 import server/scenarios { anonymous }
-import ./account { joined }
+import ./account { join_by_form, joined }
 import ./fair { with_cooks }
 import ./main { play }
 import ./lineup
@@ -67,4 +68,57 @@ test "the sixtieth cook is the last" {
   }
 
   expect entry_refusal(db, "fair", cookoff) == "This cookoff is full, with 60 cooks."
+}
+
+// ## Through the page
+
+test "a newcomer follows the host's link, joins, and enters a dish" with test_tabs {
+  play(() => {
+    event = with_cooks(1)
+    tab = open_tab("/join/{event.code}")
+    join_by_form(tab, "Bo")
+    expect tab.is_visible("County Fair") and tab.is_visible("Hosted by Hal")
+    tab.type("Dish name", "Ghost Rider")
+    tab.type("Heat", "fiery")
+    tab.type("Allergens, if any", "peanuts")
+    tab.click("Enter my dish")
+    expect tab.address() == "/cookoffs/{event.id}"
+    expect tab.is_visible("2 cooks have entered. It takes 6 to start.")
+    expect tab.count(css(".field .pot")) == 6 and tab.count(css(".field .vacant")) == 4
+    expect tab.texts(css(".own-dish h3, .heat, .allergens"))
+      == ["Ghost Rider", "Fiery", "Contains peanuts"]
+    expect tab.count(css(".heat svg")) == 4
+
+    tab.visit("/join/{event.code}")
+    expect tab.is_visible("Your dish is entered.")
+    tab.visit("/")
+    expect tab.texts(css(".standing span")) == ["Entries", "Cooking", "2 cooks"]
+  })
+}
+
+test "a code can be typed in, and a wrong one is explained" with test_tabs {
+  play(() => {
+    (event, tab) = (with_cooks(0), joined("Bo").open_tab("/"))
+    tab.type("Have a code from a host?", "NOPE")
+    tab.click("Find it")
+    expect tab.is_visible("No cookoff has that code. Check it with your host.")
+    tab.click("Go to your cookoffs")
+    tab.type("Have a code from a host?", event.code.lower_ascii())
+    tab.click("Find it")
+    expect tab.is_visible("Enter my dish")
+  })
+}
+
+test "a cook renames their dish, and then withdraws it" with test_tabs {
+  play(() => {
+    tab = with_cooks(1).cooks[0].open_tab("/")
+    tab.click("County Fair")
+    tab.click("Edit dish")
+    tab.type("Dish name", "Verde")
+    tab.click("Save")
+    expect tab.texts(css(".own-dish h3")) == ["Verde"]
+    tab.click("Withdraw")
+    tab.click("Withdraw it")
+    expect tab.is_visible("Nothing on the stove yet")
+  })
 }

@@ -4,8 +4,10 @@ import calls { CallError }
 import site
 import ./layout { Layout }
 import ./account_screen
-import ./home_screen
+import ./cookoff_screen
 import ./details_screens
+import ./home_screen
+import ./invitation_screen
 import ./people_screen
 import ./reset_screens
 import ./welcome { Welcome }

@@ -18,8 +18,8 @@ view NewCookoffScreen() at "/new" in FormShell {
     edits={edit @draft}
     key={1}
     on.submit={
-      _ = await Server.cookoffs.create(form)
-      router.push("/")
+      id = await Server.cookoffs.create(form)
+      router.replace("/cookoffs/{id}")
     }
   >
     <DetailsFields details={edit @draft}/>

@@ -1,5 +1,6 @@
 // The first screen lists the cookoffs that someone hosts or cooks in.
 import icons { Icon }
+import router
 import ../../src/cookoffs { Overview }
 import ./facts { Facts }
 import ./layout { Shell }
@@ -24,12 +25,35 @@ view HomeScreen() at "/" in Shell {
         for cookoff in @mine { <CookoffCard cookoff={cookoff}/> }
       </div>
     }
+    <CodeForm/>
   </main>
 }
 
 view CookoffCard(cookoff: Overview) {
   <div class="card stack">
-    <h2>{cookoff.details.title}</h2>
+    <h2><a href="/cookoffs/{cookoff.id}">{cookoff.details.title}</a></h2>
     <Facts details={cookoff.details} host={cookoff.host}/>
+    <p class="row standing">
+      <span class="badge" class.primary={cookoff.stage != :results}>{cookoff.stage.label}</span>
+      <span>{cookoff.part.label}</span>
+      <span class="muted end">{cookoff.cook_count.with_noun("cook", "cooks")}</span>
+    </p>
   </div>
+}
+
+view CodeForm() {
+  var code = ""
+
+  <form class="code-form" on.submit={router.push("/join/{@code.trim()}")}>
+    <label>
+      "Have a code from a host?"
+      <input
+        value={edit @code}
+        placeholder="ABCD-2345"
+        autocapitalize="characters"
+        autocomplete="off"
+      />
+    </label>
+    <button disabled={@code.is_blank()}>"Find it"</button>
+  </form>
 }

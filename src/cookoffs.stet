@@ -1,4 +1,5 @@
 // Setting up a cookoff, and finding your own.
+import calls { Edit, Seen }
 import server/backend { After, Tx, User }
 import ../share/details { Details }
 import ../share/dish { Dish }
@@ -49,4 +50,47 @@ NewCookoff is backend.Change {
     db.cookoffs.insert(id, Cookoff { host_id: user.id, code: @code, details: @details })
     id
   }
+}
+
+// For when the code has reached someone that it shouldn't have.
+export mutation replace_code(_user: User, id: Text) -> After<NewCode, ()> {
+  After(NewCode { id, code: codes.new() })
+}
+
+data NewCode { id: Text, code: Text }
+
+NewCode is backend.Change {
+  fn save(self, user: User, edit db: State, edit _tx: Tx) {
+    cookoff = access.hosted(db, user, @id)
+    cookoff.check_not_over()
+    db.cookoffs.put(@id, Cookoff { ..cookoff, code: @code })
+  }
+}
+
+export query details_to_edit(user: User, db: State, id: Text) -> Details {
+  access.hosted(db, user, id).details
+}
+
+export mutation change_details(
+  user: User,
+  edit db: State,
+  id: Text,
+  change: Edit<Details>,
+) -> Details {
+  cookoff = access.hosted(db, user, id)
+  cookoff.check_not_over()
+  details = change.over(cookoff.details)
+  db.cookoffs.put(id, Cookoff { ..cookoff, details })
+  details
+}
+
+export mutation cancel(user: User, edit db: State, id: Text, seen: Seen<Stage>) {
+  cookoff = access.hosted(db, user, id)
+  cookoff.check_not_over()
+  seen.check_unchanged(
+    cookoff.contest.stage(),
+    message: "The cookoff has moved on, so it wasn't canceled.",
+  )
+  for key in db.entries.all().under(id).keys() { db.entries.remove(key) }
+  db.cookoffs.remove(id)
 }

@@ -1,7 +1,9 @@
 import test_tabs { css, open_tab }
-import server/scenarios
+import server/scenarios { becomes_true }
 import ./account { join_by_form, joined }
+import ./fair { with_cooks }
 import ./main { play }
+import ./entries
 
 with scenarios
 
@@ -31,5 +33,68 @@ test "each person's list has only their own cookoffs, newest first" {
     for title in ["Spring", "Fall"] { _ = hal.send(Server.cookoffs.create(Details { title })) }
     expect hal.send(Server.cookoffs.mine()).map(it => Text(it.details.title)) == ["Fall", "Spring"]
     expect bo.send(Server.cookoffs.mine()).is_empty()
+  })
+}
+
+test "the host copies the link, and replacing the code ends the old one" with test_tabs {
+  play(() => {
+    event = with_cooks(1)
+    (tab, bo) = (event.open_as(event.host), joined("Bo"))
+    tab.click("Copy link")
+    expect tab.copied() is some(link)
+      and link.starts_with("http")
+      and link.ends_with("/join/{event.code}")
+    tab.click("New code")
+    tab.click("Replace it")
+    expect bo.send(Server.entries.invitation(event.code)) fails e and e.kind is :not_found
+    expect bo.send(Server.entries.invitation(tab.texts(css(".code"))[0])).id == event.id
+  })
+}
+
+test "a cook's screen follows the host's edit, and then the cancellation" with test_tabs {
+  play(() => {
+    event = with_cooks(1)
+    (hal, ann) = (event.open_as(event.host), event.open_as(event.cooks[0]))
+    expect not ann.is_visible("Edit details") and not ann.is_visible(event.code)
+    hal.click("Edit details")
+    hal.type("Name of the cookoff", "State Fair")
+    hal.click("Save")
+    expect becomes_true(5s, () => ann.is_visible("State Fair"))
+
+    hal.click("Cancel the cookoff")
+    hal.click("Yes, cancel it")
+    expect hal.is_visible("Nothing on the stove yet")
+    expect becomes_true(
+      5s,
+      () => ann.is_visible("That cookoff has been canceled, or you aren't part of it."),
+    )
+    expect event.cooks[0].send(Server.cookoffs.mine()).is_empty()
+  })
+}
+
+test "a host who enters a dish has both views" with test_tabs {
+  play(() => {
+    event = with_cooks(0)
+    tab = event.open_as(event.host)
+    tab.click("Enter a dish of your own")
+    tab.type("Dish name", "House Red")
+    tab.click("Enter my dish")
+    expect tab.is_visible("Copy link")
+    tab.click("Cooking and judging")
+    expect tab.texts(css(".own-dish h3")) == ["House Red"]
+  })
+}
+
+test "a cook can't edit or cancel the cookoff, and an admin can't even see it" {
+  play(() => {
+    event = with_cooks(1)
+    (ann, id) = (event.cooks[0], event.id)
+    renaming = Edit.of(Details { title: "County Fair" }, Details { title: "Mine" })
+    expect ann.send(Server.cookoffs.change_details(id, renaming)) fails e and e.kind is :forbidden
+    expect ann.send(Server.cookoffs.replace_code(id)) fails e and e.kind is :forbidden
+    expect ann.send(Server.cookoffs.cancel(id, Seen.of(Stage.entries))) fails e
+      and e.message == "Only the host can do that."
+    expect account.signed_in("admin").send(Server.cookoffs.overview(id)) fails e
+      and e.kind is :not_found
   })
 }

@@ -1,4 +1,5 @@
 // The cookoff that the scenes are played in. Hal hosts it.
+import test_tabs { BrowserTab }
 import server/scenarios { TestClient }
 import ../share/details { Details }
 import ../share/dish { Dish }
@@ -25,3 +26,5 @@ pub fn Fair.entered(self, name: Str) -> TestClient {
   _ = cook.send(Server.entries.enter(@code, Dish { name: "{name}'s Red" }))
   cook
 }
+
+pub fn Fair.open_as(self, person: TestClient) -> BrowserTab { person.open_tab("/cookoffs/{@id}") }

@@ -1,8 +1,10 @@
 // One cookoff. What it shows depends on the stage, and on the person's part in it.
+import widgets/tabs
 import ../../share/terms { Stage }
-import ../../src/cookoffs
+import ../../src/cookoffs { Overview }
 import ./cook_view { CookView }
 import ./facts { Facts }
+import ./host_view { HostView }
 import ./layout { Shell }
 
 view CookoffScreen(id: Text) at "/cookoffs/{id}" in Shell {
@@ -15,8 +17,37 @@ view CookoffScreen(id: Text) at "/cookoffs/{id}" in Shell {
       <Facts details={@cookoff.details} host={@cookoff.host}/>
     </div>
     <Stages current={@cookoff.stage}/>
-    <CookView cookoff={@cookoff}/>
+    match @cookoff.part {
+      :cook => <CookView cookoff={@cookoff}/>
+      :host => <HostView cookoff={@cookoff}/>
+      :cooking_host => <BothViews cookoff={@cookoff}/>
+    }
   </main>
+}
+
+table Job | label: Str {
+  hosting | "Hosting"
+  cooking | "Cooking and judging"
+}
+
+view BothViews(cookoff: Overview) {
+  var job = Job.hosting
+
+  <tabs.Tabs
+    id="job"
+    aria-label="Your two jobs"
+    items={Job.all}
+    selected={@job}
+    on.select={@job = value}
+  >
+    view label(choice) { {choice.label} }
+  </tabs.Tabs>
+  <tabs.Panel id="job">
+    match @job {
+      :hosting => <HostView cookoff={cookoff}/>
+      :cooking => <CookView cookoff={cookoff}/>
+    }
+  </tabs.Panel>
 }
 
 view Stages(current: Stage) {

@@ -27,6 +27,29 @@ view NewCookoffScreen() at "/new" in FormShell {
   </form>
 }
 
+view EditCookoffScreen(id: Text) at "/cookoffs/{id}/edit" in FormShell {
+  live saved = await Server.cookoffs.details_to_edit(id)
+  var draft = Draft.of(@saved)
+
+  <title>"Edit the details"</title>
+  <h1>"Edit the details"</h1>
+  <form
+    class="card"
+    edits={edit @draft}
+    key={id}
+    on.submit={
+      await Server.cookoffs.change_details(id, form)
+      router.return_to("/cookoffs/{id}")
+    }
+  >
+    <DetailsFields details={edit @draft}/>
+    <footer>
+      <button type="button" on.click={router.return_to("/cookoffs/{id}")}>"Cancel"</button>
+      <button class="primary">"Save"</button>
+    </footer>
+  </form>
+}
+
 view DetailsFields(edit details: Draft<Details>) {
   <Field label="Name of the cookoff" value={edit @details.title} required/>
   <Field label="Date" type="date" value={edit @details.date}/>

@@ -39,3 +39,15 @@ h3 { font-size: 1.15rem }
 @media (min-width: 56rem) {
   .with-side { grid-template-columns: minmax(0, 1fr) 20rem }
 }
+
+/* The two tables, side by side where there's room. Each has a checked cloth along its top. */
+.tables { display: grid; grid-template-columns: repeat(auto-fit, minmax(min(100%, 17rem), 1fr)); gap: 1rem }
+
+.cloth {
+  --check: color-mix(in srgb, var(--table-color, #c98a12) 55%, transparent);
+  padding-top: 2.5rem;
+  background:
+    repeating-linear-gradient(90deg, var(--check) 0 8px, transparent 8px 16px) top / 100% 24px no-repeat,
+    repeating-linear-gradient(var(--check) 0 8px, transparent 8px 16px) top / 100% 24px no-repeat,
+    var(--card);
+}

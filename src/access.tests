@@ -4,6 +4,7 @@ import server/two_worlds
 import ../share/details { Details }
 import ../share/dish { Dish }
 import ./account { joined, signed_in }
+import ./fair { Fair }
 import ./main { play }
 import ./people { invited }
 import ./cookoffs
@@ -65,8 +66,15 @@ fn set_up_users(name: Str) -> Customer {
 
 // The test learns from these calls how to make each export work.
 fn hold_cookoffs(host: TestClient, name: Str) {
+  cooks = List.filled_by(6, i => if i == 0 { copy host } else { joined("cook{i}-{name}") })
+  _ = with_entries(host, cooks, name)
+  with_entries(host, cooks, name).start()
+}
+
+fn with_entries(host: TestClient, cooks: [TestClient], name: Str) -> Fair {
   id = host.send(Server.cookoffs.create(Details { title: "{name}'s cookoff" }))
   (code, dish) = (host.send(Server.lineup.get(id)).code, Dish { name: "{name}'s chili" })
-  _ = host.send(Server.entries.enter(code, dish))
+  for cook in cooks { _ = cook.send(Server.entries.enter(code, dish)) }
   _ = host.send(Server.entries.change_dish(id, calls.Edit.of(dish, dish)))
+  Fair { id, code, host, cooks }
 }

@@ -15,7 +15,7 @@ test "each new cook joins the smaller table" {
     event = with_cooks(4)
     event.cooks[1].send(Server.entries.withdraw(event.id))
     _ = event.entered("Ed")
-    seats = event.host.send(Server.lineup.get(event.id)).seats
+    seats = event.seats()
     expect seats.map(seat => Text("{seat.name} {seat.table.name}"))
       == ["Ann a", "Cy a", "Di b", "Ed b"]
     expect event.cooks[1].send(Server.cookoffs.mine()).is_empty()

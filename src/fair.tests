@@ -1,4 +1,5 @@
 // The cookoff that the scenes are played in. Hal hosts it.
+import calls { Seen }
 import test_tabs { BrowserTab }
 import server/scenarios { TestClient }
 import ../share/details { Details }
@@ -28,3 +29,7 @@ pub fn Fair.entered(self, name: Str) -> TestClient {
 }
 
 pub fn Fair.open_as(self, person: TestClient) -> BrowserTab { person.open_tab("/cookoffs/{@id}") }
+
+pub fn Fair.seats(self) -> List<lineup.Seat> { @host.send(Server.lineup.get(@id)).seats }
+
+pub fn Fair.start(self) { @host.send(Server.lineup.start(@id, Seen.of(@seats()))) }

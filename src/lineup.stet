@@ -1,18 +1,24 @@
 // What the host does before the tasting: inviting the cooks, and splitting them into two tables.
+import calls { Seen }
+import random
 import unicode
-import server/backend { User }
+import server/backend { After, Tx, User }
 import ../share/terms { Table }
 import ./access
 import ./account
-import ./state { State }
+import ./contest
+import ./state { Cookoff, State }
 
 pub data Seat { key cook_id: Text, name: Text, table: Table }
 
-// This has no dishes, since the host may be about to taste them.
-pub data Lineup { code: Text, seats: List<Seat> }
+// This has no dishes, since the host may be about to taste them. `refusal` says why the tasting
+// can't start yet.
+pub data Lineup { code: Text, seats: List<Seat>, refusal: Text? }
 
 export query get(user: User, db: State, id: Text) -> Lineup {
-  Lineup { code: access.hosted(db, user, id).code, seats: seats_of(db, id) }
+  code = access.hosted(db, user, id).code
+  seats = seats_of(db, id)
+  Lineup { code, refusal: start_refusal(seats), seats }
 }
 
 fn seats_of(db: State, id: Str) -> List<Seat> {
@@ -21,4 +27,64 @@ fn seats_of(db: State, id: Str) -> List<Seat> {
   })
 
   seats.sorted_by(seat => unicode.name_key(seat.name))
+}
+
+fn start_refusal(seats: [Seat]) -> Text? {
+  contest.split_refusal(
+    seats.count(seat => seat.table == :a),
+    seats.count(seat => seat.table == :b),
+  )
+}
+
+export mutation move(user: User, edit db: State, cook_id: Text, id: Text, table: Table) {
+  access.hosted(db, user, id).check_takes_entries()
+  is_found = db.entries.update((id, cook_id), entry => { entry.table = table })
+  if not is_found { fail calls.invalid("That cook has withdrawn.") }
+}
+
+export mutation remove(user: User, edit db: State, cook_id: Text, id: Text) {
+  access.hosted(db, user, id).check_takes_entries()
+  db.entries.remove((id, cook_id))
+}
+
+// A transaction can't ask for random numbers, so it's handed one of these.
+fn new_seed() -> u64 { Random.bytes(8).load_le64(0) }
+
+// Deals the cooks out to the two tables at random.
+export mutation shuffle(_user: User, id: Text) -> After<Shuffle, ()> {
+  After(Shuffle { id, seed: new_seed() })
+}
+
+data Shuffle { id: Text, seed: u64 }
+
+Shuffle is backend.Change {
+  fn save(self, user: User, edit db: State, edit _tx: Tx) {
+    access.hosted(db, user, @id).check_takes_entries()
+    var rng = random.new(@seed), seats = seats_of(db, @id)
+    rng.shuffle(edit seats)
+    for index, seat in seats {
+      table = if index % 2 == 0 { Table.a } else { Table.b }
+      _ = db.entries.update((@id, seat.cook_id), entry => { entry.table = table })
+    }
+  }
+}
+
+// Numbers the pots, which opens the first round. It's refused if anyone has entered, left or moved
+// since the host looked.
+export mutation start(_user: User, id: Text, seen: Seen<List<Seat>>) -> After<Start, ()> {
+  After(Start { id, seen, seed: new_seed() })
+}
+
+data Start { id: Text, seen: Seen<List<Seat>>, seed: u64 }
+
+Start is backend.Change {
+  fn save(self, user: User, edit db: State, edit _tx: Tx) {
+    cookoff = access.hosted(db, user, @id)
+    cookoff.check_takes_entries()
+    seats = seats_of(db, @id)
+    @seen.check_unchanged(seats, message: "The tables have changed. Check them, and start again.")
+    if start_refusal(seats) is some(reason) { fail calls.invalid(reason) }
+    drawn = contest.draw(seats.map(seat => (seat.cook_id, seat.table)), @seed)
+    db.cookoffs.put(@id, Cookoff { ..cookoff, contest: drawn })
+  }
 }

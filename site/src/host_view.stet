@@ -5,11 +5,17 @@ import widgets/dialog
 import ../../src/cookoffs { Overview }
 import ../../src/lineup
 import ./invite_card { InviteCard }
+import ./lineup_board { LineupBoard }
 
 pub view HostView(cookoff: Overview) {
   live lineup = Server.lineup.get(cookoff.id)
 
   <div class="with-side">
+    <div>
+      if cookoff.stage == :entries and @lineup is some(current) {
+        <LineupBoard id={cookoff.id} lineup={current}/>
+      }
+    </div>
     <aside class="stack">
       if cookoff.stage == :entries and @lineup is some(current) {
         <InviteCard cookoff={cookoff} code={current.code}/>

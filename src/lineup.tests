@@ -1,0 +1,107 @@
+import tasks
+import test_tabs { BrowserTab, css }
+import server/scenarios { becomes_true, wait }
+import ../share/dish { Dish }
+import ./account { joined }
+import ./entries
+import ./fair { with_cooks }
+import ./main { play }
+
+with scenarios
+
+fn tables_on(tab: BrowserTab) -> (Text, Text) {
+  (tab.texts(css(".table-a .name")).join(" "), tab.texts(css(".table-b .name")).join(" "))
+}
+
+test "the host moves and removes cooks, and can start once there are two halves" with test_tabs {
+  play(() => {
+    event = with_cooks(5)
+    tab = event.open_as(event.host)
+    expect tables_on(tab) == ("Ann Cy Ed", "Bo Di")
+    expect tab.texts(css("h3")) == ["Table A 3 cooks", "Table B 2 cooks"]
+    expect tab.is_visible("It takes 6 cooks to start, so you need 1 more.")
+    expect tab.is_disabled("Number the pots")
+
+    for name in ["Flo", "Abe"] { _ = event.entered(name) }
+    wait(2s)
+    tab.click("Remove Bo")
+    tab.click("Remove")
+    expect tab.is_visible("The tables have 4 and 2 cooks. Even them out to within one.")
+    tab.click("Move Cy to Table B")
+    expect tables_on(tab) == ("Abe Ann Ed", "Cy Di Flo")
+
+    tab.click("Number the pots")
+    tab.click("Start the tasting")
+    expect tab.texts(css("[aria-current=step]")) == ["First round"]
+  })
+}
+
+test "a shuffle evens out the tables" with test_tabs {
+  play(() => {
+    event = with_cooks(7)
+    for seat in event.seats() {
+      event.host.send(Server.lineup.move(seat.cook_id, event.id, :b))
+    }
+
+    expect event.start() fails e and e.message.starts_with("The tables have 0 and 7 cooks.")
+    tab = event.open_as(event.host)
+    tab.click("Shuffle tables")
+    expect tab.texts(css("h3")) == ["Table A 4 cooks", "Table B 3 cooks"]
+  })
+}
+
+test "a start is refused if someone has entered since the host looked" {
+  play(() => {
+    event = with_cooks(6)
+    seen = Seen.of(event.seats())
+    _ = event.entered("Gus")
+    expect event.host.send(Server.lineup.start(event.id, seen)) fails e
+      and e.message == "The tables have changed. Check them, and start again."
+  })
+}
+
+test "if a cook withdraws just as the host starts, exactly one of them succeeds" {
+  play(() => {
+    event = with_cooks(6)
+    starting = Server.lineup.start(event.id, Seen.of(event.seats()))
+    simulate(only: [], () => {
+      replies = tasks.map_index(2, i => {
+        if i == 0 {
+          event.host.post_call(starting)
+        } else {
+          event.cooks[0].post_call(Server.entries.withdraw(event.id))
+        }
+      })
+
+      expect replies.count(reply => reply.status() == 200) == 1
+    })
+  })
+}
+
+test "once the pots have numbers, nobody enters, leaves or moves" {
+  play(() => {
+    event = with_cooks(6)
+    event.start()
+    (id, ann_id) = (event.id, event.seats()[0].cook_id)
+    too_late = "The pots have their numbers, so the tables can't change now."
+    expect event.cooks[0].send(Server.entries.withdraw(id)) fails e and e.message == too_late
+    expect event.host.send(Server.lineup.move(ann_id, id, :b)) fails e and e.message == too_late
+    expect event.host.send(Server.lineup.remove(ann_id, id)) fails e and e.message == too_late
+    expect event.host.send(Server.lineup.shuffle(id)) fails e and e.message == too_late
+    expect event.start() fails e and e.message == too_late
+    expect joined("Gus").send(Server.entries.enter(event.code, Dish { name: "Late" })) fails e
+      and e.message == "Entries have closed, since the pots have their numbers."
+  })
+}
+
+test "a cook can't see the tables, or arrange them" {
+  play(() => {
+    event = with_cooks(6)
+    (ann, id, seats) = (event.cooks[0], event.id, event.seats())
+    expect ann.send(Server.lineup.get(id)) fails e and e.kind is :forbidden
+    expect ann.send(Server.lineup.move(seats[0].cook_id, id, :b)) fails e and e.kind is :forbidden
+    expect ann.send(Server.lineup.remove(seats[1].cook_id, id)) fails e and e.kind is :forbidden
+    expect ann.send(Server.lineup.shuffle(id)) fails e and e.kind is :forbidden
+    expect ann.send(Server.lineup.start(id, Seen.of(seats))) fails e and e.kind is :forbidden
+  })
+}

@@ -1,5 +1,6 @@
 .welcome { display: grid; gap: 2rem 4rem; align-content: center; max-width: 64rem; min-height: 100dvh; margin-inline: auto; padding: 2rem 1.25rem }
 h1 { font-size: clamp(2rem, 6vw, 3.5rem); line-height: 1.05 }
+.pots { --pot-size: 4.25rem; display: flex; gap: .5rem }
 .lead { font-size: 1.2rem; color: var(--muted-foreground) }
 
 @media (min-width: 52rem) {

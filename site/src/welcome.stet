@@ -1,9 +1,17 @@
 // What a visitor sees, at any address, until they sign in.
+import ../../share/terms { Table }
+import ./pot { PotPicture }
 import ./sign_in { SignInForm }
 
 pub view Welcome() {
   <main class="welcome">
     <div class="stack">
+      <div class="pots">
+        <PotPicture number={4} table={Table.a}/>
+        <PotPicture number={7} table={Table.a}/>
+        <PotPicture number={2} table={Table.b}/>
+        <PotPicture number={5} table={Table.b}/>
+      </div>
       <h1>"Cooks judge the cookoff"</h1>
       <p class="lead">
         "A chili cookoff with no outside judges, where nobody can vote for their own pot."

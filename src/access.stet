@@ -2,9 +2,10 @@
 // test the user themselves. A role on the site, such as admin, counts for nothing here.
 import calls
 import server/backend { User }
-import ../share/terms { Part }
+import server/private_rows
+import ../share/terms { Group, Part }
 import ./codes
-import ./state { Cookoff, Entry, State }
+import ./state { Ballot, Cookoff, Entry, State }
 
 // ## Cookoffs
 
@@ -48,3 +49,12 @@ pub fn by_code(db: State, code: Str) -> (Text, Cookoff) {
 // ## Entries
 
 pub fn own_entry(db: State, user: User, id: Str) -> Entry? { db.entries.get((id, user.id)) }
+
+// ## Ballots
+
+pub fn own_ballot(db: State, user: User, id: Str, group: Group) -> Ballot? {
+  claim if result is not none { db.ballots.row((id, group.name, user.id))?.owner == user.id }
+
+  stored = try db.ballots.get((id, group.name, user.id))
+  stored.read(private_rows.read_as(user.id))
+}

@@ -68,7 +68,9 @@ fn set_up_users(name: Str) -> Customer {
 fn hold_cookoffs(host: TestClient, name: Str) {
   cooks = List.filled_by(6, i => if i == 0 { copy host } else { joined("cook{i}-{name}") })
   _ = with_entries(host, cooks, name)
-  with_entries(host, cooks, name).start()
+  tasted = with_entries(host, cooks, name)
+  tasted.start()
+  tasted.vote_by_number()
 }
 
 fn with_entries(host: TestClient, cooks: [TestClient], name: Str) -> Fair {

@@ -1,13 +1,15 @@
 // The cookoff that the scenes are played in. Hal hosts it.
-import calls { Seen }
+import calls { ExportCall, Seen }
 import test_tabs { BrowserTab }
 import server/scenarios { TestClient }
 import ../share/details { Details }
 import ../share/dish { Dish }
+import ../share/terms { Group }
 import ./account { joined }
 import ./cookoffs
 import ./entries
 import ./lineup
+import ./tasting
 
 pub const names: List<Text> = ["Ann", "Bo", "Cy", "Di", "Ed", "Flo", "Gus", "Ida"]
 
@@ -33,3 +35,39 @@ pub fn Fair.open_as(self, person: TestClient) -> BrowserTab { person.open_tab("/
 pub fn Fair.seats(self) -> List<lineup.Seat> { @host.send(Server.lineup.get(@id)).seats }
 
 pub fn Fair.start(self) { @host.send(Server.lineup.start(@id, Seen.of(@seats()))) }
+
+pub fn started(cook_count: Int) -> Fair {
+  made = with_cooks(cook_count)
+  made.start()
+  made
+}
+
+pub fn Fair.cook(self, name: Str) -> TestClient {
+  @cooks[names.find(name) else panic("no such cook")]
+}
+
+pub fn Fair.sheet_of(self, name: Str) -> tasting.Sheet {
+  @cook(name).send(Server.tasting.sheet(@id)) else panic("the pots have no numbers")
+}
+
+// The draw is random, so the scenes name pots by their cooks, as in "Bo Flo Di".
+pub fn Fair.pots(self, cooks: Str) -> List<Int> {
+  cooks.split(' ').list().map(name => @sheet_of(name).own_pot.number)
+}
+
+pub fn Fair.ballot(self, group: Group, cooks: Str) -> ExportCall<()> {
+  Server.tasting.hand_in(@id, group, @pots(cooks))
+}
+
+pub fn Fair.vote(self, judge: Str, cooks: Str) {
+  group = @sheet_of(judge).list?.group else panic("they have nothing to rank")
+  @cook(judge).send(@ballot(group, cooks))
+}
+
+// Everyone who has a tasting list ranks it from the lowest number to the highest.
+pub fn Fair.vote_by_number(self) {
+  for cook in @cooks {
+    list = cook.send(Server.tasting.sheet(@id))?.list else continue
+    cook.send(Server.tasting.hand_in(@id, list.group, list.samples.map(sample => sample.number)))
+  }
+}

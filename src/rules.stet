@@ -1,6 +1,8 @@
 // The longer tests of `State.rules`. Each is about one row as it `was` and as it is `now`, which is
 // none before it's added and after it's removed.
-import ./state { Cookoff, Entry, State }
+import server/private_rows { Reader }
+import ./contest { Contest }
+import ./state { Ballot, Cookoff, Entry, State }
 
 pub fn may_change_entry(
   before: State,
@@ -23,4 +25,30 @@ pub fn entry_changes_in_time(cookoff: Cookoff?, was: Entry?, now: Entry?) -> Boo
     some(:results) => was == now
     none => now is none
   }
+}
+
+// Returns whether each ballot that a change saves is the reader's own, is filed under their name
+// and its group, and passes `test`.
+pub fn all_new_ballots(
+  before: State,
+  after: State,
+  reader: Reader,
+  test: fn(Contest, Ballot) -> Bool,
+) -> Bool {
+  after.ballots.all_changes(before.ballots, (key, _, now) => {
+    stored = now else return true
+    (id, group_name, cook_id) = key
+    stored.read(reader) is some(ballot)
+      and cook_id == reader.owner
+      and group_name == ballot.group.name
+      and after.cookoffs.get(id) is some(cookoff)
+      and test(cookoff.contest, ballot)
+  })
+}
+
+pub fn is_impartial_cook(current: Contest, user_id: Str, ballot: Ballot) -> Bool {
+  current.pots.any(pot => pot.cook_id == user_id) and current.pots.all(pot => {
+    pot.cook_id != user_id
+      or not (current.is_in(pot, ballot.group) or ballot.ranking.has(pot.number))
+  })
 }

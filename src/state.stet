@@ -2,15 +2,17 @@
 // synced to a log on disk before the reply is sent.
 import calls
 import server/members
+import server/private_rows { Private }
 import server/saved_state
 import server/store
 import ../share/details { Details }
 import ../share/dish { Dish }
-import ../share/terms { Table }
+import ../share/terms { Group, Table }
 import ./codes
 import ./contest { Contest }
 import ./roles { Role }
 import ./rules
+import ./scoring { Ranking }
 
 // A form shows the message that follows each `where`.
 pub type UserName = Text
@@ -49,6 +51,8 @@ pub EntryIndexes is store.Indexes<(Text, Text), Entry> {
   fn add_keys(edit self, key: (Text, Text), _entry: Entry) { @cook.add(key.1) }
 }
 
+pub data Ballot { group: Group, ranking: Ranking }
+
 pub type State {
   // By user id. Show these to others, and not email addresses.
   pub names: store.Table<Text, UserName> = store.Table(),
@@ -56,6 +60,9 @@ pub type State {
 
   // By the cookoff's id and the cook's, so that a cook has one dish in each.
   pub entries: store.Table<(Text, Text), Entry, store.InMemory, EntryIndexes> = store.Table(),
+
+  // By the cookoff's id, the group's name and the cook's id, so that nobody has two for one group.
+  pub ballots: store.Table<(Text, Text, Text), Private<Ballot>> = store.Table(),
 }
 
 pub State is store.Tables
@@ -68,7 +75,7 @@ pub const store_options: saved_state.Options = saved_state.Options {
     token_transport: :cookie,
     names: :confirmed_emails,
     // So that an admin who leaves can be removed by another. Any admin can then demote or disable
-    // the rest, so say that in your README.
+    // the rest.
     top_role: Role.admin.rank(),
   },
 }
@@ -82,7 +89,7 @@ pub State is saved_state.Stored {
   // nothing is saved. state.tests breaks each one on purpose.
   fn rules(before: State, after: State, edit tx: saved_state.Tx) {
     // A new table won't compile until it's listed here. Give it a rule, or write `name: _`.
-    State { names, cookoffs, entries } = after
+    State { names, cookoffs, entries, ballots } = after
 
     only_own_name = names.all_changes(before.names, (member_id, _, _) => member_id == tx.user_id)
     tx.guard_rule(
@@ -114,5 +121,39 @@ pub State is saved_state.Stored {
     kept_field_is_fixed =
       tx.keeps_rule("nobody enters, leaves or moves while the pots have numbers", field_is_fixed)
     proved require kept_field_is_fixed
+
+    // This reads only the caller's ballots, so saving anyone else's breaks the next three rules.
+    reader = private_rows.read_as(tx.user_id)
+
+    own_and_in_time = rules.all_new_ballots(before, after, reader, (current, ballot) => {
+      ballot.group.stage == current.stage()
+    })
+
+    kept_own_and_in_time =
+      tx.keeps_rule("a cook hands in their own ballot, while its round is open", own_and_in_time)
+    proved require kept_own_and_in_time
+
+    never_own_dish = rules.all_new_ballots(before, after, reader, (current, ballot) => {
+      rules.is_impartial_cook(current, tx.user_id, ballot)
+    })
+
+    kept_never_own_dish =
+      tx.keeps_rule("only cooks rank, and never a group with their own dish", never_own_dish)
+    proved require kept_never_own_dish
+
+    each_pot_once = rules.all_new_ballots(before, after, reader, (current, ballot) => {
+      scoring.places_each_once(ballot.ranking, current.numbers_in(ballot.group))
+    })
+
+    kept_each_pot_once =
+      tx.keeps_rule("a ballot places every pot in its group exactly once", each_pot_once)
+    proved require kept_each_pot_once
+
+    ballots_stay = ballots.all_changes(before.ballots, (key, _, now) => {
+      now is not none or not cookoffs.has(key.0)
+    })
+
+    kept_ballots_stay = tx.keeps_rule("a ballot is only thrown out with its cookoff", ballots_stay)
+    proved require kept_ballots_stay
   }
 }

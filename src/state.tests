@@ -1,7 +1,7 @@
 // These tests break each rule in `State.rules` on purpose. The mutations never do, so nothing else
 // would notice if a rule were weakened or removed.
 
-import ./contest { in_first_round }
+import ./contest { in_final, in_first_round }
 
 fn hosted_by(host_id: Str, code: Str = "FAIR") -> Cookoff {
   Cookoff { host_id, code, details: Details { title: "Fair" } }
@@ -9,8 +9,12 @@ fn hosted_by(host_id: Str, code: Str = "FAIR") -> Cookoff {
 
 fn entry(name: Str = "Red", table: Table = :a) -> Entry { Entry { dish: Dish { name }, table } }
 
+fn vote(edit db: State, cook_id: Str, group: Group, ranking: Ranking) {
+  db.ballots.put(("fair", group.name, cook_id), Private(cook_id, Ballot { group, ranking }))
+}
+
 // Returns whether the rules let `user_id` make this edit. Before it, Hal hosts one cookoff, in
-// which Ann has entered a dish.
+// which Ann has entered a dish. If it has started, Cy has voted.
 fn is_allowed(
   user_id: Str,
   role: Int = 0,
@@ -20,6 +24,7 @@ fn is_allowed(
   var before = State {}
   before.cookoffs.insert("fair", Cookoff { ..hosted_by("hal"), contest: during })
   before.entries.insert(("fair", "ann"), entry())
+  if during.stage() != :entries { vote(edit before, "cy", :table_b, [2, 3, 6]) }
   var after = copy before, tx = saved_state.fake_tx(user_id, Moment.epoch(), role)
   make_edit(edit after)
   saved_state.run_rules(before, after, edit tx)
@@ -64,4 +69,50 @@ test "nobody enters, leaves or moves while the pots have numbers" {
     it => it.entries.put(("fair", "ann"), entry(table: :b)),
   )
   expect is_allowed("ann", during: started, it => it.entries.put(("fair", "ann"), entry("Green")))
+}
+
+fn may_vote(cook_id: Str, during: Contest, group: Group, ranking: Ranking) -> Bool {
+  is_allowed(cook_id, during: during, it => vote(edit it, cook_id, group, ranking))
+}
+
+test "only cooks rank, and never a group with their own dish" {
+  cook_id = each("ann", "bo", "cy", "di", "hal")
+  expect may_vote(cook_id, in_first_round(), :table_a, [5, 1, 4]) == (cook_id is "bo" | "di")
+  expect may_vote(cook_id, in_final(), :final, [6, 2, 5, 4]) == (cook_id is "ann" | "di")
+}
+
+test "a ballot places every pot in its group exactly once" {
+  wrong: List<Ranking> = [[], [2, 3], [2, 3, 3], [2, 3, 6, 6], [2, 3, 4], [2, 3, 6, 4]]
+  for ranking in wrong {
+    expect not may_vote("ann", in_first_round(), :table_b, ranking)
+  }
+}
+
+test "a cook hands in their own ballot, once, while its round is open" {
+  started = in_first_round()
+  expect may_vote("cy", started, :table_b, [6, 3, 2])
+  expect not may_vote("cy", in_final(), :table_b, [6, 3, 2])
+  expect not is_allowed(each("ann", "hal"), during: started, it => vote(edit it, "cy", :table_b, [
+    6, 3, 2,
+  ]))
+
+  spare = Private("ann", Ballot { group: :table_b, ranking: [2, 3, 6] })
+  expect not is_allowed(
+    "ann",
+    during: started,
+    it => it.ballots.put(("fair", "table_b", "ed"), spare),
+  )
+  expect not is_allowed(
+    "ann",
+    during: started,
+    it => it.ballots.put(("fair", "table_a", "ann"), spare),
+  )
+}
+
+test "nobody can throw out one ballot" {
+  expect not is_allowed(
+    each("cy", "hal"),
+    during: in_first_round(),
+    it => it.ballots.remove(("fair", "table_b", "cy")),
+  )
 }

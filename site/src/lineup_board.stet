@@ -9,7 +9,7 @@ import ../../src/lineup { Lineup, Seat }
 
 pub view LineupBoard(id: Str, lineup: Lineup) {
   fn start() {
-    // Cooks keep arriving as the host watches, so only a change after this press stops the start.
+    // allow(unchecked-edit): Cooks arrive as the host watches, so only a later change matters.
     seen = calls.Seen.of(lineup.seats)
     is_sure = await dialog.confirm(
       "Start with {lineup.seats.size} cooks?",

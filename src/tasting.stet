@@ -1,0 +1,52 @@
+// A cook's tasting list, and their ballot.
+import calls
+import server/backend { User }
+import server/private_rows { Private }
+import ../share/dish { Heat }
+import ../share/terms { Group, Table }
+import ./access
+import ./contest { Pot }
+import ./state { Ballot, State }
+
+// A pot as a taster knows it, with nothing to say whose it is.
+pub data Sample { key number: Int, table: Table, heat: Heat, allergens: Text }
+
+// `ballot` is the ranking that this cook has handed in, with the best pot first.
+pub data TastingList { group: Group, samples: List<Sample>, ballot: List<Int>? }
+
+// A finalist has no `list` in the final.
+pub data Sheet { own_pot: Sample, list: TastingList? }
+
+// This is none until the user has a numbered pot.
+export query sheet(user: User, db: State, id: Text) -> Sheet? {
+  current = access.cookoff(db, user, id).contest
+  own_pot = sample_of(db, id, try current.pot_of(user.id))
+  group = current.group_to_rank(user.id) else return Sheet { own_pot, list: none }
+  list = TastingList {
+    group,
+    samples: current.pots_in(group).map(pot => sample_of(db, id, pot)),
+    ballot: access.own_ballot(db, user, id, group)?.ranking,
+  }
+
+  Sheet { own_pot, list }
+}
+
+fn sample_of(db: State, id: Str, pot: Pot) -> Sample {
+  entry = db.entries.get((id, pot.cook_id)) else panic("a cook with a pot can't leave")
+  Sample {
+    number: pot.number,
+    table: pot.table,
+    heat: entry.dish.heat,
+    allergens: entry.dish.allergens,
+  }
+}
+
+// This replaces any ballot that the cook has already handed in for the group.
+export mutation hand_in(user: User, edit db: State, id: Text, group: Group, ranking: List<Int>) {
+  cookoff = access.cookoff(db, user, id)
+  if cookoff.contest.ballot_refusal(user.id, group, ranking) is some(reason) {
+    fail calls.invalid(reason)
+  }
+
+  db.ballots.put((id, group.name, user.id), Private(user.id, Ballot { group, ranking }))
+}

@@ -40,3 +40,5 @@ The brief is silent on these. Each has the answer that the app gives today.
 - The first round's standings stay hidden until the end, so that they can't sway the final.
 - A cookoff's date is only for information. Nothing opens or closes by the clock.
 - Canceling a cookoff deletes all of it. One that has finished can't be canceled or changed.
+- A cook may hand in a ballot again until its round closes, and the last to arrive counts.
+- Tasting notes, and an order that hasn't been handed in, stay on the cook's device until they sign out.

@@ -1,5 +1,8 @@
 import tasks
-import server/scenarios { anonymous }
+import test_tabs { BrowserTab, css }
+import server/scenarios { anonymous, wait }
+import ../share/dish { Dish }
+import ./entries
 import ./account { joined }
 import ./fair { started }
 import ./main { play }
@@ -13,6 +16,78 @@ test "each cook's tasting list is the other table, in the order of its numbers" 
       list = event.sheet_of(name).list else never
       expect list.samples.map(sample => sample.number) == event.pots(others).sorted()
     }
+  })
+}
+
+fn ballot_on(tab: BrowserTab) -> List<Int> {
+  tab.texts(css(".placed strong")).filter_map(label => label.strip_prefix("Pot ")?.to_int())
+}
+
+test "a cook places every pot, hands the ballot in, and changes their mind" with test_tabs {
+  play(() => {
+    event = started(6)
+    tab = event.open_as(event.cook("Ann"))
+    [ann, bo, di, flo] = event.pots("Ann Bo Di Flo") else never
+    expect tab.texts(css("h2")) == ["Yours is pot {ann}, at Table A", "Your tasting list: Table B"]
+    expect tab.texts(css(".unplaced strong")) == [bo, di, flo].sorted().map(n => Text("Pot {n}"))
+
+    for number in [di, flo] { tab.click("Place pot {number}") }
+    expect tab.is_visible("1 pot left to place.") and tab.is_disabled("Hand in my ballot")
+    tab.click("Place pot {bo}")
+    tab.click("Move pot {bo} up")
+    expect ballot_on(tab) == [di, bo, flo] and tab.texts(css(".rank")) == ["1st", "2nd", "3rd"]
+    tab.click("Hand in my ballot")
+    expect tab.is_visible("Your ballot is in. You can change it until the host closes the round.")
+
+    tab.click("Move pot {di} down")
+    expect tab.is_visible("This order won't count until you hand it in.")
+    expect event.sheet_of("Ann").list?.ballot == event.pots("Di Bo Flo")
+    tab.click("Undo my changes")
+    tab.click("Move pot {flo} up")
+    tab.click("Hand in my ballot")
+    expect event.sheet_of("Ann").list?.ballot == event.pots("Di Flo Bo")
+  })
+}
+
+test "an unfinished ballot and its notes outlast a reload" with test_tabs {
+  play(() => {
+    event = started(6)
+    (tab, di) = (event.open_as(event.cook("Ann")), event.pots("Di")[0])
+    tab.type("Your notes on pot {di}", "Smoky")
+    tab.click("Place pot {di}")
+    tab.reload()
+    expect ballot_on(tab) == [di] and tab.value("Your notes on pot {di}") == "Smoky"
+    expect event.sheet_of("Ann").list?.ballot is none
+  })
+}
+
+test "a ballot whose reply is lost still counts, until another device replaces it" with test_tabs {
+  play(() => {
+    event = started(6)
+    tab = event.open_as(event.cook("Ann"))
+    for number in event.pots("Flo Bo Di") { tab.click("Place pot {number}") }
+    tab.set_network(:lost_reply(1))
+    tab.click("Hand in my ballot")
+    wait(20s)
+    expect event.sheet_of("Ann").list?.ballot == event.pots("Flo Bo Di")
+
+    event.vote("Ann", "Di Flo Bo")
+    wait(2s)
+    expect ballot_on(tab) == event.pots("Di Flo Bo") and tab.count(css(".standing.success")) == 1
+  })
+}
+
+test "an allergen that's added during the tasting reaches the tasters" with test_tabs {
+  play(() => {
+    event = started(6)
+    tab = event.open_as(event.cook("Ann"))
+    tab.click("Place pot {event.pots("Bo")[0]}")
+    plain = Dish { name: "Bo's Red" }
+    change = calls.Edit.of(plain, Dish { ..plain, allergens: "peanuts" })
+    _ = event.cook("Bo").send(Server.entries.change_dish(event.id, change))
+    wait(2s)
+    expect tab.texts(css(".placed .allergens")) == ["Contains peanuts"]
+    expect tab.count(css(".allergens")) == 1
   })
 }
 

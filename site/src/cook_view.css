@@ -1,2 +1,4 @@
 .field { display: flex; flex-wrap: wrap; gap: .5rem }
 .vacant { opacity: .2 }
+.own-pot { --pot-size: 4rem; display: flex; align-items: center; gap: 1rem }
+.own-pot h2 { font-size: clamp(1.15rem, 4vw, 1.5rem) }

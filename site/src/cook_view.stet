@@ -5,16 +5,42 @@ import ../../share/dish { Dish }
 import ../../share/terms { min_cooks }
 import ../../src/cookoffs { Overview }
 import ../../src/entries
+import ../../src/tasting { Sample, Sheet }
+import ./ballot_paper { BallotPaper }
 import ./dish_forms { DishEditor }
 import ./pot { PotPicture, Warnings }
 import ./welcome { HowItWorks }
 
-pub view CookView(cookoff: Overview) {
+// There's no `sheet` until the pots have numbers.
+pub view CookView(cookoff: Overview, sheet: Sheet?) {
   dish = cookoff.dish else return
 
   <div class="with-side">
-    <Waiting cookoff={cookoff}/>
+    if sheet is some(current) {
+      <Judging cookoff={cookoff} sheet={current}/>
+    } else {
+      <Waiting cookoff={cookoff}/>
+    }
     <aside class="stack"><OwnDish cookoff={cookoff} dish={dish}/></aside>
+  </div>
+}
+
+view Judging(cookoff: Overview, sheet: Sheet) {
+  <div class="stack">
+    <OwnPot pot={sheet.own_pot}/>
+    if sheet.list is some(list) {
+      <BallotPaper key={list.group} id={cookoff.id} list={list}/>
+    }
+  </div>
+}
+
+view OwnPot(pot: Sample) {
+  <div class="card own-pot">
+    <PotPicture number={pot.number} table={pot.table}/>
+    <hgroup>
+      <h2>"Yours is pot {pot.number}, at {pot.table.label}"</h2>
+      <p>"Label it with that number, and don't tell anyone that it's yours."</p>
+    </hgroup>
   </div>
 }
 

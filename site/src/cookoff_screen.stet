@@ -2,6 +2,7 @@
 import widgets/tabs
 import ../../share/terms { Stage }
 import ../../src/cookoffs { Overview }
+import ../../src/tasting { Sheet }
 import ./cook_view { CookView }
 import ./facts { Facts }
 import ./host_view { HostView }
@@ -9,6 +10,7 @@ import ./layout { Shell }
 
 view CookoffScreen(id: Text) at "/cookoffs/{id}" in Shell {
   live cookoff = await Server.cookoffs.overview(id)
+  live sheet = await Server.tasting.sheet(id)
 
   <title>{@cookoff.details.title}</title>
   <main class="flow">
@@ -18,9 +20,9 @@ view CookoffScreen(id: Text) at "/cookoffs/{id}" in Shell {
     </div>
     <Stages current={@cookoff.stage}/>
     match @cookoff.part {
-      :cook => <CookView cookoff={@cookoff}/>
+      :cook => <CookView cookoff={@cookoff} sheet={@sheet}/>
       :host => <HostView cookoff={@cookoff}/>
-      :cooking_host => <BothViews cookoff={@cookoff}/>
+      :cooking_host => <BothViews cookoff={@cookoff} sheet={@sheet}/>
     }
   </main>
 }
@@ -30,7 +32,7 @@ table Job | label: Str {
   cooking | "Cooking and judging"
 }
 
-view BothViews(cookoff: Overview) {
+view BothViews(cookoff: Overview, sheet: Sheet?) {
   var job = Job.hosting
 
   <tabs.Tabs
@@ -45,7 +47,7 @@ view BothViews(cookoff: Overview) {
   <tabs.Panel id="job">
     match @job {
       :hosting => <HostView cookoff={cookoff}/>
-      :cooking => <CookView cookoff={cookoff}/>
+      :cooking => <CookView cookoff={cookoff} sheet={sheet}/>
     }
   </tabs.Panel>
 }

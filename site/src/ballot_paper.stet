@@ -1,0 +1,141 @@
+// A cook's tasting list, which they turn into a ballot by placing each pot.
+import icons { Icon }
+import storage
+import extra/sortable { Sortable }
+import ../../src/tasting { Sample, TastingList }
+import ./places
+import ./sample { SampleCard }
+
+// A slot reads its name once, so give this view the list's group as its `key`.
+pub view BallotPaper(id: Str, list: TastingList) {
+  // An order that hasn't been handed in stays on this device. Without one, the saved ballot shows.
+  live draft = storage.slot<List<Int>?>("draft/{id}/{list.group.name}", none)
+  live order = @draft.value else list.ballot else []
+  live placed = @order.filter_map(number => list.samples.first_where(it => it.number == number))
+  live unplaced = list.samples.filter(sample => not @order.has(sample.number))
+  live is_handed_in = list.ballot == @order
+
+  fn hand_in() {
+    ranking = copy @order
+    await Server.tasting.hand_in(id, list.group, ranking)
+    if @draft.value == ranking { @draft.set(none) }
+  }
+
+  <div
+    class="card cloth stack"
+    class.table-a={list.group == :table_a}
+    class.table-b={list.group == :table_b}
+  >
+    <hgroup>
+      <h2>"Your tasting list: {list.group.label}"</h2>
+      <p>"Taste every pot, and put it on your ballot. Nobody else will see how you ranked them."</p>
+    </hgroup>
+    if not @unplaced.is_empty() {
+      <ul class="unplaced" aria-label="Pots to taste">
+        for sample in @unplaced {
+          <li>
+            <SampleCard id={id} sample={sample}/>
+            <button
+              class="small"
+              aria-label="Place pot {sample.number}"
+              on.click={@draft.set(@order + [sample.number])}
+            >
+              <Icon name={icons.plus}/>"Place"
+            </button>
+          </li>
+        }
+      </ul>
+    }
+    <h3>"Your ballot, best first"</h3>
+    <Ranking id={id} placed={@placed} on.reorder={@draft.set(value)}/>
+    <div class="row">
+      <button
+        class="primary"
+        disabled={@is_handed_in or not @unplaced.is_empty()}
+        on.click={await hand_in()}
+      >
+        "Hand in my ballot"
+      </button>
+      if list.ballot is not none and not @is_handed_in {
+        <button class="ghost" on.click={@draft.set(none)}>"Undo my changes"</button>
+      }
+    </div>
+    <Standing left={@unplaced.size} has_voted={list.ballot is not none} is_current={@is_handed_in}/>
+  </div>
+}
+
+view Ranking(id: Str, placed: [Sample], on.reorder: List<Int>) {
+  live order = placed.map(sample => sample.number)
+
+  fn drop(move: sortable.Move<Int>) {
+    var moved = copy @order
+    move.apply(edit moved, number => number)
+    on.reorder(moved)
+  }
+
+  fn swap(index: Int, other: Int) {
+    var swapped = copy @order
+    swapped.swap(index, other)
+    on.reorder(swapped)
+  }
+
+  if placed.is_empty() {
+    <p class="blank">"Nothing is placed yet. You can change the order afterwards."</p>
+  } else {
+    <Sortable
+      class="ranking"
+      items={placed}
+      id={sample => sample.number}
+      name={sample => "Pot {sample.number}"}
+      label="Your ballot"
+      by_handle_only
+      on.move={drop(value)}
+    >
+      view row(sample) {
+        index = @order.find(sample.number) else return
+
+        <div class="placed">
+          <span class="rank">{places.ordinal(index + 1)}</span>
+          <SampleCard id={id} sample={sample}/>
+          <span class="nudges">
+            <button
+              class="ghost icon small"
+              aria-label="Move pot {sample.number} up"
+              disabled={index == 0}
+              on.click={swap(index, index - 1)}
+            >
+              <Icon name={icons.chevron_up}/>
+            </button>
+            <button
+              class="ghost icon small"
+              aria-label="Move pot {sample.number} down"
+              disabled={index == placed.size - 1}
+              on.click={swap(index, index + 1)}
+            >
+              <Icon name={icons.chevron_down}/>
+            </button>
+          </span>
+        </div>
+      }
+    </Sortable>
+  }
+}
+
+view Standing(left: Int, has_voted: Bool, is_current: Bool) {
+  <p
+    role="status"
+    class="alert standing"
+    class.success={is_current}
+    class.warning={has_voted and not is_current}
+  >
+    if is_current {
+      "Your ballot is in. You can change it until the host closes the round."
+    } else if has_voted {
+      "This order won't count until you hand it in."
+    } else if left > 0 {
+      "{left.with_noun("pot", "pots")} left to place."
+    } else {
+      "Every pot is placed. Hand in your ballot to make it count."
+    }
+  </p>
+}

@@ -5,6 +5,8 @@ import server/backend { User }
 import server/private_rows
 import ../share/terms { Group, Part }
 import ./codes
+import ./contest { Contest }
+import ./scoring { Tally }
 import ./state { Ballot, Cookoff, Entry, State }
 
 // ## Cookoffs
@@ -50,6 +52,16 @@ pub fn by_code(db: State, code: Str) -> (Text, Cookoff) {
 
 pub fn own_entry(db: State, user: User, id: Str) -> Entry? { db.entries.get((id, user.id)) }
 
+// ## Names
+
+// Someone has to be able to check the labels, but it can't be anyone who judges.
+pub fn may_name_pots(viewer: Part) -> Bool { viewer == :host }
+
+// The host has to know whom to wait for. But whoever isn't judging the final has a pot in it.
+pub fn may_name_judges(viewer: Part, group: Group) -> Bool {
+  viewer == :host or (viewer == :cooking_host and group != :final)
+}
+
 // ## Ballots
 
 pub fn own_ballot(db: State, user: User, id: Str, group: Group) -> Ballot? {
@@ -57,4 +69,13 @@ pub fn own_ballot(db: State, user: User, id: Str, group: Group) -> Ballot? {
 
   stored = try db.ballots.get((id, group.name, user.id))
   stored.read(private_rows.read_as(user.id))
+}
+
+// Nothing else opens other people's ballots, and only their sums come out of it.
+pub fn count_ballots(db: State, id: Str, current: Contest, group: Group) -> Tally {
+  rankings = db.ballots.all().under((id, group.name)).values().map(stored => {
+    stored.read(private_rows.read_as(stored.owner))?.ranking else panic("its owner can read it")
+  })
+
+  scoring.tally(current.numbers_in(group), rankings)
 }

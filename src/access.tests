@@ -3,6 +3,7 @@ import server/scenarios { TestClient, anonymous }
 import server/two_worlds
 import ../share/details { Details }
 import ../share/dish { Dish }
+import ../share/terms { Stage }
 import ./account { joined, signed_in }
 import ./fair { Fair }
 import ./main { play }
@@ -54,9 +55,8 @@ fn set_up_users(name: Str) -> Customer {
   expect signed_out.post("/_calls/sign_out", "").status() == 204
   ((clerk, _), (leaver, leaver_id)) =
     (invited("clerk-{name}", :staff), invited("left-{name}", :staff))
-  hold_cookoffs(user, name)
   Customer {
-    people: [user],
+    people: hold_cookoffs(user, name),
     staff: [copy admin, copy clerk],  // They may see every user's data.
     staff_only: ["/_calls/people/*"],
     refused: [(signed_out, "/_calls/account/my_name"), (clerk, only_for_admins)],
@@ -64,18 +64,25 @@ fn set_up_users(name: Str) -> Customer {
   }
 }
 
-// The test learns from these calls how to make each export work.
-fn hold_cookoffs(host: TestClient, name: Str) {
+// The test learns from these calls how to make each export work, so a cookoff is left at each
+// stage. This returns the cooks, of whom the host is one.
+fn hold_cookoffs(host: TestClient, name: Str) -> List<TestClient> {
   cooks = List.filled_by(6, i => if i == 0 { copy host } else { joined("cook{i}-{name}") })
-  _ = with_entries(host, cooks, name)
-  tasted = with_entries(host, cooks, name)
-  tasted.start()
-  tasted.vote_by_number()
+  for last in Stage.all {
+    event = with_entries(host, cooks, name)
+    for stage in Stage.all[..Int(last)] {
+      if stage == :entries { event.start() } else { event.close(stage) }
+      event.all_vote()
+    }
+  }
+
+  cooks
 }
 
 fn with_entries(host: TestClient, cooks: [TestClient], name: Str) -> Fair {
   id = host.send(Server.cookoffs.create(Details { title: "{name}'s cookoff" }))
-  (code, dish) = (host.send(Server.lineup.get(id)).code, Dish { name: "{name}'s chili" })
+  code = host.send(Server.lineup.get(id)).code
+  dish = Dish { name: "{name}'s chili", allergens: "{name}'s peanuts" }
   for cook in cooks { _ = cook.send(Server.entries.enter(code, dish)) }
   _ = host.send(Server.entries.change_dish(id, calls.Edit.of(dish, dish)))
   Fair { id, code, host, cooks }

@@ -4,11 +4,12 @@ import test_tabs { BrowserTab }
 import server/scenarios { TestClient }
 import ../share/details { Details }
 import ../share/dish { Dish }
-import ../share/terms { Group }
+import ../share/terms { Group, Stage }
 import ./account { joined }
 import ./cookoffs
 import ./entries
 import ./lineup
+import ./rounds
 import ./tasting
 
 pub const names: List<Text> = ["Ann", "Bo", "Cy", "Di", "Ed", "Flo", "Gus", "Ida"]
@@ -42,6 +43,15 @@ pub fn started(cook_count: Int) -> Fair {
   made
 }
 
+// Hal is the sixth cook, at Table B, and the first round has started.
+pub fn with_cooking_host() -> Fair {
+  var made = with_cooks(5)
+  _ = made.host.send(Server.entries.enter(made.code, Dish { name: "Hal's Red" }))
+  made.cooks.push(copy made.host)
+  made.start()
+  made
+}
+
 pub fn Fair.cook(self, name: Str) -> TestClient {
   @cooks[names.find(name) else panic("no such cook")]
 }
@@ -64,10 +74,29 @@ pub fn Fair.vote(self, judge: Str, cooks: Str) {
   @cook(judge).send(@ballot(group, cooks))
 }
 
-// Everyone who has a tasting list ranks it from the lowest number to the highest.
-pub fn Fair.vote_by_number(self) {
-  for cook in @cooks {
-    list = cook.send(Server.tasting.sheet(@id))?.list else continue
-    cook.send(Server.tasting.hand_in(@id, list.group, list.samples.map(sample => sample.number)))
+// Everyone who has a tasting list ranks its pots in the order that their cooks entered.
+pub fn Fair.all_vote(self) {
+  sheets = @cooks.map(cook => cook.send(Server.tasting.sheet(@id)) else panic("they have no pot"))
+  for index, sheet in sheets {
+    list = sheet.list else continue
+    ranking = sheets.filter(it => list.samples.has(it.own_pot)).map(it => it.own_pot.number)
+    @cooks[index].send(Server.tasting.hand_in(@id, list.group, ranking))
   }
+}
+
+pub fn Fair.close(self, round: Stage) { @host.send(Server.rounds.close(@id, round)) }
+
+// At Table A, Cy has 5, Gus 7, Ann 7 and Ed 11. Gus goes through, since Ann has no first place.
+// At Table B, Flo has 6, Bo 8 and Di 10.
+pub fn in_final() -> Fair {
+  made = started(7)
+  made.vote("Bo", "Cy Ann Ed Gus")
+  made.vote("Di", "Cy Gus Ann Ed")
+  made.vote("Flo", "Gus Ann Cy Ed")
+  made.vote("Ann", "Flo Bo Di")
+  made.vote("Cy", "Flo Di Bo")
+  made.vote("Ed", "Bo Di Flo")
+  made.vote("Gus", "Flo Bo Di")
+  made.close(:first_round)
+  made
 }

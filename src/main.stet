@@ -14,11 +14,19 @@ import server/private_rows
 import server/saved_state
 import ./access
 import ./people
+import ./rounds
 import ./routes
 import ./state { database }
 
 // No other code can look inside a saved ballot.
-claim never uses private_rows.read_as except [access.own_ballot, state.State.rules]
+claim never uses private_rows.read_as except [
+  access.own_ballot,
+  access.count_ballots,
+  state.State.rules,
+]
+
+// A running total would show each ballot as it came in.
+claim never uses access.count_ballots except [rounds.close]
 
 fn main() {
   system.private_file_modes()  // so that this machine's other users can't read what it saves

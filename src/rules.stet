@@ -4,6 +4,15 @@ import server/private_rows { Reader }
 import ./contest { Contest }
 import ./state { Ballot, Cookoff, Entry, State }
 
+pub fn keeps_results(was: Cookoff?, now: Cookoff?) -> Bool {
+  earlier = was else return true
+  if earlier.is_over() { return now == was }
+  later = now else return true
+  earlier.contest.first_round is none
+    or (later.contest.first_round == earlier.contest.first_round
+      and later.contest.pots == earlier.contest.pots)
+}
+
 pub fn may_change_entry(
   before: State,
   user_id: Str,

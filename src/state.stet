@@ -106,6 +106,12 @@ pub State is saved_state.Stored {
     kept_only_host = tx.keeps_rule("only its host can run a cookoff", only_host)
     proved require kept_only_host
 
+    results_stand =
+      cookoffs.all_changes(before.cookoffs, (_, was, now) => rules.keeps_results(was, now))
+    kept_results_stand =
+      tx.keeps_rule("a round's result never changes once it's counted", results_stand)
+    proved require kept_results_stand
+
     only_own_dish = entries.all_changes(before.entries, (key, was, now) => {
       rules.may_change_entry(before, tx.user_id, key, was, now)
     })

@@ -116,3 +116,19 @@ test "nobody can throw out one ballot" {
     it => it.ballots.remove(("fair", "table_b", "cy")),
   )
 }
+
+fn may_replace(current: Contest, next: Contest) -> Bool {
+  is_allowed("hal", during: current, it => {
+    it.cookoffs.put("fair", Cookoff { ..hosted_by("hal"), contest: next })
+  })
+}
+
+test "a round's result never changes once it's counted" {
+  finalists: List<Int> = [2, 4, 5, 6]
+  over = Contest { ..in_final(), final: scoring.tally(finalists, [finalists]) }
+  expect may_replace(in_first_round(), in_final()) and may_replace(in_final(), over)
+  expect not may_replace(in_final(), in_first_round())
+  expect not may_replace(in_final(), Contest { ..in_final(), pots: in_final().pots[1..] })
+  expect not may_replace(over, Contest { ..over, final: scoring.tally(finalists, [[6, 5, 4, 2]]) })
+  expect not is_allowed("hal", during: over, it => it.cookoffs.remove("fair"))
+}

@@ -1,16 +1,20 @@
 // A cook's tasting list, which they turn into a ballot by placing each pot.
 import icons { Icon }
+import json { Json }
 import storage
 import extra/sortable { Sortable }
 import ../../src/tasting { Sample, TastingList }
 import ./places
 import ./sample { SampleCard }
 
+// An order that hasn't been handed in stays on this device. Without one, the saved ballot shows.
+data Draft { order: List<Int>? = none }
+Draft is Json
+
 // A slot reads its name once, so give this view the list's group as its `key`.
 pub view BallotPaper(id: Str, list: TastingList) {
-  // An order that hasn't been handed in stays on this device. Without one, the saved ballot shows.
-  live draft = storage.slot<List<Int>?>("draft/{id}/{list.group.name}", none)
-  live order = @draft.value else list.ballot else []
+  live draft = storage.slot("draft/{id}/{list.group.name}", Draft {})
+  live order = @draft.value.order else list.ballot else []
   live placed = @order.filter_map(number => list.samples.first_where(it => it.number == number))
   live unplaced = list.samples.filter(sample => not @order.has(sample.number))
   live is_handed_in = list.ballot == @order
@@ -18,7 +22,7 @@ pub view BallotPaper(id: Str, list: TastingList) {
   fn hand_in() {
     ranking = copy @order
     await Server.tasting.hand_in(id, list.group, ranking)
-    if @draft.value == ranking { @draft.set(none) }
+    if @draft.value.order == ranking { @draft.set(Draft {}) }
   }
 
   <div
@@ -38,7 +42,7 @@ pub view BallotPaper(id: Str, list: TastingList) {
             <button
               class="small"
               aria-label="Place pot {sample.number}"
-              on.click={@draft.set(@order + [sample.number])}
+              on.click={@draft.set(Draft { order: @order + [sample.number] })}
             >
               <Icon name={icons.plus}/>"Place"
             </button>
@@ -47,7 +51,7 @@ pub view BallotPaper(id: Str, list: TastingList) {
       </ul>
     }
     <h3>"Your ballot, best first"</h3>
-    <Ranking id={id} placed={@placed} on.reorder={@draft.set(value)}/>
+    <Ranking id={id} placed={@placed} on.reorder={@draft.set(Draft { order: value })}/>
     <div class="row">
       <button
         class="primary"
@@ -57,7 +61,7 @@ pub view BallotPaper(id: Str, list: TastingList) {
         "Hand in my ballot"
       </button>
       if list.ballot is not none and not @is_handed_in {
-        <button class="ghost" on.click={@draft.set(none)}>"Undo my changes"</button>
+        <button class="ghost" on.click={@draft.set(Draft {})}>"Undo my changes"</button>
       }
     </div>
     <Standing left={@unplaced.size} has_voted={list.ballot is not none} is_current={@is_handed_in}/>

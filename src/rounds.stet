@@ -1,0 +1,92 @@
+// How far a round has got, and closing it.
+import calls
+import unicode
+import server/backend { User }
+import ../share/terms { Group, Part, Stage, Table, min_ballots }
+import ./access
+import ./account
+import ./contest { Contest, FirstRound }
+import ./state { Cookoff, State }
+
+// `cook` is none for anyone who judges.
+pub data PotLabel { key number: Int, table: Table, cook: Text? }
+
+// `awaited` names the judges who have yet to vote. It's empty for anyone who may not know that.
+pub data Turnout {
+  key group: Group,
+  pots: List<PotLabel>,
+  judge_count: Int,
+  ballot_count: Int,
+  awaited: List<Text>,
+}
+
+// `refusal` says why the round can't be closed yet.
+pub data Progress { groups: List<Turnout>, refusal: Text? }
+
+export query progress(user: User, db: State, id: Text) -> Progress {
+  (current, part) = (access.cookoff(db, user, id).contest, access.part(db, user, id))
+  Progress {
+    groups: current.open_groups().map(group => turnout(db, id, current, group, part)),
+    refusal: close_refusal(db, id, current),
+  }
+}
+
+fn turnout(db: State, id: Str, current: Contest, group: Group, part: Part) -> Turnout {
+  judges = current.judges_of(group)
+  pots = current.pots_in(group).map(pot => {
+    cook = if access.may_name_pots(part) { some(account.name_of(db, pot.cook_id)) } else { none }
+    PotLabel { number: pot.number, table: pot.table, cook }
+  })
+
+  Turnout {
+    group,
+    pots,
+    judge_count: judges.size,
+    ballot_count: ballot_count(db, id, group),
+    awaited: if access.may_name_judges(part, group) {
+      yet_to_vote(db, id, group, judges)
+    } else {
+      []
+    },
+  }
+}
+
+// The judges come in the order of their pots, which would give those away if it weren't changed.
+fn yet_to_vote(db: State, id: Str, group: Group, judges: [Text]) -> List<Text> {
+  awaited = judges.filter(judge => not db.ballots.has((id, group.name, judge)))
+  awaited
+    .map(judge => account.name_of(db, judge))
+    .sorted()
+    .sorted_by(name => unicode.name_key(name))
+}
+
+fn ballot_count(db: State, id: Str, group: Group) -> Int {
+  db.ballots.count_under((id, group.name))
+}
+
+fn close_refusal(db: State, id: Str, current: Contest) -> Text? {
+  short = try current.open_groups().first_where(group => ballot_count(db, id, group) < min_ballots)
+  "{short.label} needs at least {min_ballots} ballots, or its result would give one away."
+}
+
+// `round` is the one that the host is looking at, so a second press can't close the next one too.
+export mutation close(user: User, edit db: State, id: Text, round: Stage) {
+  cookoff = access.hosted(db, user, id)
+  current = cookoff.contest
+  if round != current.stage() or round is :entries | :results {
+    fail calls.invalid("That round isn't open.")
+  }
+
+  if close_refusal(db, id, current) is some(reason) { fail calls.invalid(reason) }
+  counted = if round == :first_round {
+    (a, b) = (
+      access.count_ballots(db, id, current, :table_a),
+      access.count_ballots(db, id, current, :table_b),
+    )
+    Contest { ..current, first_round: FirstRound { a, b } }
+  } else {
+    Contest { ..current, final: access.count_ballots(db, id, current, :final) }
+  }
+
+  db.cookoffs.put(id, Cookoff { ..cookoff, contest: counted })
+}

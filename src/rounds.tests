@@ -1,0 +1,92 @@
+import tasks
+import server/scenarios { TestClient }
+import ./fair { Fair, in_final, started }
+import ./main { play }
+
+with scenarios
+
+fn groups_for(event: Fair, person: TestClient) -> List<Turnout> {
+  person.send(Server.rounds.progress(event.id)).groups
+}
+
+test "the best two from each table reach the final, and everyone else ranks it" {
+  play(() => {
+    event = in_final()
+    for name in ["Ann", "Ed", "Di"] {
+      list = event.sheet_of(name).list else never
+      expect list.samples.map(sample => sample.number) == event.pots("Cy Gus Bo Flo").sorted()
+    }
+
+    for name in ["Cy", "Gus", "Bo", "Flo"] {
+      expect event.sheet_of(name).list is none
+      expect event.cook(name).send(event.ballot(:final, "Cy Gus Bo Flo")) fails e
+        and e.message == "You can't rank a group that has your own dish in it."
+    }
+  })
+}
+
+test "only the host closes a round, once, and only with two ballots in each group" {
+  play(() => {
+    event = started(6)
+    for judge in ["Bo", "Di"] { event.vote(judge, "Ann Cy Ed") }
+    for _ in 0..2 { event.vote("Ann", "Bo Di Flo") }
+    expect event.close(:first_round) fails e
+      and e.message == "Table B needs at least 2 ballots, or its result would give one away."
+
+    event.vote("Cy", "Bo Di Flo")
+    expect event.cook("Ann").send(Server.rounds.close(event.id, :first_round)) fails e
+      and e.kind is :forbidden
+    event.close(:first_round)
+    event.all_vote()
+    for round in [Stage.entries, Stage.first_round, Stage.results] {
+      expect event.close(round) fails e and e.message == "That round isn't open."
+    }
+  })
+}
+
+test "a ballot that's sent as the round closes is counted exactly if it's accepted" {
+  play(() => {
+    event = started(6)
+    for judge in ["Bo", "Di"] { event.vote(judge, "Ann Cy Ed") }
+    event.vote("Ann", "Bo Di Flo")
+    event.vote("Cy", "Bo Flo Di")
+    event.vote("Ed", "Bo Di Flo")
+    requests = [
+      (event.cook("Ed"), event.ballot(:table_b, "Bo Flo Di")),
+      (event.host, Server.rounds.close(event.id, :first_round)),
+    ]
+
+    replies =
+      simulate(only: [], () => tasks.map_index(2, i => requests[i].0.post_call(requests[i].1)))
+    finalists = if replies[0].status() == 200 { "Ann Cy Bo Flo" } else { "Ann Cy Bo Di" }
+    expect groups_for(event, event.host)[0].pots.map(pot => pot.number)
+      == event.pots(finalists).sorted()
+  })
+}
+
+test "a cook learns how many have voted, and the host also learns who and whose" {
+  play(() => {
+    event = started(7)
+    event.vote("Cy", "Bo Di Flo")
+    (for_host, for_cook) = (groups_for(event, event.host), groups_for(event, event.cook("Ann")))
+    expect for_cook.map(it => (it.ballot_count, it.judge_count)) == [(0, 3), (1, 4)]
+    expect for_cook.all(it => it.awaited.is_empty() and it.pots.all(pot => pot.cook is none))
+    expect for_host.map(it => it.awaited.join(" ")) == ["Bo Di Flo", "Ann Ed Gus"]
+    for pot in for_host.flat_map(it => it.pots) {
+      expect event.pots(pot.cook else never) == [pot.number]
+    }
+  })
+}
+
+test "a host who cooks isn't told whose pot is whose, or who was knocked out" {
+  play(() => {
+    event = fair.with_cooking_host()
+    first_round = groups_for(event, event.host)
+    expect first_round.map(it => it.awaited.join(" ")) == ["Bo Di Hal", "Ann Cy Ed"]
+    event.all_vote()
+    event.close(:first_round)
+    last = groups_for(event, event.host)
+    expect last[0].awaited.is_empty()
+    expect (first_round + last).all(it => it.pots.all(pot => pot.cook is none))
+  })
+}

@@ -31,8 +31,10 @@ h3 { font-size: 1.15rem }
 .eyebrow { color: var(--primary-text); font-size: .78rem; font-weight: 700; letter-spacing: .07em; text-transform: uppercase }
 
 /* White text can be read on both of these. */
-.table-a { --table-color: #c23b1e }
-.table-b { --table-color: #1f7a6d }
+.table-a, .group-table_a { --table-color: #c23b1e }
+.table-b, .group-table_b { --table-color: #1f7a6d }
+
+.group-final { --table-color: #c98a12 }
 
 /* A main column, and a narrow one that goes below it on a phone. */
 .with-side { display: grid; grid-template-columns: minmax(0, 1fr); gap: 1.25rem; align-items: start }

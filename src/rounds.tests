@@ -1,5 +1,6 @@
 import tasks
-import server/scenarios { TestClient }
+import test_tabs { css }
+import server/scenarios { TestClient, wait }
 import ./fair { Fair, in_final, started }
 import ./main { play }
 
@@ -88,5 +89,78 @@ test "a host who cooks isn't told whose pot is whose, or who was knocked out" {
     last = groups_for(event, event.host)
     expect last[0].awaited.is_empty()
     expect (first_round + last).all(it => it.pots.all(pot => pot.cook is none))
+  })
+}
+
+test "the host watches the ballots come in, and closes the round without the last" with test_tabs {
+  play(() => {
+    event = started(7)
+    (tab, ann, gus) = (
+      event.open_as(event.host),
+      event.open_as(event.cook("Ann")),
+      event.open_as(event.cook("Gus")),
+    )
+    expect tab.is_disabled("Close the first round")
+    for judge in ["Bo", "Di", "Flo"] { event.vote(judge, "Ann Cy Ed Gus") }
+    for judge in ["Ann", "Ed"] { event.vote(judge, "Flo Di Bo") }
+    wait(2s)
+    for screen in [tab, ann] {
+      expect screen.texts(css(".turnout")) == ["Table A 3 of 3 ballots", "Table B 2 of 4 ballots"]
+      expect screen.count(css(".slips span")) == 7 and screen.count(css(".filled")) == 5
+    }
+
+    expect tab.texts(css(".awaited")) == ["Waiting for Cy, Gus"]
+    tab.click("Close the first round")
+    expect tab.is_visible("Count with 2 ballots missing?")
+    tab.click("Count them")
+    wait(2s)
+    finalists = tab.texts(css(".cook"))
+    expect finalists.sorted() == ["Ann", "Cy", "Di", "Flo"]
+    expect tab.texts(css(".pots .sr-only"))
+      == event.pots(finalists.join(" ")).map(number => Text("Pot {number}"))
+    expect ann.texts(css("h2")) == ["You're in the final!"]
+    expect gus.texts(css("h2"))
+      == ["Your pot is out, so you pick the winner", "Your tasting list: The final"]
+  })
+}
+
+test "a cook whose ballot arrives after the round has closed is told so" with test_tabs {
+  play(() => {
+    event = started(6)
+    event.all_vote()
+    tab = event.open_as(event.cook("Ed"))
+    tab.click("Move pot {event.pots("Flo")[0]} up")
+    tab.set_network(:late_request(5s))
+    tab.click("Hand in my ballot")
+    tab.set_network(:ok)
+    event.close(:first_round)
+    wait(7s)
+    expect tab.screen().contains("The host has closed that round, so this ballot wasn't counted.")
+  })
+}
+
+test "a question that was left open doesn't close the next round" with test_tabs {
+  play(() => {
+    event = started(6)
+    event.all_vote()
+    tab = event.open_as(event.host)
+    tab.click("Close the first round")
+    event.close(:first_round)
+    event.all_vote()
+    wait(2s)
+    tab.click("Count them")
+    expect tab.screen().contains("That round isn't open.")
+    expect tab.texts(css("[aria-current=step]")) == ["Final"]
+  })
+}
+
+test "a host who cooks is reminded of their own ballot" with test_tabs {
+  play(() => {
+    event = fair.with_cooking_host()
+    tab = event.open_as(event.host)
+    expect tab.is_visible("To do") and tab.count(css(".cook")) == 0
+    event.all_vote()
+    wait(2s)
+    expect not tab.is_visible("To do")
   })
 }

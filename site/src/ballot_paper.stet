@@ -25,11 +25,7 @@ pub view BallotPaper(id: Str, list: TastingList) {
     if @draft.value.order == ranking { @draft.set(Draft {}) }
   }
 
-  <div
-    class="card cloth stack"
-    class.table-a={list.group == :table_a}
-    class.table-b={list.group == :table_b}
-  >
+  <div class="card cloth stack group-{list.group.name}">
     <hgroup>
       <h2>"Your tasting list: {list.group.label}"</h2>
       <p>"Taste every pot, and put it on your ballot. Nobody else will see how you ranked them."</p>

@@ -5,14 +5,16 @@ import ../../share/dish { Dish }
 import ../../share/terms { min_cooks }
 import ../../src/cookoffs { Overview }
 import ../../src/entries
-import ../../src/tasting { Sample, Sheet }
+import ../../src/rounds { Progress }
+import ../../src/tasting { Sheet }
 import ./ballot_paper { BallotPaper }
 import ./dish_forms { DishEditor }
 import ./pot { PotPicture, Warnings }
+import ./turnout { TurnoutBar }
 import ./welcome { HowItWorks }
 
 // There's no `sheet` until the pots have numbers.
-pub view CookView(cookoff: Overview, sheet: Sheet?) {
+pub view CookView(cookoff: Overview, sheet: Sheet?, progress: Progress) {
   dish = cookoff.dish else return
 
   <div class="with-side">
@@ -21,27 +23,49 @@ pub view CookView(cookoff: Overview, sheet: Sheet?) {
     } else {
       <Waiting cookoff={cookoff}/>
     }
-    <aside class="stack"><OwnDish cookoff={cookoff} dish={dish}/></aside>
+    <aside class="stack">
+      if not progress.groups.is_empty() {
+        <div class="card stack">
+          <p class="eyebrow">"Handed in so far"</p>
+          for turnout in progress.groups { <TurnoutBar turnout={turnout}/> }
+        </div>
+      }
+      <OwnDish cookoff={cookoff} dish={dish}/>
+    </aside>
   </div>
 }
 
 view Judging(cookoff: Overview, sheet: Sheet) {
-  <div class="stack">
-    <OwnPot pot={sheet.own_pot}/>
-    if sheet.list is some(list) {
-      <BallotPaper key={list.group} id={cookoff.id} list={list}/>
-    }
-  </div>
-}
+  pot = sheet.own_pot
 
-view OwnPot(pot: Sample) {
-  <div class="card own-pot">
-    <PotPicture number={pot.number} table={pot.table}/>
-    <hgroup>
-      <h2>"Yours is pot {pot.number}, at {pot.table.label}"</h2>
-      <p>"Label it with that number, and don't tell anyone that it's yours."</p>
-    </hgroup>
-  </div>
+  if sheet.list is some(list) {
+    <div class="stack">
+      <div class="card own-pot">
+        <PotPicture number={pot.number} table={pot.table}/>
+        <hgroup>
+          if list.group == :final {
+            <h2>"Your pot is out, so you pick the winner"</h2>
+            <p>
+              "Pot {pot.number} didn't make the final. You'll see where it came in the results."
+            </p>
+          } else {
+            <h2>"Yours is pot {pot.number}, at {pot.table.label}"</h2>
+            <p>"Label it with that number, and don't tell anyone that it's yours."</p>
+          }
+        </hgroup>
+      </div>
+      <BallotPaper key={list.group} id={cookoff.id} list={list}/>
+    </div>
+  } else {
+    <div class="card cloth finalist">
+      <PotPicture number={pot.number} table={pot.table}/>
+      <h2>"You're in the final!"</h2>
+      <p>"Pot {pot.number} is one of the best two at {pot.table.label}."</p>
+      <p class="muted">
+        "The cooks who were knocked out are judging now, so keep a straight face."
+      </p>
+    </div>
+  }
 }
 
 view Waiting(cookoff: Overview) {

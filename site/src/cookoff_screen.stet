@@ -2,6 +2,7 @@
 import widgets/tabs
 import ../../share/terms { Stage }
 import ../../src/cookoffs { Overview }
+import ../../src/rounds { Progress }
 import ../../src/tasting { Sheet }
 import ./cook_view { CookView }
 import ./facts { Facts }
@@ -11,6 +12,7 @@ import ./layout { Shell }
 view CookoffScreen(id: Text) at "/cookoffs/{id}" in Shell {
   live cookoff = await Server.cookoffs.overview(id)
   live sheet = await Server.tasting.sheet(id)
+  live progress = await Server.rounds.progress(id)
 
   <title>{@cookoff.details.title}</title>
   <main class="flow">
@@ -20,9 +22,9 @@ view CookoffScreen(id: Text) at "/cookoffs/{id}" in Shell {
     </div>
     <Stages current={@cookoff.stage}/>
     match @cookoff.part {
-      :cook => <CookView cookoff={@cookoff} sheet={@sheet}/>
-      :host => <HostView cookoff={@cookoff}/>
-      :cooking_host => <BothViews cookoff={@cookoff} sheet={@sheet}/>
+      :cook => <CookView cookoff={@cookoff} sheet={@sheet} progress={@progress}/>
+      :host => <HostView cookoff={@cookoff} progress={@progress}/>
+      :cooking_host => <BothViews cookoff={@cookoff} sheet={@sheet} progress={@progress}/>
     }
   </main>
 }
@@ -32,8 +34,9 @@ table Job | label: Str {
   cooking | "Cooking and judging"
 }
 
-view BothViews(cookoff: Overview, sheet: Sheet?) {
+view BothViews(cookoff: Overview, sheet: Sheet?, progress: Progress) {
   var job = Job.hosting
+  live owes_ballot = sheet?.list is some(list) and list.ballot is none
 
   <tabs.Tabs
     id="job"
@@ -42,12 +45,15 @@ view BothViews(cookoff: Overview, sheet: Sheet?) {
     selected={@job}
     on.select={@job = value}
   >
-    view label(choice) { {choice.label} }
+    view label(choice) {
+      {choice.label}
+      if choice == :cooking and @owes_ballot { <span class="badge primary">"To do"</span> }
+    }
   </tabs.Tabs>
   <tabs.Panel id="job">
     match @job {
-      :hosting => <HostView cookoff={cookoff}/>
-      :cooking => <CookView cookoff={cookoff} sheet={sheet}/>
+      :hosting => <HostView cookoff={cookoff} progress={progress}/>
+      :cooking => <CookView cookoff={cookoff} sheet={sheet} progress={progress}/>
     }
   </tabs.Panel>
 }

@@ -4,15 +4,19 @@ import router
 import widgets/dialog
 import ../../src/cookoffs { Overview }
 import ../../src/lineup
+import ../../src/rounds { Progress }
 import ./invite_card { InviteCard }
 import ./lineup_board { LineupBoard }
+import ./round_board { RoundBoard }
 
-pub view HostView(cookoff: Overview) {
+pub view HostView(cookoff: Overview, progress: Progress) {
   live lineup = Server.lineup.get(cookoff.id)
 
   <div class="with-side">
     <div>
-      if cookoff.stage == :entries and @lineup is some(current) {
+      if cookoff.stage != :entries {
+        <RoundBoard id={cookoff.id} round={cookoff.stage} progress={progress}/>
+      } else if @lineup is some(current) {
         <LineupBoard id={cookoff.id} lineup={current}/>
       }
     </div>

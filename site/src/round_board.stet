@@ -1,0 +1,66 @@
+// Where the host watches the ballots come in, and closes the round.
+import widgets/dialog
+import ../../share/terms { Stage }
+import ../../src/rounds { Progress, Turnout }
+import ./pot { PotPicture }
+import ./turnout { TurnoutBar }
+
+pub view RoundBoard(id: Str, round: Stage, progress: Progress) {
+  live is_final = round == :final
+
+  fn close() {
+    // The round may be closed on another device while the question is open.
+    asked_about = round
+    missing = progress.groups.sum(turnout => turnout.judge_count - turnout.ballot_count)
+    is_sure = await dialog.confirm(
+      if missing == 0 {
+        "Count the ballots?"
+      } else {
+        "Count with {missing.with_noun("ballot", "ballots")} missing?"
+      },
+      detail: "Nobody can vote in this round afterwards, and its result can't be changed.",
+      accept: "Count them",
+    )
+
+    if is_sure { await Server.rounds.close(id, asked_about) }
+  }
+
+  <div class="stack">
+    <hgroup>
+      if @is_final {
+        <h2>"On to the final"</h2>
+        <p>"Bring these pots together. Everyone who was knocked out ranks them."</p>
+      } else {
+        <h2>"The tasting is on"</h2>
+        <p>"Set these pots out on their tables. The best two from each go to the final."</p>
+      }
+    </hgroup>
+    <div class="tables">
+      for turnout in progress.groups { <GroupCard turnout={turnout}/> }
+    </div>
+    if progress.refusal is some(reason) { <p class="alert" role="status">{reason}</p> }
+    <div class="row">
+      <button class="primary" disabled={progress.refusal is not none} on.click={await close()}>
+        if @is_final { "Reveal the results" } else { "Close the first round" }
+      </button>
+    </div>
+  </div>
+}
+
+view GroupCard(turnout: Turnout) {
+  <div class="card cloth group-{turnout.group.name}">
+    <TurnoutBar turnout={turnout}/>
+    <ul class="pots">
+      for pot in turnout.pots {
+        <li>
+          <PotPicture number={pot.number} table={pot.table}/>
+          <span class="sr-only">"Pot {pot.number}"</span>
+          if pot.cook is some(name) { <span class="cook">{name}</span> }
+        </li>
+      }
+    </ul>
+    if not turnout.awaited.is_empty() {
+      <p class="muted awaited">"Waiting for {turnout.awaited.join(", ")}"</p>
+    }
+  </div>
+}

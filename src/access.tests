@@ -9,8 +9,9 @@ import ./fair { Fair }
 import ./main { play }
 import ./people { invited }
 import ./cookoffs
-import ./lineup
 import ./entries
+import ./lineup
+import ./results
 
 // This fails if a user can see or change what's another's, or use what's only for staff. It finds
 // each export by itself. What the app is meant to share is listed here.
@@ -74,6 +75,8 @@ fn hold_cookoffs(host: TestClient, name: Str) -> List<TestClient> {
       if stage == :entries { event.start() } else { event.close(stage) }
       event.all_vote()
     }
+
+    if last == :results { _ = host.send(Server.results.get(event.id)) }
   }
 
   cooks

@@ -8,6 +8,7 @@ import ./entries
 import ./lineup
 import ./people
 import ./reset
+import ./results
 import ./rounds
 import ./state { database }
 import ./tasting
@@ -27,6 +28,7 @@ pub fn add(edit router: backend.Router) {
   lineup.add_routes(edit router)
   people.add_routes(edit router)
   reset.add_routes(edit router)
+  results.add_routes(edit router)
   rounds.add_routes(edit router)
   tasting.add_routes(edit router)
   backend.add_sign_out(edit router, database)

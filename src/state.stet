@@ -9,7 +9,7 @@ import ../share/details { Details }
 import ../share/dish { Dish }
 import ../share/terms { Group, Table }
 import ./codes
-import ./contest { Contest }
+import ./contest { Contest, Pot }
 import ./roles { Role }
 import ./rules
 import ./scoring { Ranking }
@@ -66,6 +66,10 @@ pub type State {
 }
 
 pub State is store.Tables
+
+pub fn State.dish_in(self, id: Str, pot: Pot) -> Dish {
+  @entries.get((id, pot.cook_id))?.dish else panic("a cook with a pot can't leave")
+}
 
 pub const database = saved_state.Database<State>.new()
 

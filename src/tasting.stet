@@ -32,13 +32,8 @@ export query sheet(user: User, db: State, id: Text) -> Sheet? {
 }
 
 fn sample_of(db: State, id: Str, pot: Pot) -> Sample {
-  entry = db.entries.get((id, pot.cook_id)) else panic("a cook with a pot can't leave")
-  Sample {
-    number: pot.number,
-    table: pot.table,
-    heat: entry.dish.heat,
-    allergens: entry.dish.allergens,
-  }
+  dish = db.dish_in(id, pot)
+  Sample { number: pot.number, table: pot.table, heat: dish.heat, allergens: dish.allergens }
 }
 
 // This replaces any ballot that the cook has already handed in for the group.

@@ -2,17 +2,20 @@
 import widgets/tabs
 import ../../share/terms { Stage }
 import ../../src/cookoffs { Overview }
+import ../../src/results
 import ../../src/rounds { Progress }
 import ../../src/tasting { Sheet }
 import ./cook_view { CookView }
 import ./facts { Facts }
 import ./host_view { HostView }
 import ./layout { Shell }
+import ./results_view { ResultsView }
 
 view CookoffScreen(id: Text) at "/cookoffs/{id}" in Shell {
   live cookoff = await Server.cookoffs.overview(id)
   live sheet = await Server.tasting.sheet(id)
   live progress = await Server.rounds.progress(id)
+  live results = await Server.results.get(id)
 
   <title>{@cookoff.details.title}</title>
   <main class="flow">
@@ -21,10 +24,14 @@ view CookoffScreen(id: Text) at "/cookoffs/{id}" in Shell {
       <Facts details={@cookoff.details} host={@cookoff.host}/>
     </div>
     <Stages current={@cookoff.stage}/>
-    match @cookoff.part {
-      :cook => <CookView cookoff={@cookoff} sheet={@sheet} progress={@progress}/>
-      :host => <HostView cookoff={@cookoff} progress={@progress}/>
-      :cooking_host => <BothViews cookoff={@cookoff} sheet={@sheet} progress={@progress}/>
+    if @results is some(results) {
+      <ResultsView results={results}/>
+    } else {
+      match @cookoff.part {
+        :cook => <CookView cookoff={@cookoff} sheet={@sheet} progress={@progress}/>
+        :host => <HostView cookoff={@cookoff} progress={@progress}/>
+        :cooking_host => <BothViews cookoff={@cookoff} sheet={@sheet} progress={@progress}/>
+      }
     }
   </main>
 }

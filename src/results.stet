@@ -1,0 +1,79 @@
+// The final results, which are where the names appear.
+import fields
+import server/backend { User }
+import ../share/terms { Group, Table, min_ballots_for_totals }
+import ./access
+import ./account
+import ./contest { Contest }
+import ./scoring { Score, Tally }
+import ./state { State }
+
+pub type TieBreak = first_places | pot_number
+
+// `tie_break` is what put this pot above the next, if their totals are equal. The last three fields
+// are all none if the group had too few ballots to show them.
+pub data Placing {
+  place: Int,
+  key pot: Int,
+  table: Table,
+  cook: Text,
+  dish: Text,
+  is_yours: Bool,
+  total: Int? = none,
+  firsts: Int? = none,
+  tie_break: TieBreak? = none,
+}
+
+pub Placing is fields.Fields
+
+pub data Standings { group: Group, ballot_count: Int, placings: List<Placing> }
+pub data Results { final: Standings, a: Standings, b: Standings }
+
+// This is none until the final has been counted.
+export query get(user: User, db: State, id: Text) -> Results? {
+  finished = access.cookoff(db, user, id).contest
+  (final, first_round) = (try finished.final, try finished.first_round)
+  Results {
+    final: standings(db, user, id, finished, :final, final),
+    a: standings(db, user, id, finished, :table_a, first_round.a),
+    b: standings(db, user, id, finished, :table_b, first_round.b),
+  }
+}
+
+fn standings(
+  db: State,
+  user: User,
+  id: Str,
+  finished: Contest,
+  group: Group,
+  tally: Tally,
+) -> Standings {
+  var placings = List<Placing>()
+  for index, score in tally.scores {
+    pot = finished.pots.first_where(it => it.number == score.pot) else panic("only pots are scored")
+    var placing = Placing {
+      place: index + 1,
+      pot: pot.number,
+      table: pot.table,
+      cook: account.name_of(db, pot.cook_id),
+      dish: db.dish_in(id, pot).name,
+      is_yours: pot.cook_id == user.id,
+    }
+
+    if tally.ballot_count >= min_ballots_for_totals {
+      placing.total = score.total
+      placing.firsts = Int(score.firsts)
+      placing.tie_break = tie_break(score, tally.scores.get(index + 1))
+    }
+
+    placings.push(placing)
+  }
+
+  Standings { group, ballot_count: tally.ballot_count, placings }
+}
+
+fn tie_break(score: Score, below: Score?) -> TieBreak? {
+  next = try below
+  if score.total != next.total { return none }
+  if score.firsts != next.firsts { TieBreak.first_places } else { TieBreak.pot_number }
+}

@@ -5,7 +5,7 @@ The brief is silent on these. Each has the answer that the app gives today.
 
 - **May the host cook?** Yes. A host who cooks judges blind like everyone else: they know who is at which table, since they split them, but not whose pot is whose.
 - **Is five cooks enough?** No, it takes six. With five, one cook would be knocked out, and the final's result would be that cook's ballot for all to see.
-- **What if a cook never votes?** The host may close a round without them, once each group has two ballots. A result from a single ballot would give that ballot away. So if all but one of a group's judges refuse to vote, the cookoff can only be canceled.
+- **What if a cook never votes?** The host may close a round without them, once each group has two ballots. A result from a single ballot would give that ballot away. So if all but one of the final's judges refuse to vote, the cookoff can only be canceled.
 - **How much may a result reveal?** A group's totals are shown only if it had three ballots or more. With two, either judge could subtract their own ballot and read the other's, so only the order is shown. Any result still says something about its ballots, as when every judge puts the same pot first.
 
 ## Rules that always hold
@@ -21,6 +21,7 @@ The brief is silent on these. Each has the answer that the app gives today.
 10. Nobody enters, leaves or changes tables while the pots have numbers.
 11. Only its host can run a cookoff.
 12. A round's result never changes once it's counted.
+13. A ballot counts only for the pot numbers that it was written for.
 
 ### Who may see and do what
 | Person | Sees | Does |
@@ -28,7 +29,7 @@ The brief is silent on these. Each has the answer that the app gives today.
 | A visitor | How a cookoff works | Creates an account, or signs in |
 | Anyone signed in | Their own cookoffs, and the invitation of any whose code they have | Hosts a cookoff, or enters one by its code |
 | A cook | Their own dish, pot number and ballot, their tasting list, how many have entered and voted, and the final results | Changes their dish, withdraws, and ranks |
-| The host | The code, who is at which table, who has yet to vote in the first round, and the final results | Edits or cancels the cookoff, removes a cook, splits the tables, has the pots numbered, and closes each round |
+| The host | The code, who is at which table, who has yet to vote in the first round, and the final results | Edits or cancels the cookoff, removes a cook, splits the tables, has the pots numbered, reopens entries, and closes each round |
 | A host who isn't cooking | Also whose pot is whose, and who has yet to vote in the final | Never ranks |
 | Staff and admins | Accounts, and no more of a cookoff than anyone else | Invite and disable accounts. Admins give out those two roles |
 
@@ -42,3 +43,5 @@ The brief is silent on these. Each has the answer that the app gives today.
 - Canceling a cookoff deletes all of it. One that has finished can't be canceled or changed.
 - A cook may hand in a ballot again until its round closes, and the last to arrive counts.
 - Tasting notes, and an order that hasn't been handed in, stay on the cook's device until they sign out.
+- Until the first round is counted, the host may reopen entries. The pots are then numbered afresh, and the earlier ballots don't count.
+- The host may replace a cookoff's code, and the old one stops working.

@@ -64,16 +64,18 @@ pub fn may_name_judges(viewer: Part, group: Group) -> Bool {
 
 // ## Ballots
 
-pub fn own_ballot(db: State, user: User, id: Str, group: Group) -> Ballot? {
-  claim if result is not none { db.ballots.row((id, group.name, user.id))?.owner == user.id }
+pub fn own_ballot(db: State, user: User, id: Str, draw: Int, group: Group) -> Ballot? {
+  claim if result is not none {
+    db.ballots.row((id, draw, group.name, user.id))?.owner == user.id
+  }
 
-  stored = try db.ballots.get((id, group.name, user.id))
+  stored = try db.ballots.get((id, draw, group.name, user.id))
   stored.read(private_rows.read_as(user.id))
 }
 
 // Nothing else opens other people's ballots, and only their sums come out of it.
 pub fn count_ballots(db: State, id: Str, current: Contest, group: Group) -> Tally {
-  rankings = db.ballots.all().under((id, group.name)).values().map(stored => {
+  rankings = db.ballots.all().under((id, current.draw, group.name)).values().map(stored => {
     stored.read(private_rows.read_as(stored.owner))?.ranking else panic("its owner can read it")
   })
 

@@ -7,9 +7,15 @@ import ./scoring { Tally }
 pub data Pot { number: Int, cook_id: Text, table: Table }
 pub data FirstRound { a: Tally, b: Tally }
 
-// These are filled in one after another, so the stage and the finalists needn't be saved.
-pub data Contest { pots: List<Pot> = [], first_round: FirstRound? = none, final: Tally? = none }
-  where are_distinct(pots)
+// The pots and the results are filled in one after another, so the stage and the finalists needn't
+// be saved. `draw` counts the times that the pots have been numbered. Ballots are filed under it,
+// so that none can count once its numbers mean other dishes.
+pub data Contest {
+  draw: Int = 0,
+  pots: List<Pot> = [],
+  first_round: FirstRound? = none,
+  final: Tally? = none,
+} where are_distinct(pots)
 
 // No two pots share a number or a cook.
 fn are_distinct(pots: [Pot]) -> Bool {
@@ -46,14 +52,16 @@ pub fn split_refusal(size_a: Size, size_b: Size) -> Text? {
 }
 
 // Numbers the pots from 1, in an order that says nothing about their cooks or their tables.
-pub fn draw(cooks: [(Text, Table)], seed: u64) -> Contest {
+pub fn Contest.with_next_draw(self, cooks: [(Text, Table)], seed: u64) -> Contest {
   var rng = random.new(seed), pots = List<Pot>()
   for index, (cook_id, table) in rng.sample(cooks, cooks.size) {
     pots.push(Pot { number: index + 1, cook_id, table })
   }
 
-  Contest { pots }
+  Contest { draw: @draw + 1, pots }
 }
+
+pub fn Contest.without_pots(self) -> Contest { Contest { draw: @draw } }
 
 pub fn Contest.stage(self) -> Stage {
   if @final is not none { return :results }

@@ -30,14 +30,16 @@ test "a draw gives each cook one pot at their own table, numbered from 1" (
   seed: u64,
 ) {
   cooks = List.filled_by(tables.size, i => (Text("cook {i}"), tables[i]))
-  drawn = draw(cooks, seed)
+  drawn = Contest {}.with_next_draw(cooks, seed)
   expect drawn.pots.map(pot => pot.number) == List.filled_by(cooks.size, i => Int(i) + 1)
   for (cook_id, table) in cooks { expect drawn.pot_of(cook_id)?.table == table }
 }
 
 test "any cook may draw pot 1" {
   cooks = in_first_round().pots.map(pot => (pot.cook_id, pot.table))
-  expect Set.of(List.filled_by(100, seed => draw(cooks, u64(seed)).pots[0].cook_id)).size == 6
+  expect Set.of(
+    List.filled_by(100, seed => Contest {}.with_next_draw(cooks, u64(seed)).pots[0].cook_id)
+  ).size == 6
 }
 
 test "in the first round, each cook ranks the other table" {

@@ -65,13 +65,13 @@ pub fn Fair.pots(self, cooks: Str) -> List<Int> {
   cooks.split(' ').list().map(name => @sheet_of(name).own_pot.number)
 }
 
-pub fn Fair.ballot(self, group: Group, cooks: Str) -> ExportCall<()> {
-  Server.tasting.hand_in(@id, group, @pots(cooks))
+pub fn Fair.ballot(self, group: Group, cooks: Str, draw: Int = 1) -> ExportCall<()> {
+  Server.tasting.hand_in(@id, draw, group, @pots(cooks))
 }
 
 pub fn Fair.vote(self, judge: Str, cooks: Str) {
-  group = @sheet_of(judge).list?.group else panic("they have nothing to rank")
-  @cook(judge).send(@ballot(group, cooks))
+  list = @sheet_of(judge).list else panic("they have nothing to rank")
+  @cook(judge).send(@ballot(list.group, cooks, list.draw))
 }
 
 // Everyone who has a tasting list ranks its pots in the order that their cooks entered.
@@ -80,7 +80,7 @@ pub fn Fair.all_vote(self) {
   for index, sheet in sheets {
     list = sheet.list else continue
     ranking = sheets.filter(it => list.samples.has(it.own_pot)).map(it => it.own_pot.number)
-    @cooks[index].send(Server.tasting.hand_in(@id, list.group, ranking))
+    @cooks[index].send(Server.tasting.hand_in(@id, list.draw, list.group, ranking))
   }
 }
 

@@ -84,7 +84,17 @@ Start is backend.Change {
     seats = seats_of(db, @id)
     @seen.check_unchanged(seats, message: "The tables have changed. Check them, and start again.")
     if start_refusal(seats) is some(reason) { fail calls.invalid(reason) }
-    drawn = contest.draw(seats.map(seat => (seat.cook_id, seat.table)), @seed)
+    drawn = cookoff.contest.with_next_draw(seats.map(seat => (seat.cook_id, seat.table)), @seed)
     db.cookoffs.put(@id, Cookoff { ..cookoff, contest: drawn })
   }
+}
+
+// For a latecomer, or a pot that never arrived. `draw` is the one that the host is looking at.
+export mutation reopen(user: User, edit db: State, id: Text, draw: Int) {
+  cookoff = access.hosted(db, user, id)
+  if cookoff.contest.stage() != :first_round or cookoff.contest.draw != draw {
+    fail calls.invalid("The cookoff has moved on, so entries weren't reopened.")
+  }
+
+  db.cookoffs.put(id, Cookoff { ..cookoff, contest: cookoff.contest.without_pots() })
 }

@@ -105,3 +105,39 @@ test "a cook can't see the tables, or arrange them" {
     expect ann.send(Server.lineup.start(id, Seen.of(seats))) fails e and e.kind is :forbidden
   })
 }
+
+test "the host reopens entries for a latecomer, and the tasting starts afresh" with test_tabs {
+  play(() => {
+    event = fair.started(6)
+    event.all_vote()
+    (host, ann) = (event.open_as(event.host), event.open_as(event.cook("Ann")))
+    for number in event.pots("Bo Di Flo") { ann.type("Your notes on pot {number}", "Salty") }
+    ann.click("Move pot {event.pots("Flo")[0]} up")
+    host.click("Reopen entries")
+    host.click("Yes, reopen them")
+    _ = event.entered("Gus")
+    event.start()
+    wait(2s)
+
+    expect host.texts(css(".turnout")) == ["Table A 0 of 3 ballots", "Table B 0 of 4 ballots"]
+    expect ann.is_visible("3 pots left to place.")
+    for number in event.pots("Bo Di Flo") { expect ann.value("Your notes on pot {number}") == "" }
+    expect event.cook("Ann").send(event.ballot(:table_b, "Bo Di Flo", draw: 1)) fails e
+      and e.message == "The pots have new numbers, so this ballot wasn't counted."
+  })
+}
+
+test "only the host reopens entries, and not from an old screen or after a count" {
+  play(() => {
+    event = fair.started(6)
+    (reopening, too_late) =
+      (Server.lineup.reopen(event.id, 1), "The cookoff has moved on, so entries weren't reopened.")
+    expect event.cook("Ann").send(reopening) fails e and e.kind is :forbidden
+    event.host.send(reopening)
+    event.start()
+    expect event.host.send(reopening) fails e and e.message == too_late
+    event.all_vote()
+    event.close(:first_round)
+    expect event.host.send(Server.lineup.reopen(event.id, 2)) fails e and e.message == too_late
+  })
+}

@@ -21,18 +21,18 @@ pub data Turnout {
 }
 
 // `refusal` says why the round can't be closed yet.
-pub data Progress { groups: List<Turnout>, refusal: Text? }
+pub data Progress { draw: Int, groups: List<Turnout>, refusal: Text? }
 
 export query progress(user: User, db: State, id: Text) -> Progress {
   (current, part) = (access.cookoff(db, user, id).contest, access.part(db, user, id))
   Progress {
+    draw: current.draw,
     groups: current.open_groups().map(group => turnout(db, id, current, group, part)),
     refusal: close_refusal(db, id, current),
   }
 }
 
 fn turnout(db: State, id: Str, current: Contest, group: Group, part: Part) -> Turnout {
-  judges = current.judges_of(group)
   pots = current.pots_in(group).map(pot => {
     cook = if access.may_name_pots(part) { some(account.name_of(db, pot.cook_id)) } else { none }
     PotLabel { number: pot.number, table: pot.table, cook }
@@ -41,10 +41,10 @@ fn turnout(db: State, id: Str, current: Contest, group: Group, part: Part) -> Tu
   Turnout {
     group,
     pots,
-    judge_count: judges.size,
-    ballot_count: ballot_count(db, id, group),
+    judge_count: current.judges_of(group).size,
+    ballot_count: ballot_count(db, id, current, group),
     awaited: if access.may_name_judges(part, group) {
-      yet_to_vote(db, id, group, judges)
+      yet_to_vote(db, id, current, group)
     } else {
       []
     },
@@ -52,20 +52,22 @@ fn turnout(db: State, id: Str, current: Contest, group: Group, part: Part) -> Tu
 }
 
 // The judges come in the order of their pots, which would give those away if it weren't changed.
-fn yet_to_vote(db: State, id: Str, group: Group, judges: [Text]) -> List<Text> {
-  awaited = judges.filter(judge => not db.ballots.has((id, group.name, judge)))
+fn yet_to_vote(db: State, id: Str, current: Contest, group: Group) -> List<Text> {
+  awaited = current.judges_of(group)
+    .filter(judge => not db.ballots.has((id, current.draw, group.name, judge)))
   awaited
     .map(judge => account.name_of(db, judge))
     .sorted()
     .sorted_by(name => unicode.name_key(name))
 }
 
-fn ballot_count(db: State, id: Str, group: Group) -> Int {
-  db.ballots.count_under((id, group.name))
+fn ballot_count(db: State, id: Str, current: Contest, group: Group) -> Int {
+  db.ballots.count_under((id, current.draw, group.name))
 }
 
 fn close_refusal(db: State, id: Str, current: Contest) -> Text? {
-  short = try current.open_groups().first_where(group => ballot_count(db, id, group) < min_ballots)
+  short = try current.open_groups()
+    .first_where(group => ballot_count(db, id, current, group) < min_ballots)
   "{short.label} needs at least {min_ballots} ballots, or its result would give one away."
 }
 

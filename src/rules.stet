@@ -13,6 +13,13 @@ pub fn keeps_results(was: Cookoff?, now: Cookoff?) -> Bool {
       and later.contest.pots == earlier.contest.pots)
 }
 
+pub fn keeps_numbers(was: Cookoff?, now: Cookoff?) -> Bool {
+  earlier = was?.contest else return true
+  later = now?.contest else return true
+  if later.draw == earlier.draw { return later.pots == earlier.pots or later.pots.is_empty() }
+  later.draw > earlier.draw and earlier.pots.is_empty()
+}
+
 pub fn may_change_entry(
   before: State,
   user_id: Str,
@@ -46,11 +53,12 @@ pub fn all_new_ballots(
 ) -> Bool {
   after.ballots.all_changes(before.ballots, (key, _, now) => {
     stored = now else return true
-    (id, group_name, cook_id) = key
+    (id, draw, group_name, cook_id) = key
     stored.read(reader) is some(ballot)
       and cook_id == reader.owner
       and group_name == ballot.group.name
       and after.cookoffs.get(id) is some(cookoff)
+      and draw == cookoff.contest.draw
       and test(cookoff.contest, ballot)
   })
 }

@@ -61,8 +61,8 @@ pub type State {
   // By the cookoff's id and the cook's, so that a cook has one dish in each.
   pub entries: store.Table<(Text, Text), Entry, store.InMemory, EntryIndexes> = store.Table(),
 
-  // By the cookoff's id, the group's name and the cook's id, so that nobody has two for one group.
-  pub ballots: store.Table<(Text, Text, Text), Private<Ballot>> = store.Table(),
+  // By the cookoff's id, its draw, the group's name and the cook's id, so that nobody votes twice.
+  pub ballots: store.Table<(Text, Int, Text, Text), Private<Ballot>> = store.Table(),
 }
 
 pub State is store.Tables
@@ -115,6 +115,11 @@ pub State is saved_state.Stored {
     kept_results_stand =
       tx.keeps_rule("a round's result never changes once it's counted", results_stand)
     proved require kept_results_stand
+
+    numbers_stand =
+      cookoffs.all_changes(before.cookoffs, (_, was, now) => rules.keeps_numbers(was, now))
+    kept_numbers_stand = tx.keeps_rule("pots only get other numbers in a new draw", numbers_stand)
+    proved require kept_numbers_stand
 
     only_own_dish = entries.all_changes(before.entries, (key, was, now) => {
       rules.may_change_entry(before, tx.user_id, key, was, now)

@@ -10,7 +10,7 @@ fn hosted_by(host_id: Str, code: Str = "FAIR") -> Cookoff {
 fn entry(name: Str = "Red", table: Table = :a) -> Entry { Entry { dish: Dish { name }, table } }
 
 fn vote(edit db: State, cook_id: Str, group: Group, ranking: Ranking) {
-  db.ballots.put(("fair", group.name, cook_id), Private(cook_id, Ballot { group, ranking }))
+  db.ballots.put(("fair", 0, group.name, cook_id), Private(cook_id, Ballot { group, ranking }))
 }
 
 // Returns whether the rules let `user_id` make this edit. Before it, Hal hosts one cookoff, in
@@ -100,12 +100,12 @@ test "a cook hands in their own ballot, once, while its round is open" {
   expect not is_allowed(
     "ann",
     during: started,
-    it => it.ballots.put(("fair", "table_b", "ed"), spare),
+    it => it.ballots.put(("fair", 0, "table_b", "ed"), spare),
   )
   expect not is_allowed(
     "ann",
     during: started,
-    it => it.ballots.put(("fair", "table_a", "ann"), spare),
+    it => it.ballots.put(("fair", 0, "table_a", "ann"), spare),
   )
 }
 
@@ -113,7 +113,7 @@ test "nobody can throw out one ballot" {
   expect not is_allowed(
     each("cy", "hal"),
     during: in_first_round(),
-    it => it.ballots.remove(("fair", "table_b", "cy")),
+    it => it.ballots.remove(("fair", 0, "table_b", "cy")),
   )
 }
 
@@ -131,4 +131,19 @@ test "a round's result never changes once it's counted" {
   expect not may_replace(in_final(), Contest { ..in_final(), pots: in_final().pots[1..] })
   expect not may_replace(over, Contest { ..over, final: scoring.tally(finalists, [[6, 5, 4, 2]]) })
   expect not is_allowed("hal", during: over, it => it.cookoffs.remove("fair"))
+}
+
+test "pots only get other numbers in a new draw, for which no ballot can be waiting" {
+  started = in_first_round()
+  expect may_replace(started, started.without_pots())
+  expect may_replace(Contest {}, Contest { ..started, draw: 1 })
+  expect not may_replace(Contest { draw: each(0, 1) }, started)
+  expect not may_replace(started, Contest { draw: each(0, 1), pots: started.pots[1..] })
+
+  early = Private("ann", Ballot { group: :table_b, ranking: [2, 3, 6] })
+  expect not is_allowed(
+    "ann",
+    during: started,
+    it => it.ballots.put(("fair", 1, "table_b", "ann"), early),
+  )
 }

@@ -12,7 +12,7 @@ import ./state { Ballot, State }
 pub data Sample { key number: Int, table: Table, heat: Heat, allergens: Text }
 
 // `ballot` is the ranking that this cook has handed in, with the best pot first.
-pub data TastingList { group: Group, samples: List<Sample>, ballot: List<Int>? }
+pub data TastingList { draw: Int, group: Group, samples: List<Sample>, ballot: List<Int>? }
 
 // A finalist has no `list` in the final.
 pub data Sheet { own_pot: Sample, list: TastingList? }
@@ -23,9 +23,10 @@ export query sheet(user: User, db: State, id: Text) -> Sheet? {
   own_pot = sample_of(db, id, try current.pot_of(user.id))
   group = current.group_to_rank(user.id) else return Sheet { own_pot, list: none }
   list = TastingList {
+    draw: current.draw,
     group,
     samples: current.pots_in(group).map(pot => sample_of(db, id, pot)),
-    ballot: access.own_ballot(db, user, id, group)?.ranking,
+    ballot: access.own_ballot(db, user, id, current.draw, group)?.ranking,
   }
 
   Sheet { own_pot, list }
@@ -37,11 +38,22 @@ fn sample_of(db: State, id: Str, pot: Pot) -> Sample {
 }
 
 // This replaces any ballot that the cook has already handed in for the group.
-export mutation hand_in(user: User, edit db: State, id: Text, group: Group, ranking: List<Int>) {
+export mutation hand_in(
+  user: User,
+  edit db: State,
+  id: Text,
+  draw: Int,
+  group: Group,
+  ranking: List<Int>,
+) {
   cookoff = access.cookoff(db, user, id)
+  if draw != cookoff.contest.draw {
+    fail calls.invalid("The pots have new numbers, so this ballot wasn't counted.")
+  }
+
   if cookoff.contest.ballot_refusal(user.id, group, ranking) is some(reason) {
     fail calls.invalid(reason)
   }
 
-  db.ballots.put((id, group.name, user.id), Private(user.id, Ballot { group, ranking }))
+  db.ballots.put((id, draw, group.name, user.id), Private(user.id, Ballot { group, ranking }))
 }

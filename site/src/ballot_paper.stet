@@ -11,9 +11,10 @@ import ./sample { SampleCard }
 data Draft { order: List<Int>? = none }
 Draft is Json
 
-// A slot reads its name once, so give this view the list's group as its `key`.
+// A slot reads its name once, so give this view the list's draw and group as its `key`.
 pub view BallotPaper(id: Str, list: TastingList) {
-  live draft = storage.slot("draft/{id}/{list.group.name}", Draft {})
+  live draw_id = Text("{id}/{list.draw}")
+  live draft = storage.slot("draft/{@draw_id}/{list.group.name}", Draft {})
   live order = @draft.value.order else list.ballot else []
   live placed = @order.filter_map(number => list.samples.first_where(it => it.number == number))
   live unplaced = list.samples.filter(sample => not @order.has(sample.number))
@@ -21,7 +22,7 @@ pub view BallotPaper(id: Str, list: TastingList) {
 
   fn hand_in() {
     ranking = copy @order
-    await Server.tasting.hand_in(id, list.group, ranking)
+    await Server.tasting.hand_in(id, list.draw, list.group, ranking)
     if @draft.value.order == ranking { @draft.set(Draft {}) }
   }
 
@@ -34,7 +35,7 @@ pub view BallotPaper(id: Str, list: TastingList) {
       <ul class="unplaced" aria-label="Pots to taste">
         for sample in @unplaced {
           <li>
-            <SampleCard id={id} sample={sample}/>
+            <SampleCard draw_id={@draw_id} sample={sample}/>
             <button
               class="small"
               aria-label="Place pot {sample.number}"
@@ -47,7 +48,7 @@ pub view BallotPaper(id: Str, list: TastingList) {
       </ul>
     }
     <h3>"Your ballot, best first"</h3>
-    <Ranking id={id} placed={@placed} on.reorder={@draft.set(Draft { order: value })}/>
+    <Ranking draw_id={@draw_id} placed={@placed} on.reorder={@draft.set(Draft { order: value })}/>
     <div class="row">
       <button
         class="primary"
@@ -64,7 +65,7 @@ pub view BallotPaper(id: Str, list: TastingList) {
   </div>
 }
 
-view Ranking(id: Str, placed: [Sample], on.reorder: List<Int>) {
+view Ranking(draw_id: Str, placed: [Sample], on.reorder: List<Int>) {
   live order = placed.map(sample => sample.number)
 
   fn drop(move: sortable.Move<Int>) {
@@ -96,7 +97,7 @@ view Ranking(id: Str, placed: [Sample], on.reorder: List<Int>) {
 
         <div class="placed">
           <span class="rank">{places.ordinal(index + 1)}</span>
-          <SampleCard id={id} sample={sample}/>
+          <SampleCard draw_id={draw_id} sample={sample}/>
           <span class="nudges">
             <button
               class="ghost icon small"

@@ -54,7 +54,7 @@ view Judging(cookoff: Overview, sheet: Sheet) {
           }
         </hgroup>
       </div>
-      <BallotPaper key={list.group} id={cookoff.id} list={list}/>
+      <BallotPaper key={(list.draw, list.group)} id={cookoff.id} list={list}/>
     </div>
   } else {
     <div class="card cloth finalist">

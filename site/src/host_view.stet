@@ -2,6 +2,7 @@
 import calls
 import router
 import widgets/dialog
+import ../../share/terms { Part }
 import ../../src/cookoffs { Overview }
 import ../../src/lineup
 import ../../src/rounds { Progress }
@@ -24,8 +25,44 @@ pub view HostView(cookoff: Overview, progress: Progress) {
       if cookoff.stage == :entries and @lineup is some(current) {
         <InviteCard cookoff={cookoff} code={current.code}/>
       }
+      if cookoff.stage != :entries { <Discretion part={cookoff.part}/> }
+      if cookoff.stage == :first_round { <Reopen id={cookoff.id} draw={progress.draw}/> }
       <Settings cookoff={cookoff}/>
     </aside>
+  </div>
+}
+
+view Discretion(part: Part) {
+  <hgroup class="card">
+    if part == :host {
+      <h3>"Keep this screen to yourself"</h3>
+      <p>"You aren't judging, so you alone can see whose pot is whose."</p>
+    } else {
+      <h3>"You judge blind too"</h3>
+      <p>"You have a dish in this, so you can't see whose pot is whose."</p>
+    }
+  </hgroup>
+}
+
+view Reopen(id: Str, draw: Int) {
+  fn reopen() {
+    asked_about = draw
+    is_sure = await dialog.confirm(
+      "Reopen entries?",
+      detail: "The ballots so far won't count, and the pots will be numbered afresh when you start again.",
+      accept: "Yes, reopen them",
+      is_destructive: true,
+    )
+
+    if is_sure { await Server.lineup.reopen(id, asked_about) }
+  }
+
+  <div class="card stack">
+    <hgroup>
+      <h3>"A latecomer, or a no-show?"</h3>
+      <p>"Until this round is counted, you can go back and change the field."</p>
+    </hgroup>
+    <div><button class="small" on.click={await reopen()}>"Reopen entries"</button></div>
   </div>
 }
 

@@ -4,8 +4,8 @@ import ../../src/tasting { Sample }
 import ./pot { PotPicture, Warnings }
 
 // A note never leaves this device. It's still there if its pot reaches the final.
-pub view SampleCard(id: Str, sample: Sample) {
-  live note = storage.slot<Text>("note/{id}/{sample.number}", "")
+pub view SampleCard(draw_id: Str, sample: Sample) {
+  live note = storage.slot<Text>("note/{draw_id}/{sample.number}", "")
 
   <div class="sample">
     <PotPicture number={sample.number} table={sample.table}/>

@@ -28,8 +28,7 @@ test "each route keeps users apart" with scenarios {
 }
 
 // The test above lets a `:shared` route send anything. This one plays a scene twice, changing only
-// a secret, and fails if any route then sends an outsider something different. Copy it for each
-// thing that your app hides, such as a private title or a bid.
+// a secret, and fails if any route then sends an outsider something different.
 test "only staff can tell what a member's email address is" with scenarios {
   set_time_limit(5m)
   two_worlds.run(play, worlds => {
@@ -79,6 +78,9 @@ fn hold_cookoffs(host: TestClient, name: Str) -> List<TestClient> {
     if last == :results { _ = host.send(Server.results.get(event.id)) }
   }
 
+  reopened = with_entries(host, cooks, name)
+  reopened.start()
+  host.send(Server.lineup.reopen(reopened.id, 1))
   cooks
 }
 

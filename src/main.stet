@@ -16,7 +16,9 @@ import ./access
 import ./people
 import ./rounds
 import ./routes
+import ./secrecy
 import ./state { database }
+import ./tasting
 
 // No other code can look inside a saved ballot.
 claim never uses private_rows.read_as except [
@@ -24,6 +26,8 @@ claim never uses private_rows.read_as except [
   access.count_ballots,
   state.State.rules,
 ]
+
+claim never uses access.own_ballot except [tasting.sheet]
 
 // A running total would show each ballot as it came in.
 claim never uses access.count_ballots except [rounds.close]

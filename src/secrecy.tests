@@ -1,0 +1,71 @@
+// Each of these plays a scene twice, changing only a secret, and fails if any route then sends an
+// outsider something different.
+import server/scenarios { anonymous }
+import server/two_worlds
+import ../share/dish { Dish }
+import ./account { joined, signed_in }
+import ./entries
+import ./fair
+import ./main { play }
+
+with scenarios
+
+test "nobody can tell how another cook voted, not even the host or an admin" {
+  set_time_limit(5m)
+
+  // Counting is meant to depend on the ballots.
+  two_worlds.run(play, except: ["POST /_calls/rounds/close"], worlds => {
+    event = fair.started(6)
+    event.all_vote()
+    (ann, one, other) =
+      (event.cook("Ann"), event.ballot(:table_b, "Di Flo Bo"), event.ballot(:table_b, "Flo Bo Di"))
+    outsiders = [event.host, event.cook("Bo"), event.cook("Cy"), signed_in("admin"), anonymous()]
+    _ = worlds.secretly_either(ann, outsiders, () => ann.post_call(one), () => ann.post_call(other))
+  })
+}
+
+test "during the final, nobody can tell which finalist won their table" {
+  set_time_limit(5m)
+  two_worlds.run(play, worlds => {
+    event = fair.started(6)
+    event.all_vote()
+    event.vote("Cy", "Di Bo Flo")
+    (ann, one, other) =
+      (event.cook("Ann"), event.ballot(:table_b, "Bo Di Flo"), event.ballot(:table_b, "Di Bo Flo"))
+    outsiders = [event.host, event.cook("Bo"), event.cook("Flo")]
+    _ = worlds.secretly_either(ann, outsiders, () => ann.post_call(one), () => ann.post_call(other))
+    _ = event.sheet_of("Ann")  // The owner has to see a difference, and can't after the count.
+    event.close(:first_round)
+  })
+}
+
+test "until the results, no cook can tell who made a pot or what it's called" {
+  set_time_limit(5m)
+  is_final = each(false, true)
+  two_worlds.run(play, worlds => {
+    event = fair.with_cooks(6)
+    (gus, ida) = (joined("Gus"), joined("Ida"))
+    _ = worlds.secretly_either(
+      owner: event.host,
+      outsiders: [event.cook("Ann"), event.cook("Flo")],
+      () => gus.post_call(Server.entries.enter(event.code, Dish { name: "Verde" })),
+      () => ida.post_call(Server.entries.enter(event.code, Dish { name: "Blanco" })),
+    )
+
+    event.start()
+    if is_final { send_stranger_to_final(event) }
+  })
+}
+
+// The seventh pot is at Table A, and its cook isn't one of `event.cooks`.
+fn send_stranger_to_final(event: fair.Fair) {
+  known = event.pots("Ann Cy Ed")
+  list = event.sheet_of("Bo").list else panic("Bo ranks Table A")
+  ranking = list.samples.map(it => it.number).filter(number => not known.has(number)) + known
+  for judge in ["Bo", "Di"] {
+    event.cook(judge).send(Server.tasting.hand_in(event.id, list.draw, :table_a, ranking))
+  }
+
+  for judge in ["Ann", "Cy"] { event.vote(judge, "Bo Di Flo") }
+  event.close(:first_round)
+}

@@ -49,6 +49,17 @@ test "a cook places every pot, hands the ballot in, and changes their mind" with
   })
 }
 
+test "a cook drags a pot up their ballot" with test_tabs {
+  play(() => {
+    event = started(6)
+    event.vote("Ann", "Bo Di Flo")
+    tab = event.open_as(event.cook("Ann"))
+    [bo, di, flo] = event.pots("Bo Di Flo") else never
+    tab.drag("Move Pot {flo}", "Move Pot {bo}")
+    expect ballot_on(tab) == [flo, bo, di]
+  })
+}
+
 test "an unfinished ballot and its notes outlast a reload" with test_tabs {
   play(() => {
     event = started(6)

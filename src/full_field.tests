@@ -1,0 +1,59 @@
+// The largest cookoff, played with random ballots, against a count that shares no code with the
+// app's.
+import random
+import test_tabs { css }
+import server/scenarios
+import ./fair { Fair }
+import ./main { play }
+import ./tasting
+
+// Has every judge vote at random, and returns their ballots.
+fn vote_at_random(event: Fair) -> List<List<Int>> {
+  var rng = random.new(7), ballots = List<List<Int>>()
+  for cook in event.cooks {
+    list = cook.send(Server.tasting.sheet(event.id))?.list else continue
+    ranking = rng.sample(list.samples.map(sample => sample.number), list.samples.size)
+    cook.send(Server.tasting.hand_in(event.id, list.draw, list.group, ranking))
+    ballots.push(ranking)
+  }
+
+  ballots
+}
+
+// Returns each pot's total, its first places as a negative, and its number, with the best first.
+fn count_by_hand(ballots: [List<Int>]) -> List<(Int, Int, Int)> {
+  var rows = Map<Int, (Int, Int, Int)>()
+  for ballot in ballots {
+    for index, pot in ballot {
+      edit row = rows.get_or_insert(pot, (0, 0, pot))
+      row.0 += index + 1
+      if index == 0 { row.1 -= 1 }
+    }
+  }
+
+  rows.values().sorted()
+}
+
+test "sixty cooks get the results that a count by hand gives" with scenarios, test_tabs {
+  set_time_limit(2m)
+  play(() => {
+    var event = fair.with_cooks(0)
+    for number in 0..60 { event.cooks.push(event.entered("cook{number}")) }
+    event.start()
+
+    // The cooks alternate between the tables, so each pair has a ballot for B and one for A.
+    pairs = vote_at_random(event)
+    b = count_by_hand(List.filled_by(30, i => pairs[2 * i]))
+    a = count_by_hand(List.filled_by(30, i => pairs[2 * i + 1]))
+    event.close(:first_round)
+    final_ballots = vote_at_random(event)
+    expect final_ballots.size == 56
+    expect final_ballots[0].sorted() == [a[0].2, a[1].2, b[0].2, b[1].2].sorted()
+    event.close(:final)
+
+    (tab, rows) = (event.open_as(event.cooks[59]), count_by_hand(final_ballots) + a + b)
+    expect tab.texts(css(".entrant .sr-only")) == rows.map(row => Text("Pot {row.2}"))
+    expect tab.texts(css("td.total")) == rows.map(row => Text("{row.0}"))
+    expect tab.texts(css("td.firsts")) == rows.map(row => Text("{-row.1}"))
+  })
+}

@@ -26,6 +26,7 @@ h1 { font-size: clamp(1.6rem, 5vw, 2.25rem) }
 h2 { font-family: var(--font-heading); font-size: 1.5rem }
 h3 { font-size: 1.15rem }
 
+.alert { max-width: none }
 .heading { display: grid; gap: .4rem }
 .heading > * { margin: 0 }
 .eyebrow { color: var(--primary-text); font-size: .78rem; font-weight: 700; letter-spacing: .07em; text-transform: uppercase }

@@ -6,7 +6,6 @@
 .placed { display: flex; flex: 1; align-items: center; gap: .4rem; min-width: 0; padding-block: .35rem }
 .rank { flex: none; width: 2.5rem; font: 700 1.1rem var(--font-heading); white-space: nowrap }
 .nudges { display: grid }
-.standing { max-width: none }
 
 @media (max-width: 30rem) {
   .card { --pot-size: 2.5rem; padding-inline: .75rem }

@@ -32,20 +32,7 @@ pub view BallotPaper(id: Str, list: TastingList) {
       <p>"Taste every pot, and put it on your ballot. Nobody else will see how you ranked them."</p>
     </hgroup>
     if not @unplaced.is_empty() {
-      <ul class="unplaced" aria-label="Pots to taste">
-        for sample in @unplaced {
-          <li>
-            <SampleCard draw_id={@draw_id} sample={sample}/>
-            <button
-              class="small"
-              aria-label="Place pot {sample.number}"
-              on.click={@draft.set(Draft { order: @order + [sample.number] })}
-            >
-              <Icon name={icons.plus}/>"Place"
-            </button>
-          </li>
-        }
-      </ul>
+      <Unplaced draw_id={@draw_id} samples={@unplaced} on.place={@draft.set(Draft { order: @order + [value] })}/>
     }
     <h3>"Your ballot, best first"</h3>
     <Ranking draw_id={@draw_id} placed={@placed} on.reorder={@draft.set(Draft { order: value })}/>
@@ -63,6 +50,19 @@ pub view BallotPaper(id: Str, list: TastingList) {
     </div>
     <Standing left={@unplaced.size} has_voted={list.ballot is not none} is_current={@is_handed_in}/>
   </div>
+}
+
+view Unplaced(draw_id: Str, samples: [Sample], on.place: Int) {
+  <ul class="unplaced" aria-label="Pots to taste">
+    for sample in samples {
+      <li>
+        <SampleCard draw_id={draw_id} sample={sample}/>
+        <button class="small" aria-label="Place pot {sample.number}" on.click={on.place(sample.number)}>
+          <Icon name={icons.plus}/>"Place"
+        </button>
+      </li>
+    }
+  </ul>
 }
 
 view Ranking(draw_id: Str, placed: [Sample], on.reorder: List<Int>) {

@@ -37,6 +37,7 @@ view Podium(placings: [Placing]) {
           <span class="step">
             if placing.place == 1 { <Icon name={icons.trophy}/> }
             {places.ordinal(placing.place)}
+            <small>"Pot {placing.pot}"</small>
           </span>
         </li>
       }

@@ -127,6 +127,20 @@ test "the host reopens entries for a latecomer, and the tasting starts afresh" w
   })
 }
 
+test "only the ballots of the last draw are counted" {
+  play(() => {
+    event = fair.started(6)
+    event.all_vote()
+    event.host.send(Server.lineup.reopen(event.id, 1))
+    event.start()
+    for judge in ["Ann", "Cy"] { event.vote(judge, "Flo Di Bo") }
+    for judge in ["Bo", "Di"] { event.vote(judge, "Ed Cy Ann") }
+    event.close(:first_round)
+    list = event.sheet_of("Ann").list else never
+    expect list.samples.map(sample => sample.number) == event.pots("Flo Di Ed Cy").sorted()
+  })
+}
+
 test "only the host reopens entries, and not from an old screen or after a count" {
   play(() => {
     event = fair.started(6)

@@ -36,6 +36,7 @@ test "the host reveals the results, and every figure matches the ballots" with t
     tied = if event.pots("Cy") < event.pots("Flo") { ["Cy", "Flo"] } else { ["Flo", "Cy"] }
     expect tab.texts(css("h2")) == ["Bo wins with Bo's Red"]
     expect tab.texts(css(".podium strong")).join(" ") == "Bo Gus {tied[0]}"
+    expect tab.texts(css(".podium small")) == tab.texts(css(".group-final .entrant .sr-only"))[..3]
     expect tab.texts(css("h3")) == ["The final 3 ballots", "Table A 3 ballots", "Table B 4 ballots"]
     expect column(tab, :final, "place") == "1st, 2nd, 3rd, 4th"
     expect column(tab, :final, "cook") == "Bo, Gus, {tied.join(", ")}"

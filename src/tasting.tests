@@ -88,16 +88,31 @@ test "a ballot whose reply is lost still counts, until another device replaces i
   })
 }
 
-test "an allergen that's added during the tasting reaches the tasters" with test_tabs {
+test "the final starts with a blank ballot, and the notes from the first round" with test_tabs {
+  play(() => {
+    event = started(6)
+    event.all_vote()
+    (tab, di) = (event.open_as(event.cook("Ed")), event.pots("Di")[0])
+    tab.type("Your notes on pot {di}", "Smoky")
+    tab.click("Move pot {di} up")
+    event.close(:first_round)
+    wait(2s)
+    expect tab.is_visible("4 pots left to place.")
+      and tab.value("Your notes on pot {di}") == "Smoky"
+  })
+}
+
+test "a warning that's added during the tasting reaches the tasters" with test_tabs {
   play(() => {
     event = started(6)
     tab = event.open_as(event.cook("Ann"))
     tab.click("Place pot {event.pots("Bo")[0]}")
     plain = Dish { name: "Bo's Red" }
-    change = calls.Edit.of(plain, Dish { ..plain, allergens: "peanuts" })
+    change = calls.Edit.of(plain, Dish { ..plain, heat: :fiery, allergens: "peanuts" })
     _ = event.cook("Bo").send(Server.entries.change_dish(event.id, change))
     wait(2s)
     expect tab.texts(css(".placed .allergens")) == ["Contains peanuts"]
+    expect tab.texts(css(".placed .heat")) == ["Fiery"]
     expect tab.count(css(".allergens")) == 1
   })
 }

@@ -6,7 +6,7 @@ The brief is silent on these. Each has the answer that the app gives today.
 - **May the host cook?** Yes. A host who cooks judges blind like everyone else: they know who is at which table, since they split them, but not whose pot is whose.
 - **Is five cooks enough?** No, it takes six. With five, one cook would be knocked out, and the final's result would be that cook's ballot for all to see.
 - **What if a cook never votes?** The host may close a round without them, once each group has two ballots. A result from a single ballot would give that ballot away. So if all but one of the final's judges refuse to vote, the cookoff can only be canceled.
-- **How much may a result reveal?** A group's totals are shown only if it had three ballots or more. With two, either judge could subtract their own ballot and read the other's, so only the order is shown. Any result still says something about its ballots, as when every judge puts the same pot first.
+- **How much may a result reveal?** A group's totals are shown only if it had three ballots or more. With two, either judge could subtract their own ballot and read the other's, so only the order is shown. Any result still says something about its ballots, and an extreme one can say everything, as when all the judges agree.
 
 ## Rules that always hold
 1. No cook ever ranks a group that has their own dish in it.
@@ -28,7 +28,7 @@ The brief is silent on these. Each has the answer that the app gives today.
 |-|-|-|
 | A visitor | How a cookoff works | Creates an account, or signs in |
 | Anyone signed in | Their own cookoffs, and the invitation of any whose code they have | Hosts a cookoff, or enters one by its code |
-| A cook | Their own dish, pot number and ballot, their tasting list, how many have entered and voted, and the final results | Changes their dish, withdraws, and ranks |
+| A cook | Their own dish, pot number and ballot, their tasting list, which pot numbers are in each group, how many have entered and voted, and the final results | Changes their dish, withdraws, and ranks |
 | The host | The code, who is at which table, who has yet to vote in the first round, and the final results | Edits or cancels the cookoff, removes a cook, splits the tables, has the pots numbered, reopens entries, and closes each round |
 | A host who isn't cooking | Also whose pot is whose, and who has yet to vote in the final | Never ranks |
 | Staff and admins | Accounts, and no more of a cookoff than anyone else | Invite and disable accounts. Admins give out those two roles |
@@ -37,7 +37,7 @@ The brief is silent on these. Each has the answer that the app gives today.
 - A cookoff has 6 to 60 cooks, and its tables differ in size by one at most.
 - A new cook joins the smaller table, until the host moves them.
 - Pot numbers are drawn at random across both tables, so the last tie-break favors neither.
-- A dish's heat and allergens are shown beside its number to those who taste it.
+- A dish's heat and allergens are shown beside its number to those who taste it. Its cook can correct it until the results.
 - The first round's standings stay hidden until the end, so that they can't sway the final.
 - A cookoff's date is only for information. Nothing opens or closes by the clock.
 - Canceling a cookoff deletes all of it. One that has finished can't be canceled or changed.

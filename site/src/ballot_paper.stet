@@ -32,7 +32,11 @@ pub view BallotPaper(id: Str, list: TastingList) {
       <p>"Taste every pot, and put it on your ballot. Nobody else will see how you ranked them."</p>
     </hgroup>
     if not @unplaced.is_empty() {
-      <Unplaced draw_id={@draw_id} samples={@unplaced} on.place={@draft.set(Draft { order: @order + [value] })}/>
+      <Unplaced
+        draw_id={@draw_id}
+        samples={@unplaced}
+        on.place={@draft.set(Draft { order: @order + [value] })}
+      />
     }
     <h3>"Your ballot, best first"</h3>
     <Ranking draw_id={@draw_id} placed={@placed} on.reorder={@draft.set(Draft { order: value })}/>
@@ -57,7 +61,11 @@ view Unplaced(draw_id: Str, samples: [Sample], on.place: Int) {
     for sample in samples {
       <li>
         <SampleCard draw_id={draw_id} sample={sample}/>
-        <button class="small" aria-label="Place pot {sample.number}" on.click={on.place(sample.number)}>
+        <button
+          class="small"
+          aria-label="Place pot {sample.number}"
+          on.click={on.place(sample.number)}
+        >
           <Icon name={icons.plus}/>"Place"
         </button>
       </li>

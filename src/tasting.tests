@@ -1,9 +1,9 @@
 import tasks
 import test_tabs { BrowserTab, css }
-import server/scenarios { anonymous, wait }
+import server/scenarios { anonymous, becomes_true, wait }
 import ../share/dish { Dish }
 import ./entries
-import ./account { joined }
+import ./account { joined, sign_in_by_form }
 import ./fair { started }
 import ./main { play }
 
@@ -69,6 +69,53 @@ test "an unfinished ballot and its notes outlast a reload" with test_tabs {
     tab.reload()
     expect ballot_on(tab) == [di] and tab.value("Your notes on pot {di}") == "Smoky"
     expect event.sheet_of("Ann").list?.ballot is none
+  })
+}
+
+// Ann leaves a note on Di's pot, and places it first, but hands nothing in.
+fn phone_with_draft(event: fair.Fair) -> BrowserTab {
+  (phone, di) = (event.open_as(event.cook("Ann")), event.pots("Di")[0])
+  phone.click("Place pot {di}")
+  phone.type("Your notes on pot {di}", "Smoky")
+  expect is_stored_on(phone, "Smoky") and is_stored_on(phone, "\"order\":[{di}]")
+  phone
+}
+
+// This also finds what no screen shows, but whoever holds the phone could dig out.
+fn is_stored_on(phone: BrowserTab, text: Str) -> Bool {
+  test_tabs.TabStorageArea.all.any(area => {
+    phone.stored_keys(area).any(key => phone.stored(area, key)?.contains(text) == true)
+  })
+}
+
+fn expect_no_draft(phone: BrowserTab, pot: Int) {
+  expect phone.is_visible("3 pots left to place.") and ballot_on(phone).is_empty()
+  expect phone.value("Your notes on pot {pot}") == "" and not phone.screen().contains("Smoky")
+  expect not is_stored_on(phone, "Smoky") and not is_stored_on(phone, "\"order\"")
+}
+
+test "signing out takes an unfinished ballot and its notes off the phone" with test_tabs {
+  next_cook = each("Cy", "Ann")  // Cy has the same tasting list as Ann.
+  play(() => {
+    event = started(6)
+    (phone, di) = (phone_with_draft(event), event.pots("Di")[0])
+    phone.click("Sign out")
+    sign_in_by_form(phone, next_cook, "a-password")
+    phone.click("County Fair")
+    expect_no_draft(phone, di)
+  })
+}
+
+test "if a cook never signed out, the next on that phone doesn't get their draft" with test_tabs {
+  play(() => {
+    event = started(6)
+    (phone, di) = (phone_with_draft(event), event.pots("Di")[0])
+
+    // A new password, set on another device, ends the phone's session under its open screen.
+    account.signed_in("Ann").send(Server.account.change_password("a-password", "another-password"))
+    expect becomes_true(2m, () => phone.is_visible("Your session has ended."))
+    sign_in_by_form(phone, "Cy", "a-password")
+    expect_no_draft(phone, di)
   })
 }
 

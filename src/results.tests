@@ -72,6 +72,33 @@ test "a group with two ballots gives its order, and no figures" with test_tabs {
   })
 }
 
+test "each group's own ballots decide whether anyone is sent its figures" {
+  short = each(Group.table_a, Group.table_b, Group.final)
+  play(() => {
+    event = fair.started(7)
+    for (group, judges, ranking) in [
+      (Group.table_a, ["Bo", "Di", "Flo"], "Cy Gus Ann Ed"),
+      (Group.table_b, ["Ann", "Cy", "Ed"], "Flo Bo Di"),
+      (Group.final, ["Ann", "Di", "Ed"], "Bo Gus Cy Flo"),
+    ] {
+      if group == :final { event.close(:first_round) }
+      for judge in judges[..if group == short { 2 } else { 3 }] { event.vote(judge, ranking) }
+    }
+
+    event.close(:final)
+    for person in [event.host, event.cook("Ann"), event.cook("Bo")] {
+      sent = person.send(Server.results.get(event.id)) else never
+      for shown in [sent.a, sent.b, sent.final] {
+        if shown.group == short {
+          expect shown.placings.all(it => it.total is none and it.firsts is none)
+        } else {
+          expect shown.placings[0].total == 3 and shown.placings[0].firsts == 3
+        }
+      }
+    }
+  })
+}
+
 test "there are no results until the final is counted, and never any for a stranger" {
   play(() => {
     event = in_final()

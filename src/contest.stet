@@ -37,7 +37,7 @@ fn are_apart(one: Pot, other: Pot) -> Bool {
 // Returns why tables of these sizes can't start, or none if they can.
 pub fn split_refusal(size_a: Size, size_b: Size) -> Text? {
   // Each table fills its two places in the final, and has someone left to judge it.
-  claim if result is none { size_a >= 3 and size_b >= 3 }
+  claim (result is none) == (size_a >= 3 and size_b >= 3 and -1 <= size_a - size_b <= 1)
 
   missing = min_cooks - Int(size_a) - size_b
   if missing > 0 {
@@ -53,10 +53,12 @@ pub fn split_refusal(size_a: Size, size_b: Size) -> Text? {
 
 // Numbers the pots from 1, in an order that says nothing about their cooks or their tables.
 pub fn Contest.with_next_draw(self, cooks: [(Text, Table)], seed: u64) -> Contest {
-  var rng = random.new(seed), pots = List<Pot>()
-  for index, (cook_id, table) in rng.sample(cooks, cooks.size) {
-    pots.push(Pot { number: index + 1, cook_id, table })
-  }
+  claim is_permutation(result.pots.map(pot => (pot.cook_id, pot.table)), cooks)
+  claim every i in 0..result.pots.size { result.pots[i].number == i + 1 }
+
+  var rng = random.new(seed), order = cooks.list(), pots = List<Pot>()
+  rng.shuffle(edit order)
+  for index, (cook_id, table) in order { pots.push(Pot { number: index + 1, cook_id, table }) }
 
   Contest { draw: @draw + 1, pots }
 }

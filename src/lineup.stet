@@ -6,7 +6,7 @@ import server/backend { After, Tx, User }
 import ../share/terms { Table }
 import ./access
 import ./account
-import ./contest
+import ./contest { Contest }
 import ./state { Cookoff, State }
 
 pub data Seat { key cook_id: Text, name: Text, table: Table }
@@ -22,6 +22,13 @@ export query get(user: User, db: State, id: Text) -> Lineup {
 }
 
 fn seats_of(db: State, id: Str) -> List<Seat> {
+  claim every seat in result { db.entries.row((id, seat.cook_id))?.table == seat.table }
+  claim every key: (Text, Text) {
+    if key.0 == id and db.entries.row(key) is not none {
+      any seat in result { seat.cook_id == key.1 }
+    }
+  }
+
   seats = db.entries.all().under(id).to_list().map(((key, entry)) => {
     Seat { cook_id: key.1, name: account.name_of(db, key.1), table: entry.table }
   })
@@ -84,9 +91,33 @@ Start is backend.Change {
     seats = seats_of(db, @id)
     @seen.check_unchanged(seats, message: "The tables have changed. Check them, and start again.")
     if start_refusal(seats) is some(reason) { fail calls.invalid(reason) }
-    drawn = cookoff.contest.with_next_draw(seats.map(seat => (seat.cook_id, seat.table)), @seed)
-    db.cookoffs.put(@id, Cookoff { ..cookoff, contest: drawn })
+    db.cookoffs.put(@id, Cookoff { ..cookoff, contest: draw_for(seats, cookoff.contest, @seed) })
   }
+}
+
+fn draw_for(seats: [Seat], current: Contest, seed: u64) -> Contest {
+  claim every pot in result.pots {
+    any seat in seats { seat.cook_id == pot.cook_id and seat.table == pot.table }
+  }
+
+  claim every seat in seats {
+    any pot in result.pots { pot.cook_id == seat.cook_id }
+  }
+
+  claim every table: Table {
+    result.pots.count(pot => pot.table == table) == seats.count(seat => seat.table == table)
+  }
+
+  cooks = seats.map(seat => (seat.cook_id, seat.table))
+  drawn = current.with_next_draw(cooks, seed)
+  prove every table: Table {
+    drawn.pots.count(pot => pot.table == table) == cooks.count(cook => cook.1 == table)
+  } by {
+    prove drawn.pots.map(pot => (pot.cook_id, pot.table)).count(cook => cook.1 == table)
+      == cooks.count(cook => cook.1 == table)
+  }
+
+  drawn
 }
 
 // For a latecomer, or a pot that never arrived. `draw` is the one that the host is looking at.

@@ -1,7 +1,7 @@
 // The longer tests of `State.rules`. Each is about one row as it `was` and as it is `now`, which is
 // none before it's added and after it's removed.
 import server/private_rows { Reader }
-import ./contest { Contest }
+import ./contest { Contest, Pot }
 import ./state { Ballot, Cookoff, Entry, State }
 
 pub fn keeps_results(was: Cookoff?, now: Cookoff?) -> Bool {
@@ -18,6 +18,37 @@ pub fn keeps_numbers(was: Cookoff?, now: Cookoff?) -> Bool {
   later = now?.contest else return true
   if later.draw == earlier.draw { return later.pots == earlier.pots or later.pots.is_empty() }
   later.draw > earlier.draw and earlier.pots.is_empty()
+}
+
+// The pots that a change has just numbered, if it has.
+fn new_pots(was: Cookoff?, now: Cookoff?) -> List<Pot>? {
+  pots = try now?.contest.pots
+  if pots.is_empty() or was?.contest.pots == pots { none } else { pots }
+}
+
+// A Contest can't hold two pots of one cook, so this pairs the pots and the entries off.
+pub fn draws_the_entries(after: State, id: Str, was: Cookoff?, now: Cookoff?) -> Bool {
+  pots = new_pots(was, now) else return true
+  are_the_entries(after, id, pots)
+}
+
+fn are_the_entries(db: State, id: Str, pots: [Pot]) -> Bool {
+  claim result
+    == (every pot in pots { db.entries.row((id, pot.cook_id))?.table == pot.table }
+      and every key: (Text, Text) {
+        if key.0 == id and db.entries.row(key) is not none {
+          any pot in pots { pot.cook_id == key.1 }
+        }
+      })
+
+  pots.all(pot => db.entries.get((id, pot.cook_id))?.table == pot.table)
+    and db.entries.all().under(id).keys().all(key => pots.any(pot => pot.cook_id == key.1))
+}
+
+pub fn draws_two_halves(was: Cookoff?, now: Cookoff?) -> Bool {
+  pots = new_pots(was, now) else return true
+  (at_a, at_b) = (pots.count(pot => pot.table == :a), pots.count(pot => pot.table == :b))
+  at_a >= 3 and at_b >= 3 and -1 <= Int(at_a) - at_b <= 1
 }
 
 pub fn may_change_entry(

@@ -121,6 +121,19 @@ pub State is saved_state.Stored {
     kept_numbers_stand = tx.keeps_rule("pots only get other numbers in a new draw", numbers_stand)
     proved require kept_numbers_stand
 
+    pots_are_entries = cookoffs.all_changes(before.cookoffs, (id, was, now) => {
+      rules.draws_the_entries(after, id, was, now)
+    })
+
+    kept_pots_are_entries =
+      tx.keeps_rule("a draw gives each entry one pot, at its own table", pots_are_entries)
+    proved require kept_pots_are_entries
+
+    two_halves =
+      cookoffs.all_changes(before.cookoffs, (_, was, now) => rules.draws_two_halves(was, now))
+    kept_two_halves = tx.keeps_rule("the tables are two halves, of three pots or more", two_halves)
+    proved require kept_two_halves
+
     only_own_dish = entries.all_changes(before.entries, (key, was, now) => {
       rules.may_change_entry(before, tx.user_id, key, was, now)
     })

@@ -13,22 +13,37 @@ fn vote(edit db: State, cook_id: Str, group: Group, ranking: Ranking) {
   db.ballots.put(("fair", 0, group.name, cook_id), Private(cook_id, Ballot { group, ranking }))
 }
 
-// Returns whether the rules let `user_id` make this edit. Before it, Hal hosts one cookoff, in
-// which Ann has entered a dish. If it has started, Cy has voted.
+fn set_contest(edit db: State, next: Contest) {
+  db.cookoffs.put("fair", Cookoff { ..hosted_by("hal"), contest: next })
+}
+
+// Hal hosts one cookoff, which has the six cooks of contest.tests. If it has started, Cy has voted.
+fn fair_with(current: Contest) -> State {
+  var db = State {}
+  set_contest(edit db, current)
+  for pot in in_first_round().pots {
+    db.entries.insert(("fair", pot.cook_id), entry(table: pot.table))
+  }
+
+  if current.stage() != :entries { vote(edit db, "cy", :table_b, [2, 3, 6]) }
+  db
+}
+
+// Returns the first rule that this edit breaks.
+fn broken_rule(before: State, user_id: Str, role: Int = 0, make_edit: fn(edit State)) -> Text? {
+  var after = copy before, tx = saved_state.fake_tx(user_id, Moment.epoch(), role)
+  make_edit(edit after)
+  saved_state.run_rules(before, after, edit tx)
+  tx.broken_rule.map(rule => Text("{rule}"))
+}
+
 fn is_allowed(
   user_id: Str,
   role: Int = 0,
   during: Contest = Contest {},
   make_edit: fn(edit State),
 ) -> Bool {
-  var before = State {}
-  before.cookoffs.insert("fair", Cookoff { ..hosted_by("hal"), contest: during })
-  before.entries.insert(("fair", "ann"), entry())
-  if during.stage() != :entries { vote(edit before, "cy", :table_b, [2, 3, 6]) }
-  var after = copy before, tx = saved_state.fake_tx(user_id, Moment.epoch(), role)
-  make_edit(edit after)
-  saved_state.run_rules(before, after, edit tx)
-  tx.broken_rule is none
+  broken_rule(fair_with(during), user_id, role, make_edit) is none
 }
 
 test "only staff can set someone else's name" {
@@ -46,8 +61,8 @@ test "only its host can run a cookoff" {
 }
 
 test "only its cook can enter or change a dish" {
-  user_id = each("ann", "bo", "hal")
-  expect is_allowed(user_id, it => it.entries.put(("fair", "bo"), entry())) == (user_id == "bo")
+  user_id = each("ann", "bo", "zed", "hal")
+  expect is_allowed(user_id, it => it.entries.put(("fair", "zed"), entry())) == (user_id == "zed")
   expect is_allowed(user_id, it => it.entries.put(("fair", "ann"), entry("Green")))
     == (user_id == "ann")
 }
@@ -117,28 +132,29 @@ test "nobody can throw out one ballot" {
   )
 }
 
-fn may_replace(current: Contest, next: Contest) -> Bool {
-  is_allowed("hal", during: current, it => {
-    it.cookoffs.put("fair", Cookoff { ..hosted_by("hal"), contest: next })
-  })
+// A bad contest may break several rules, so these tests name theirs, and no other can stand in.
+fn replacing(current: Contest, next: Contest) -> Text? {
+  broken_rule(fair_with(current), "hal", it => set_contest(edit it, next))
 }
 
 test "a round's result never changes once it's counted" {
   finalists: List<Int> = [2, 4, 5, 6]
   over = Contest { ..in_final(), final: scoring.tally(finalists, [finalists]) }
-  expect may_replace(in_first_round(), in_final()) and may_replace(in_final(), over)
-  expect not may_replace(in_final(), in_first_round())
-  expect not may_replace(in_final(), Contest { ..in_final(), pots: in_final().pots[1..] })
-  expect not may_replace(over, Contest { ..over, final: scoring.tally(finalists, [[6, 5, 4, 2]]) })
-  expect not is_allowed("hal", during: over, it => it.cookoffs.remove("fair"))
+  rule = "a round's result never changes once it's counted"
+  expect replacing(in_first_round(), in_final()) is none and replacing(in_final(), over) is none
+  expect replacing(in_final(), in_first_round()) == rule
+  expect replacing(in_final(), Contest { ..in_final(), pots: in_final().pots[1..] }) == rule
+  expect replacing(over, Contest { ..over, final: scoring.tally(finalists, [[6, 5, 4, 2]]) })
+    == rule
+  expect broken_rule(fair_with(over), "hal", it => it.cookoffs.remove("fair")) == rule
 }
 
 test "pots only get other numbers in a new draw, for which no ballot can be waiting" {
-  started = in_first_round()
-  expect may_replace(started, started.without_pots())
-  expect may_replace(Contest {}, Contest { ..started, draw: 1 })
-  expect not may_replace(Contest { draw: each(0, 1) }, started)
-  expect not may_replace(started, Contest { draw: each(0, 1), pots: started.pots[1..] })
+  (started, rule) = (in_first_round(), "pots only get other numbers in a new draw")
+  expect replacing(started, started.without_pots()) is none
+  expect replacing(Contest {}, Contest { ..started, draw: 1 }) is none
+  expect replacing(Contest { draw: each(0, 1) }, started) == rule
+  expect replacing(started, Contest { draw: each(0, 1), pots: started.pots[1..] }) == rule
 
   early = Private("ann", Ballot { group: :table_b, ranking: [2, 3, 6] })
   expect not is_allowed(
@@ -146,4 +162,31 @@ test "pots only get other numbers in a new draw, for which no ballot can be wait
     during: started,
     it => it.ballots.put(("fair", 1, "table_b", "ann"), early),
   )
+}
+
+test "a draw gives each entry one pot, at its own table" {
+  pots = in_first_round().pots
+  with_stranger = pots + [Pot { number: 7, cook_id: "zed", table: :a }]
+  crossed = pots.map(pot => Pot { ..pot, table: if pot.table == :a { :b } else { :a } })
+  for wrong in [pots[1..].list(), with_stranger, crossed] {
+    expect replacing(Contest {}, Contest { draw: 1, pots: wrong })
+      == "a draw gives each entry one pot, at its own table"
+  }
+}
+
+fn may_draw(at_a: Int, at_b: Int) -> Bool {
+  var db = State {}, pots = List<Pot>()
+  set_contest(edit db, Contest {})
+  for number in 1..=at_a + at_b {
+    table = if number <= at_a { Table.a } else { Table.b }
+    db.entries.insert(("fair", "{number}"), entry(table: table))
+    pots.push(Pot { number, cook_id: "{number}", table })
+  }
+
+  broken_rule(db, "hal", it => set_contest(edit it, Contest { draw: 1, pots })) is none
+}
+
+test "the tables are two halves, of three pots or more" {
+  expect may_draw(each(3, 4), each(3, 4))
+  for (at_a, at_b) in [(2, 3), (3, 2), (3, 5), (5, 3), (0, 6)] { expect not may_draw(at_a, at_b) }
 }

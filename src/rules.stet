@@ -1,7 +1,9 @@
 // The longer tests of `State.rules`. Each is about one row as it `was` and as it is `now`, which is
 // none before it's added and after it's removed.
 import server/private_rows { Reader }
+import ../share/terms { Group }
 import ./contest { Contest, Pot }
+import ./scoring { Tally }
 import ./state { Ballot, Cookoff, Entry, State }
 
 pub fn keeps_results(was: Cookoff?, now: Cookoff?) -> Bool {
@@ -11,6 +13,32 @@ pub fn keeps_results(was: Cookoff?, now: Cookoff?) -> Bool {
   earlier.contest.first_round is none
     or (later.contest.first_round == earlier.contest.first_round
       and later.contest.pots == earlier.contest.pots)
+}
+
+// Returns whether each result that a change adds passes `test`, and leaves the pots as they were.
+pub fn all_new_results(was: Cookoff?, now: Cookoff?, test: fn(Group, Tally) -> Bool) -> Bool {
+  Group.all.all(group => {
+    tally = result_of(now, group) else return true
+    result_of(was, group) == tally or (now?.contest.pots == was?.contest.pots and test(group, tally))
+  })
+}
+
+fn result_of(cookoff: Cookoff?, group: Group) -> Tally? {
+  saved = try cookoff?.contest
+  match group {
+    :table_a => saved.first_round?.a
+    :table_b => saved.first_round?.b
+    :final => saved.final
+  }
+}
+
+pub fn is_the_count(before: State, id: Str, group: Group, tally: Tally) -> Bool {
+  current = before.cookoffs.get(id)?.contest else return false
+  rankings = before.ballots_for(id, current.draw, group).map(((_, stored)) => {
+    stored.read(private_rows.read_as(stored.owner))?.ranking else panic("its owner can read it")
+  })
+
+  current.stage() == group.stage and tally == scoring.tally(current.numbers_in(group), rankings)
 }
 
 pub fn keeps_numbers(was: Cookoff?, now: Cookoff?) -> Bool {

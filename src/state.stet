@@ -71,6 +71,26 @@ pub fn State.dish_in(self, id: Str, pot: Pot) -> Dish {
   @entries.get((id, pot.cook_id))?.dish else panic("a cook with a pot can't leave")
 }
 
+// Every ballot that's filed under this cookoff, draw and group, once each, and still unopened.
+pub fn State.ballots_for(
+  self,
+  id: Str,
+  draw: Int,
+  group: Group,
+) -> List<((Text, Int, Text, Text), Private<Ballot>)> {
+  spec filed =
+    @ballots.entries().filter(((key, _)) => key.0 == id and key.1 == draw and key.2 == group.name)
+  claim identical(result, filed)
+
+  found = @ballots.all().under((id, draw, group.name)).to_list()
+  prove every (key, _) in found { key.0 == id and key.1 == draw and key.2 == group.name }
+  prove every row in found { @ballots.entries().has(row) }
+  prove every row in found { filed.has(row) }
+  prove every row in filed { found.has(row) }
+  proof same_members_sorted(found, filed, (one, other) => one.0 < other.0)
+  found
+}
+
 pub const database = saved_state.Database<State>.new()
 
 // Users sign in with an email address that they've shown is theirs. Their session is in a cookie.
@@ -115,6 +135,25 @@ pub State is saved_state.Stored {
     kept_results_stand =
       tx.keeps_rule("a round's result never changes once it's counted", results_stand)
     proved require kept_results_stand
+
+    results_are_counts = cookoffs.all_changes(before.cookoffs, (id, was, now) => {
+      rules.all_new_results(
+        was,
+        now,
+        (group, tally) => rules.is_the_count(before, id, group, tally),
+      )
+    })
+
+    kept_results_are_counts =
+      tx.keeps_rule("a result is the count of its open group's ballots", results_are_counts)
+    proved require kept_results_are_counts
+
+    never_one_ballot = cookoffs.all_changes(before.cookoffs, (_, was, now) => {
+      rules.all_new_results(was, now, (_, tally) => tally.ballot_count >= 2)
+    })
+
+    kept_never_one_ballot = tx.keeps_rule("a result takes two ballots or more", never_one_ballot)
+    proved require kept_never_one_ballot
 
     numbers_stand =
       cookoffs.all_changes(before.cookoffs, (_, was, now) => rules.keeps_numbers(was, now))

@@ -1,7 +1,7 @@
 // These tests break each rule in `State.rules` on purpose. The mutations never do, so nothing else
 // would notice if a rule were weakened or removed.
 
-import ./contest { in_final, in_first_round }
+import ./contest { FirstRound, in_final, in_first_round }
 
 fn hosted_by(host_id: Str, code: Str = "FAIR") -> Cookoff {
   Cookoff { host_id, code, details: Details { title: "Fair" } }
@@ -137,11 +137,55 @@ fn replacing(current: Contest, next: Contest) -> Text? {
   broken_rule(fair_with(current), "hal", it => set_contest(edit it, next))
 }
 
+const finalists: List<Int> = [2, 4, 5, 6]
+
+// The same, once each group has two ballots. The tables' give the results in `in_final`.
+fn counting(current: Contest, next: Contest) -> Text? {
+  var db = fair_with(current)
+  for judge in ["bo", "di"] { vote(edit db, judge, :table_a, [5, 4, 1]) }
+  vote(edit db, "ann", :table_b, [2, 6, 3])
+  vote(edit db, "cy", :table_b, [6, 2, 3])
+  for judge in ["ann", "di"] { vote(edit db, judge, :final, finalists) }
+
+  // These are another cookoff's and another draw's, so they don't count.
+  stray = Private("flo", Ballot { group: :table_a, ranking: [1, 4, 5] })
+  db.ballots.put(("fairground", 0, "table_a", "flo"), stray)
+  db.ballots.put(("fair", 1, "table_a", "flo"), stray)
+  broken_rule(db, "hal", it => set_contest(edit it, next))
+}
+
+fn with_final(ballots: [Ranking]) -> Contest {
+  Contest { ..in_final(), final: scoring.tally(finalists, ballots) }
+}
+
+test "a result is the count of all its open group's ballots, and no others" {
+  rule = "a result is the count of its open group's ballots"
+  fair_count = in_final().first_round else never
+  for wrong in [
+    FirstRound { ..fair_count, a: scoring.tally([1, 4, 5], [[5, 4, 1], [5, 4, 1], [1, 4, 5]]) },
+    FirstRound { ..fair_count, b: scoring.tally([2, 3, 6], [[2, 6, 3], [2, 6, 3]]) },
+    FirstRound { ..fair_count, b: scoring.tally([2, 3], [[2, 6, 3], [6, 2, 3]]) },
+    FirstRound { a: fair_count.b, b: fair_count.a },
+  ] {
+    expect counting(in_first_round(), Contest { ..in_final(), first_round: wrong }) == rule
+  }
+
+  expect counting(in_first_round(), Contest { ..in_final(), pots: [] }) == rule
+  expect counting(in_final(), with_final([finalists, [6, 5, 4, 2]])) == rule
+  expect counting(in_first_round(), with_final([finalists, finalists])) == rule
+}
+
+test "a result takes two ballots or more" {
+  var db = fair_with(in_final())
+  vote(edit db, "ann", :final, finalists)
+  expect broken_rule(db, "hal", it => set_contest(edit it, with_final([finalists])))
+    == "a result takes two ballots or more"
+}
+
 test "a round's result never changes once it's counted" {
-  finalists: List<Int> = [2, 4, 5, 6]
-  over = Contest { ..in_final(), final: scoring.tally(finalists, [finalists]) }
+  over = with_final([finalists, finalists])
   rule = "a round's result never changes once it's counted"
-  expect replacing(in_first_round(), in_final()) is none and replacing(in_final(), over) is none
+  expect counting(in_first_round(), in_final()) is none and counting(in_final(), over) is none
   expect replacing(in_final(), in_first_round()) == rule
   expect replacing(in_final(), Contest { ..in_final(), pots: in_final().pots[1..] }) == rule
   expect replacing(over, Contest { ..over, final: scoring.tally(finalists, [[6, 5, 4, 2]]) })

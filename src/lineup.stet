@@ -79,6 +79,11 @@ Shuffle is backend.Change {
 // Numbers the pots, which opens the first round. It's refused if anyone has entered, left or moved
 // since the host looked.
 export mutation start(_user: User, id: Text, seen: Seen<List<Seat>>) -> After<Start, ()> {
+  // A seed that's fixed, or comes from the clock or an id, would let anyone work out the numbers.
+  claim if succeeds {
+    any Random.bytes(_) returned fresh { result.value.seed == fresh.load_le64(0) }
+  }
+
   After(Start { id, seen, seed: new_seed() })
 }
 
@@ -86,6 +91,8 @@ data Start { id: Text, seen: Seen<List<Seat>>, seed: u64 }
 
 Start is backend.Change {
   fn save(self, user: User, edit db: State, edit _tx: Tx) {
+    claim before Contest.with_next_draw(_, _, seed) { seed == @seed }
+
     cookoff = access.hosted(db, user, @id)
     cookoff.check_takes_entries()
     seats = seats_of(db, @id)

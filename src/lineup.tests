@@ -6,6 +6,7 @@ import ./account { joined }
 import ./entries
 import ./fair { with_cooks }
 import ./main { play }
+import ./rounds
 
 with scenarios
 
@@ -47,6 +48,37 @@ test "a shuffle evens out the tables" with test_tabs {
     tab = event.open_as(event.host)
     tab.click("Shuffle tables")
     expect tab.texts(css("h3")) == ["Table A 4 cooks", "Table B 3 cooks"]
+  })
+}
+
+test "shuffling the same cooks again gives other tables" {
+  play(() => {
+    event = with_cooks(8)
+    var splits = Set<List<Table>>()
+    for _ in 0..8 {
+      event.host.send(Server.lineup.shuffle(event.id))
+      splits.add(event.seats().map(seat => seat.table))
+    }
+
+    expect splits.size >= 4
+  })
+}
+
+// A fair draw misses one of the 36 pairs in a hundred tries less than once in a million.
+test "the same lineup can give any cook any pot number" {
+  play(() => {
+    event = with_cooks(6)
+    var pairs = Set<(Text?, Int)>()
+    for draw in 1..=100 {
+      event.start()
+      for group in event.host.send(Server.rounds.progress(event.id)).groups {
+        for pot in group.pots { pairs.add((pot.cook, pot.number)) }
+      }
+
+      event.host.send(Server.lineup.reopen(event.id, draw))
+    }
+
+    expect pairs.size == 6 * 6
   })
 }
 

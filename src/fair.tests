@@ -43,11 +43,17 @@ pub fn started(cook_count: Int) -> Fair {
   made
 }
 
-// Hal is the sixth cook, at Table B, and the first round has started.
-pub fn with_cooking_host() -> Fair {
+// Hal is the sixth cook, at Table B.
+pub fn with_host_entered() -> Fair {
   var made = with_cooks(5)
   _ = made.host.send(Server.entries.enter(made.code, Dish { name: "Hal's Red" }))
   made.cooks.push(copy made.host)
+  made
+}
+
+// The same, once the first round has started.
+pub fn with_cooking_host() -> Fair {
+  made = with_host_entered()
   made.start()
   made
 }

@@ -1,12 +1,16 @@
 // Each of these plays a scene twice, changing only a secret, and fails if any route then sends an
 // outsider something different.
-import server/scenarios { anonymous }
+import calls { Seen }
+import server/scenarios { Reply, TestClient, anonymous }
 import server/two_worlds
 import ../share/dish { Dish }
 import ./account { joined, signed_in }
+import ./contest { Contest }
 import ./entries
 import ./fair
-import ./main { play }
+import ./lineup
+import ./loaded_dice { ChosenSeed, SeedChoice }
+import ./main { play, play_with_loaded_dice }
 
 with scenarios
 
@@ -68,4 +72,61 @@ fn send_stranger_to_final(event: fair.Fair) {
 
   for judge in ["Ann", "Cy"] { event.vote(judge, "Bo Di Flo") }
   event.close(:first_round)
+}
+
+// The host knows who has entered, so here the worlds have the same cooks and differ in their draw.
+test "a host who cooks can't tell whose pot is whose, or who reached the final"
+    with ChosenSeed = SeedChoice {} {
+  set_time_limit(5m)
+  is_final = each(false, true)
+  two_worlds.run(play_with_loaded_dice, worlds => {
+    event = fair.with_host_entered()
+    seats = event.seats()
+    _ = worlds.secretly_either(
+      owner: event.cook("Ann"),
+      outsiders: [event.host],
+      () => start_with_seed(event, seats, 0),
+      () => start_with_seed(event, seats, lookalike_seed(seats, 0)),
+    )
+
+    // Two names are left on each list of who has yet to vote, so that their order could tell.
+    for judge in [event.host, event.cook("Cy")] { vote_by_number(event, judge) }
+    if is_final {
+      for judge in event.cooks { vote_by_number(event, judge) }
+      event.close(:first_round)
+    }
+
+    for seat in seats {
+      _ = event.host.post_call(Server.lineup.move(seat.cook_id, event.id, :a))
+    }
+  })
+}
+
+fn start_with_seed(event: fair.Fair, seats: List<lineup.Seat>, seed: u64) -> Reply {
+  ChosenSeed.set(seed)
+  reply = event.host.post_call(Server.lineup.start(event.id, Seen.of(seats)))
+  ChosenSeed.set(none)
+  reply
+}
+
+// Finds a draw that leaves Hal his number and each table its numbers, but moves every other cook.
+fn lookalike_seed(seats: [lineup.Seat], seed: u64) -> u64 {
+  cooks = seats.map(seat => (seat.name, seat.table))
+  original = Contest {}.with_next_draw(cooks, seed).pots
+  var candidate = seed
+  loop {
+    candidate += 1
+    is_alike = Contest {}.with_next_draw(cooks, candidate).pots.all(pot => {
+      was = original[pot.number - 1]
+      pot.table == was.table and (pot.cook_id == was.cook_id) == (pot.cook_id == "Hal")
+    })
+
+    if is_alike { return candidate }
+  }
+}
+
+fn vote_by_number(event: fair.Fair, judge: TestClient) {
+  list = judge.send(Server.tasting.sheet(event.id))?.list else panic("they have nothing to rank")
+  ranking = list.samples.map(sample => sample.number)
+  judge.send(Server.tasting.hand_in(event.id, list.draw, list.group, ranking))
 }

@@ -11,6 +11,7 @@ import ./fair
 import ./lineup
 import ./loaded_dice { ChosenSeed, SeedChoice }
 import ./main { play, play_with_loaded_dice }
+import ../share/terms { Group }
 
 with scenarios
 
@@ -26,6 +27,49 @@ test "nobody can tell how another cook voted, not even the host or an admin" {
     outsiders = [event.host, event.cook("Bo"), event.cook("Cy"), signed_in("admin"), anonymous()]
     _ = worlds.secretly_either(ann, outsiders, () => ann.post_call(one), () => ann.post_call(other))
   })
+}
+
+test "nobody can tell how another cook voted in the final, not even a finalist" {
+  set_time_limit(5m)
+  two_worlds.run(play, except: ["POST /_calls/rounds/close"], worlds => {
+    event = fair.in_final()
+    event.all_vote()
+    (ann, one, other) = (
+      event.cook("Ann"),
+      event.ballot(:final, "Gus Flo Cy Bo"),
+      event.ballot(:final, "Cy Bo Gus Flo"),
+    )
+    outsiders = [event.host, event.cook("Bo"), event.cook("Di"), signed_in("admin"), anonymous()]
+    _ = worlds.secretly_either(ann, outsiders, () => ann.post_call(one), () => ann.post_call(other))
+  })
+}
+
+// Beside the other judge's "Ann Cy Ed Gus", both of Flo's ballots give the order Cy, Ann, Ed, Gus,
+// with different totals. The final's are made in the same way.
+test "the results of two ballots tell nobody more than their order, not even the other judge" {
+  set_time_limit(5m)
+  (group, first, second) = each(
+    (Group.table_a, "Cy Ed Gus Ann", "Cy Ed Ann Gus"),
+    (Group.final, "Cy Bo Di Ann", "Cy Bo Ann Di"),
+  )
+
+  two_worlds.run(play, worlds => {
+    event = fair.started(7)
+    for judge in ["Ann", "Cy", "Ed"] { event.vote(judge, "Bo Di Flo") }
+    for judge in ["Bo", "Flo"] { event.vote(judge, "Ann Cy Ed Gus") }
+    if group == :final { open_final_with_two_ballots(event) }
+    (flo, one, other) = (event.cook("Flo"), event.ballot(group, first), event.ballot(group, second))
+    outsiders = [event.host, event.cook("Bo"), event.cook("Ed")]
+    _ = worlds.secretly_either(flo, outsiders, () => flo.post_call(one), () => flo.post_call(other))
+    _ = event.sheet_of("Flo")  // The owner has to see a difference, and can't after the count.
+    if group != :final { open_final_with_two_ballots(event) }
+    event.close(:final)
+  })
+}
+
+fn open_final_with_two_ballots(event: fair.Fair) {
+  event.close(:first_round)
+  for judge in ["Ed", "Flo"] { event.vote(judge, "Ann Cy Bo Di") }
 }
 
 test "during the final, nobody can tell which finalist won their table" {

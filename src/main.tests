@@ -8,7 +8,9 @@ import ./loaded_dice { LoadedDice }
 pub fn play(scene: fn()) { play_on(main, scene) }
 
 pub fn play_with_loaded_dice(scene: fn()) {
-  play_on(() => { with Random = LoadedDice {} { main() } }, scene)
+  play_on(() => {
+    with Random = LoadedDice {} { main() }
+  }, scene)
 }
 
 // Put any settings that the server needs here, as in "LIMIT=5".

@@ -24,6 +24,14 @@ pub data Turnout {
 pub data Progress { draw: Int, groups: List<Turnout>, refusal: Text? }
 
 export query progress(user: User, db: State, id: Text) -> Progress {
+  // Nobody who has a dish in it, even the host, is told a pot's cook or who was knocked out.
+  claim if succeeds and db.entries.row((id, user.id)) is not none {
+    every shown in result.groups {
+      shown.pots.all(pot => pot.cook is none)
+        and (shown.group != :final or shown.awaited.is_empty())
+    }
+  }
+
   (current, part) = (access.cookoff(db, user, id).contest, access.part(db, user, id))
   Progress {
     draw: current.draw,

@@ -19,7 +19,8 @@ pub fn keeps_results(was: Cookoff?, now: Cookoff?) -> Bool {
 pub fn all_new_results(was: Cookoff?, now: Cookoff?, test: fn(Group, Tally) -> Bool) -> Bool {
   Group.all.all(group => {
     tally = result_of(now, group) else return true
-    result_of(was, group) == tally or (now?.contest.pots == was?.contest.pots and test(group, tally))
+    result_of(was, group) == tally
+      or (now?.contest.pots == was?.contest.pots and test(group, tally))
   })
 }
 

@@ -2,6 +2,12 @@
 // the secret, and asks again. secrecy.tests tries the same on every route.
 import server/backend { User }
 import server/private_rows { Private }
+import ../share/dish { DishName }
+import ./contest { Contest }
+import ./cookoffs
+import ./lineup
+import ./results
+import ./rounds
 import ./state { Ballot, State }
 import ./tasting
 
@@ -25,6 +31,41 @@ pub fn sheet_hides_other_ballots(
   if voter_id == user.id { return proof_only(true) }
   before = outcome(() => tasting.sheet(user, db, id))
   db.ballots.put(key, Private(voter_id, ballot))
+  after = outcome(() => tasting.sheet(user, db, id))
+  proof_only(identical(before, after))
+}
+
+// The host's list of cooks is the same whoever has which pot, and however the rounds went.
+pub fn lineup_hides_the_draw(
+  edit db: State,
+  user: User,
+  id: Text,
+  other: Contest,
+) -> ProofOnly<Bool> fails nothing {
+  claim result
+
+  var cookoff = db.cookoffs.get(id) else return proof_only(true)
+  before = outcome(() => lineup.get(user, db, id))
+  cookoff.contest = other
+  db.cookoffs.put(id, cookoff)
+  after = outcome(() => lineup.get(user, db, id))
+  proof_only(identical(before, after))
+}
+
+// A tasting list is the same whatever its dishes are called.
+pub fn sheet_hides_dish_names(
+  edit db: State,
+  user: User,
+  id: Text,
+  cook_id: Text,
+  name: DishName,
+) -> ProofOnly<Bool> fails nothing {
+  claim result
+
+  var entry = db.entries.get((id, cook_id)) else return proof_only(true)
+  before = outcome(() => tasting.sheet(user, db, id))
+  entry.dish.name = name
+  db.entries.put((id, cook_id), entry)
   after = outcome(() => tasting.sheet(user, db, id))
   proof_only(identical(before, after))
 }

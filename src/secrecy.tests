@@ -4,6 +4,7 @@ import calls { Seen }
 import server/scenarios { Reply, TestClient, anonymous }
 import server/two_worlds
 import ../share/dish { Dish }
+import ../share/terms { Group }
 import ./account { joined, signed_in }
 import ./contest { Contest }
 import ./entries
@@ -11,7 +12,6 @@ import ./fair
 import ./lineup
 import ./loaded_dice { ChosenSeed, SeedChoice }
 import ./main { play, play_with_loaded_dice }
-import ../share/terms { Group }
 
 with scenarios
 

@@ -20,7 +20,9 @@ pub data Contest {
 // No two pots share a number or a cook.
 fn are_distinct(pots: [Pot]) -> Bool {
   claim result == every i in 0..pots.size {
-    every j in 0..i { are_apart(pots[i], pots[j]) }
+    every j in 0..i {
+      pots[i].number != pots[j].number and pots[i].cook_id != pots[j].cook_id
+    }
   }
 
   for index, pot in pots {
@@ -72,10 +74,25 @@ pub fn Contest.stage(self) -> Stage {
 }
 
 pub fn Contest.pot_of(self, cook_id: Str) -> Pot? {
+  claim match result {
+    some(found) => @pots.has(found) and found.cook_id == cook_id
+    none => every pot in @pots { pot.cook_id != cook_id }
+  }
+
   @pots.first_where(pot => pot.cook_id == cook_id)
 }
 
 pub fn Contest.is_in(self, pot: Pot, group: Group) -> Bool {
+  // The rules and the code both call this, so no other claim would notice a mistake in it.
+  claim if group == :table_a { result == (pot.table == :a) }
+  claim if group == :table_b { result == (pot.table == :b) }
+  claim if group == :final {
+    result
+      == (@first_round is some(round) and any place in 0..2 {
+        round.a.scores.get(place)?.pot == pot.number or round.b.scores.get(place)?.pot == pot.number
+      })
+  }
+
   match group {
     :table_a => pot.table == :a
     :table_b => pot.table == :b
@@ -93,6 +110,13 @@ fn qualifies(tally: Tally, pot: Pot) -> Bool {
 pub fn Contest.pots_in(self, group: Group) -> List<Pot> { @pots.filter(pot => @is_in(pot, group)) }
 
 pub fn Contest.numbers_in(self, group: Group) -> List<Int> {
+  claim every pot in @pots { result.has(pot.number) == @is_in(pot, group) }
+  claim every number in result {
+    any pot in @pots { pot.number == number }
+  }
+
+  claim result.size == @pots.count(pot => @is_in(pot, group))
+
   @pots_in(group).map(pot => pot.number)
 }
 
@@ -107,6 +131,12 @@ pub fn Contest.open_groups(self) -> List<Group> {
 
 // This is none for a finalist in the final, and for everyone while no round is open.
 pub fn Contest.group_to_rank(self, cook_id: Str) -> Group? {
+  claim result == match (@stage(), @pot_of(cook_id)) {
+    (:first_round, some(pot)) => some(if pot.table == :a { Group.table_b } else { Group.table_a })
+    (:final, some(pot)) if not @is_in(pot, :final) => some(Group.final)
+    else => none
+  }
+
   own = try @pot_of(cook_id)
   @open_groups().first_where(group => not @is_in(own, group))
 }

@@ -6,6 +6,7 @@ import ../share/dish { Heat }
 import ../share/terms { Group, Table }
 import ./access
 import ./contest { Pot }
+import ./scoring
 import ./state { Ballot, State }
 
 // A pot as a taster knows it, with nothing to say whose it is.
@@ -46,6 +47,19 @@ export mutation hand_in(
   group: Group,
   ranking: List<Int>,
 ) {
+  // The rules would let this refuse everything, or save the pots in another order.
+  claim if db.cookoffs.row(id)?.contest is some(current)
+      and db.entries.row((id, user.id)) is not none
+      and draw == current.draw
+      and current.group_to_rank(user.id) == group
+      and scoring.places_each_once(ranking, current.numbers_in(group)) {
+    succeeds
+  }
+
+  claim if succeeds {
+    db.ballots.row((id, draw, group.name, user.id)) == Private(user.id, Ballot { group, ranking })
+  }
+
   cookoff = access.cookoff(db, user, id)
   if draw != cookoff.contest.draw {
     fail calls.invalid("The pots have new numbers, so this ballot wasn't counted.")

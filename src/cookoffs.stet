@@ -91,7 +91,7 @@ export mutation cancel(user: User, edit db: State, id: Text, seen: Seen<Stage>) 
     cookoff.contest.stage(),
     message: "The cookoff has moved on, so it wasn't canceled.",
   )
-  for key in db.ballots.all().under(id).keys() { db.ballots.remove(key) }
-  for key in db.entries.all().under(id).keys() { db.entries.remove(key) }
+  _ = db.ballots.remove_range(:under(id))
+  _ = db.entries.remove_range(:under(id))
   db.cookoffs.remove(id)
 }

@@ -4,6 +4,7 @@ import ./account { join_by_form, joined }
 import ./fair { with_cooks }
 import ./main { play }
 import ./entries
+import ./lineup
 
 with scenarios
 
@@ -69,6 +70,22 @@ test "a cook's screen follows the host's edit, and then the cancellation" with t
       () => ann.is_visible("That cookoff has been canceled, or you aren't part of it."),
     )
     expect event.cooks[0].send(Server.cookoffs.mine()).is_empty()
+  })
+}
+
+test "canceling in the final deletes every dish and ballot, even those of an earlier draw" {
+  play(() => {
+    event = fair.started(6)
+    event.all_vote()
+    event.host.send(Server.lineup.reopen(event.id, 1))
+    event.start()
+    event.all_vote()
+    event.close(:first_round)
+    event.all_vote()
+    tables = ["cookoffs", "entries", "ballots"]
+    expect tables.map(name => scenarios.stored_rows(name).size) == [1, 6, 14]
+    event.host.send(Server.cookoffs.cancel(event.id, Seen.of(Stage.final)))
+    expect tables.all(name => scenarios.stored_rows(name).is_empty())
   })
 }
 

@@ -189,6 +189,13 @@ pub State is saved_state.Stored {
       tx.keeps_rule("nobody enters, leaves or moves while the pots have numbers", field_is_fixed)
     proved require kept_field_is_fixed
 
+    within_limit = entries.all_changes(before.entries, (key, was, _) => {
+      was is not none or entries.count_under(key.0) <= 60
+    })
+
+    kept_within_limit = tx.keeps_rule("a cookoff has sixty cooks at most", within_limit)
+    proved require kept_within_limit
+
     // This reads only the caller's ballots, so saving anyone else's breaks the next three rules.
     reader = private_rows.read_as(tx.user_id)
 
@@ -222,5 +229,12 @@ pub State is saved_state.Stored {
 
     kept_ballots_stay = tx.keeps_rule("a ballot is only thrown out with its cookoff", ballots_stay)
     proved require kept_ballots_stay
+
+    nothing_left = cookoffs.all_changes(before.cookoffs, (id, _, now) => {
+      now is not none or (entries.count_under(id) == 0 and ballots.count_under(id) == 0)
+    })
+
+    kept_nothing_left = tx.keeps_rule("a canceled cookoff leaves no dish or ballot", nothing_left)
+    proved require kept_nothing_left
   }
 }

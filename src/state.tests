@@ -52,10 +52,16 @@ test "only staff can set someone else's name" {
   expect is_allowed("bo", Role.staff.rank(), current => current.names.put("ann", "Ann"))
 }
 
+fn cancel(edit db: State) {
+  db.cookoffs.clear()
+  db.entries.clear()
+  db.ballots.clear()
+}
+
 test "only its host can run a cookoff" {
-  expect is_allowed("hal", current => current.cookoffs.remove("fair"))
+  expect is_allowed("hal", cancel)
   expect is_allowed("bo", current => current.cookoffs.put("other", hosted_by("bo", "OTHER")))
-  expect not is_allowed("bo", current => current.cookoffs.remove("fair"))
+  expect broken_rule(fair_with(Contest {}), "bo", cancel) == "only its host can run a cookoff"
   expect not is_allowed("bo", current => current.cookoffs.put("fair", hosted_by("bo")))
   expect not is_allowed("bo", current => current.cookoffs.put("other", hosted_by("hal", "OTHER")))
 }
@@ -233,4 +239,27 @@ fn may_draw(at_a: Int, at_b: Int) -> Bool {
 test "the tables are two halves, of three pots or more" {
   expect may_draw(each(3, 4), each(3, 4))
   for (at_a, at_b) in [(2, 3), (3, 2), (3, 5), (5, 3), (0, 6)] { expect not may_draw(at_a, at_b) }
+}
+
+test "a cookoff has sixty cooks at most" {
+  var db = fair_with(Contest {})
+  for cook in 7..=61 {
+    expect (broken_rule(db, "zed", it => it.entries.put(("fair", "zed"), entry())) is none)
+      == (cook <= 60)
+    db.entries.insert(("fair", "{cook}"), entry())
+  }
+}
+
+test "a canceled cookoff leaves no dish or ballot" {
+  (db, rule) = (fair_with(in_first_round()), "a canceled cookoff leaves no dish or ballot")
+  expect broken_rule(db, "hal", cancel) is none
+  expect broken_rule(db, "hal", it => {
+    it.cookoffs.clear()
+    it.entries.clear()
+  }) == rule
+
+  expect broken_rule(db, "hal", it => {
+    it.cookoffs.clear()
+    it.ballots.clear()
+  }) == rule
 }

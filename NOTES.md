@@ -7,13 +7,15 @@ The brief is silent on these. Each has the answer that the app gives today.
 - **Is five cooks enough?** No, it takes six. With five, one cook would be knocked out, and the final's result would be that cook's ballot for all to see.
 - **What if a cook never votes?** The host may close a round without them, once each group has two ballots. A result from a single ballot would give that ballot away. So if all but one of the final's judges refuse to vote, the cookoff can only be canceled.
 - **How much may a result reveal?** A group's totals are shown only if it had three ballots or more. With two, either judge could subtract their own ballot and read the other's, so only the order is shown. Any result still says something about its ballots, and an extreme one can say everything, as when all the judges agree.
+- **Are three ballots enough to show the figures?** Today they are. But at a table of three pots, as in any six-cook cookoff, each of its three judges can then work out the other two ballots, though not which is whose. Asking for four would hide all of a six-cook cookoff's figures.
+- **May a host who cooks reopen entries?** Yes. But by moving a cook between draws, and seeing which heat and allergens move too, that host could pick out the cook's pot.
 
 ## Rules that always hold
 1. No cook ever ranks a group that has their own dish in it.
 2. Only the cookoff's cooks rank. Each ranks the other table, and those who are knocked out rank the final.
 3. A ballot places every pot in its group exactly once.
 4. A cook has one ballot in a round. Only they can hand it in or change it, and only while that round is open.
-5. Nobody sees another cook's ballot. That includes the host and the site's admins.
+5. Nobody sees another cook's ballot. That includes the host and the site's admins. It stops at what the published results give away.
 6. A pot's total is the sum of its ranks, and the lowest total wins. Equal totals are separated by first places, and then by the lower pot number.
 7. The best two pots from each table go to the final.
 8. No cook is told whose pot is whose, or what another dish is called, until the final results.
@@ -22,6 +24,8 @@ The brief is silent on these. Each has the answer that the app gives today.
 11. Only its host can run a cookoff.
 12. A round's result never changes once it's counted.
 13. A ballot counts only for the pot numbers that it was written for.
+14. A result counts every ballot that was handed in for its group and draw, and no other.
+15. A draw gives each entry one pot, at its own table.
 
 ### Who may see and do what
 | Person | Sees | Does |

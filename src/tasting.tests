@@ -81,7 +81,7 @@ fn phone_with_draft(event: fair.Fair) -> BrowserTab {
   phone
 }
 
-// This also finds what no screen shows, but whoever holds the phone could dig out.
+// Looks in all the storage that the page can reach, whether or not a screen shows it.
 fn is_stored_on(phone: BrowserTab, text: Str) -> Bool {
   test_tabs.TabStorageArea.all.any(area => {
     phone.stored_keys(area).any(key => phone.stored(area, key)?.contains(text) == true)

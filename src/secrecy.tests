@@ -72,6 +72,22 @@ fn open_final_with_two_ballots(event: fair.Fair) {
   for judge in ["Ed", "Flo"] { event.vote(judge, "Ann Cy Bo Di") }
 }
 
+// Bo and Di both put "Ann Cy Ed", so that's the order whichever ballot Flo hands in.
+test "the results of three ballots don't tell whether a judge agreed with the other two" {
+  set_time_limit(5m)
+  two_worlds.run(play, worlds => {
+    event = fair.started(6)
+    event.all_vote()
+    (flo, one, other) =
+      (event.cook("Flo"), event.ballot(:table_a, "Ann Cy Ed"), event.ballot(:table_a, "Ed Cy Ann"))
+    outsiders = [event.host, event.cook("Ann"), event.cook("Bo")]
+    _ = worlds.secretly_either(flo, outsiders, () => flo.post_call(one), () => flo.post_call(other))
+    _ = event.sheet_of("Flo")  // The owner has to see a difference, and can't after the count.
+    open_final_with_two_ballots(event)
+    event.close(:final)
+  })
+}
+
 test "during the final, nobody can tell which finalist won their table" {
   set_time_limit(5m)
   two_worlds.run(play, worlds => {

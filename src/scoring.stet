@@ -1,10 +1,13 @@
 // Turns a group's ballots into its standings. Nothing here knows who cooked or who voted.
+import server/store
 
 // Pot numbers, with the best first.
 pub type Ranking = List<Int>
 
-// `total` is the sum of the pot's ranks, where 1 is the best, so lower is better.
-pub data Score { pot: Int, total: Int, firsts: Size }
+// `total` is the sum of the pot's ranks, where 1 is the best, so lower is better. No other module
+// can read the two figures, since ballots can be worked out from them.
+pub type Score { pub readonly pot: Int, total: Int, firsts: Size }
+pub Score is store.Row
 
 // A group's result, with the best pot first.
 pub data Tally { scores: List<Score>, ballot_count: Size }

@@ -6,8 +6,7 @@ The brief is silent on these. Each has the answer that the app gives today.
 - **May the host cook?** Yes. A host who cooks judges blind like everyone else: they know who is at which table, since they split them, but not whose pot is whose.
 - **Is five cooks enough?** No, it takes six. With five, one cook would be knocked out, and the final's result would be that cook's ballot for all to see.
 - **What if a cook never votes?** The host may close a round without them, once each group has two ballots. A result from a single ballot would give that ballot away. So if all but one of the final's judges refuse to vote, the cookoff can only be canceled.
-- **How much may a result reveal?** A group's totals are shown only if it had three ballots or more. With two, either judge could subtract their own ballot and read the other's, so only the order is shown. Any result still says something about its ballots, and an extreme one can say everything, as when all the judges agree.
-- **Are three ballots enough to show the figures?** Today they are. But at a table of three pots, as in any six-cook cookoff, each of its three judges can then work out the other two ballots, though not which is whose. Asking for four would hide all of a six-cook cookoff's figures.
+- **Should the results show totals?** No, only each group's order. Totals and first places show every ballot of a unanimous group, and in a small group a judge can usually subtract their own ballot and work out the rest. They're still saved, so they could be shown for large groups, at that risk.
 - **May a host who cooks reopen entries?** Yes. But by moving a cook between draws, and seeing which heat and allergens move too, that host could pick out the cook's pot.
 
 ## Rules that always hold

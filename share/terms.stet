@@ -31,9 +31,6 @@ pub const finalists_per_table = 2
 // The result of a single ballot would be that ballot, for everyone to see.
 pub const min_ballots = 2
 
-// With two, either judge could subtract their own ballot from the totals and read the other's.
-pub const min_ballots_for_totals = 3
-
 // This leaves the final enough judges.
 pub const min_cooks = 2 * finalists_per_table + min_ballots
 

@@ -1,5 +1,6 @@
 // The cookoff that the scenes are played in. Hal hosts it.
 import calls { ExportCall, Seen }
+import json { Json }
 import test_tabs { BrowserTab }
 import server/scenarios { TestClient }
 import ../share/details { Details }
@@ -91,6 +92,21 @@ pub fn Fair.all_vote(self) {
 }
 
 pub fn Fair.close(self, round: Stage) { @host.send(Server.rounds.close(@id, round)) }
+
+data SavedScore { pot: Int, total: Int, firsts: Int }
+data SavedTally { scores: List<SavedScore> }
+data SavedRound { a: SavedTally, b: SavedTally }
+data SavedContest { first_round: SavedRound, final: SavedTally }
+data SavedCookoff { contest: SavedContest }
+SavedCookoff is Json
+
+// No reply has a pot's total and first places, so this reads them from the disk once the cookoff is
+// over. The final's pots come first, then Table A's, and then Table B's.
+pub fn saved_figures() -> List<(Int, Int)> {
+  saved = json.decode<SavedCookoff>(scenarios.stored_rows("cookoffs")[0].value).contest
+  scores = saved.final.scores + saved.first_round.a.scores + saved.first_round.b.scores
+  scores.map(score => (score.total, score.firsts))
+}
 
 // At Table A, Cy has 5, Gus 7, Ann 7 and Ed 11. Gus goes through, since Ann has no first place.
 // At Table B, Flo has 6, Bo 8 and Di 10.

@@ -53,7 +53,6 @@ test "sixty cooks get the results that a count by hand gives" with scenarios, te
 
     (tab, rows) = (event.open_as(event.cooks[59]), count_by_hand(final_ballots) + a + b)
     expect tab.texts(css(".entrant .sr-only")) == rows.map(row => Text("Pot {row.2}"))
-    expect tab.texts(css("td.total")) == rows.map(row => Text("{row.0}"))
-    expect tab.texts(css("td.firsts")) == rows.map(row => Text("{-row.1}"))
+    expect fair.saved_figures() == rows.map(row => (row.0, -row.1))
   })
 }

@@ -1,28 +1,14 @@
 // The final results, which are where the names appear.
 import fields
 import server/backend { User }
-import ../share/terms { Group, Table, min_ballots_for_totals }
+import ../share/terms { Group, Table }
 import ./access
 import ./account
 import ./contest { Contest }
-import ./scoring { Score, Tally }
+import ./scoring { Tally }
 import ./state { State }
 
-pub type TieBreak = first_places | pot_number
-
-// `tie_break` is what put this pot above the next, if their totals are equal. The last three fields
-// are all none if the group had too few ballots to show them.
-pub data Placing {
-  place: Int,
-  key pot: Int,
-  table: Table,
-  cook: Text,
-  dish: Text,
-  is_yours: Bool,
-  total: Int? = none,
-  firsts: Int? = none,
-  tie_break: TieBreak? = none,
-}
+pub data Placing { place: Int, key pot: Int, table: Table, cook: Text, dish: Text, is_yours: Bool }
 
 pub Placing is fields.Fields
 
@@ -53,7 +39,7 @@ export query get(user: User, db: State, id: Text) -> Results? {
   }
 }
 
-// The pots are in the order of the count, and have its figures only if it had three ballots.
+// The pots are in the order of the count.
 spec fn reports(sent: Standings, group: Group, tally: Tally) -> Bool {
   sent.group == group
     and sent.ballot_count == tally.ballot_count
@@ -63,13 +49,7 @@ spec fn reports(sent: Standings, group: Group, tally: Tally) -> Bool {
 
 spec fn reports_place(placing: Placing, tally: Tally, index: Int) -> Bool {
   score = tally.scores.get(index) else return false
-  placing.place == index + 1
-    and placing.pot == score.pot
-    and if tally.ballot_count >= 3 {
-      placing.total == score.total and placing.firsts == Int(score.firsts)
-    } else {
-      placing.total is none and placing.firsts is none and placing.tie_break is none
-    }
+  placing.place == index + 1 and placing.pot == score.pot
 }
 
 // Nobody gets the credit for another cook's pot.
@@ -99,29 +79,15 @@ fn standings(
   var placings = List<Placing>()
   for index, score in tally.scores {
     pot = finished.pots.first_where(it => it.number == score.pot) else panic("only pots are scored")
-    var placing = Placing {
+    placings.push(Placing {
       place: index + 1,
       pot: pot.number,
       table: pot.table,
       cook: account.name_of(db, pot.cook_id),
       dish: db.dish_in(id, pot).name,
       is_yours: pot.cook_id == user.id,
-    }
-
-    if tally.ballot_count >= min_ballots_for_totals {
-      placing.total = score.total
-      placing.firsts = Int(score.firsts)
-      placing.tie_break = tie_break(score, tally.scores.get(index + 1))
-    }
-
-    placings.push(placing)
+    })
   }
 
   Standings { group, ballot_count: tally.ballot_count, placings }
-}
-
-fn tie_break(score: Score, below: Score?) -> TieBreak? {
-  next = try below
-  if score.total != next.total { return none }
-  if score.firsts != next.firsts { TieBreak.first_places } else { TieBreak.pot_number }
 }

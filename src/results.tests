@@ -23,7 +23,7 @@ fn column(tab: BrowserTab, group: Group, class: Str) -> Text {
   tab.texts(css(".group-{group.name} tbody .{class}")).join(", ")
 }
 
-test "the host reveals the results, and every figure matches the ballots" with test_tabs {
+test "the host reveals the results, and every place matches the ballots" with test_tabs {
   play(() => {
     event = in_final()
     vote_in_final(event)
@@ -40,62 +40,16 @@ test "the host reveals the results, and every figure matches the ballots" with t
     expect tab.texts(css("h3")) == ["The final 3 ballots", "Table A 3 ballots", "Table B 4 ballots"]
     expect column(tab, :final, "place") == "1st, 2nd, 3rd, 4th"
     expect column(tab, :final, "cook") == "Bo, Gus, {tied.join(", ")}"
-    expect column(tab, :final, "total") == "6, 6, 9, 9"
-    expect column(tab, :final, "firsts") == "2, 1, 0, 0"
-    expect column(tab, :final, "tie")
-      == "Won the tie on first places, Won the tie on its lower number"
 
     expect column(tab, :table_a, "cook") == "Cy, Gus, Ann, Ed"
-    expect column(tab, :table_a, "total") == "5, 7, 7, 11"
     expect column(tab, :table_a, "badge") == "Finalist, Finalist, You"
     expect column(tab, :table_b, "dish") == "Flo's Red, Bo's Red, Di's Red"
-    expect column(tab, :table_b, "total") == "6, 8, 10"
     expect column(tab, :table_b, "sr-only")
       == event.pots("Flo Bo Di").map(number => Text("Pot {number}")).join(", ")
-  })
-}
 
-test "a group with two ballots gives its order, and no figures" with test_tabs {
-  play(() => {
-    event = in_final()
-    event.vote("Ann", "Bo Gus Cy Flo")
-    event.vote("Ed", "Gus Cy Flo Bo")
-    event.close(:final)
-    sent = event.cook("Ann").send(Server.results.get(event.id)) else never
-    expect sent.final.placings.all(
-      it => it.total is none and it.firsts is none and it.tie_break is none
-    )
-
-    tab = event.open_as(event.cook("Ann"))
-    expect column(tab, :final, "cook") == "Gus, Bo, Cy, Flo" and column(tab, :final, "total") == ""
-    expect column(tab, :table_a, "total") == "5, 7, 7, 11"
-  })
-}
-
-test "each group's own ballots decide whether anyone is sent its figures" {
-  short = each(Group.table_a, Group.table_b, Group.final)
-  play(() => {
-    event = fair.started(7)
-    for (group, judges, ranking) in [
-      (Group.table_a, ["Bo", "Di", "Flo"], "Cy Gus Ann Ed"),
-      (Group.table_b, ["Ann", "Cy", "Ed"], "Flo Bo Di"),
-      (Group.final, ["Ann", "Di", "Ed"], "Bo Gus Cy Flo"),
-    ] {
-      if group == :final { event.close(:first_round) }
-      for judge in judges[..if group == short { 2 } else { 3 }] { event.vote(judge, ranking) }
-    }
-
-    event.close(:final)
-    for person in [event.host, event.cook("Ann"), event.cook("Bo")] {
-      sent = person.send(Server.results.get(event.id)) else never
-      for shown in [sent.a, sent.b, sent.final] {
-        if shown.group == short {
-          expect shown.placings.all(it => it.total is none and it.firsts is none)
-        } else {
-          expect shown.placings[0].total == 3 and shown.placings[0].firsts == 3
-        }
-      }
-    }
+    figures = fair.saved_figures()
+    expect figures.map(it => it.0) == [6, 6, 9, 9, 5, 7, 7, 11, 6, 8, 10]
+    expect figures.map(it => it.1) == [2, 1, 0, 0, 2, 1, 0, 0, 3, 1, 0]
   })
 }
 

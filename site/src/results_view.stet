@@ -15,7 +15,8 @@ pub view ResultsView(results: Results) {
     </div>
     <p class="muted">
       "A pot's total is the sum of its ranks, so the lowest wins. "
-      "Equal totals are separated by first places, and then by the lower pot number."
+      "Equal totals are separated by first places, and then by the lower pot number. "
+      "The totals stay secret, since they could give away how someone voted."
     </p>
   </div>
 }

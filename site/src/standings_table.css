@@ -1,5 +1,5 @@
 h3 small { margin-inline-start: .25rem; font: .9rem var(--font-sans) }
-.standings :global(:is(.place, .total, .firsts)) { width: 1%; white-space: nowrap }
+.standings :global(.place) { width: 1%; white-space: nowrap }
 .standings :global(td.place) { font: 700 1.05rem var(--font-heading) }
 .entrant { --pot-size: 2.75rem; display: flex; align-items: center; gap: .75rem; padding-block: .25rem; white-space: normal }
 .byline { display: flex; flex-wrap: wrap; align-items: center; gap: .15rem .4rem }

@@ -2,6 +2,7 @@ import tasks
 import test_tabs { css }
 import server/scenarios { TestClient, wait }
 import ./fair { Fair, in_final, started }
+import ./lineup
 import ./main { play }
 
 with scenarios
@@ -151,6 +152,23 @@ test "a question that was left open doesn't close the next round" with test_tabs
     tab.click("Count them")
     expect tab.screen().contains("That round isn't open.")
     expect tab.texts(css("[aria-current=step]")) == ["Final"]
+  })
+}
+
+test "a question that was left open doesn't close the first round of a later draw" with test_tabs {
+  play(() => {
+    event = started(6)
+    event.all_vote()
+    tab = event.open_as(event.host)
+    tab.click("Close the first round")
+    event.host.send(Server.lineup.reopen(event.id, 1))
+    event.start()
+    for judge in ["Ann", "Cy"] { event.vote(judge, "Bo Di Flo") }
+    for judge in ["Bo", "Di"] { event.vote(judge, "Ann Cy Ed") }
+    wait(2s)
+    tab.click("Count them")
+    expect tab.texts(css("[aria-current=step]")) == ["First round"]
+    expect tab.screen().contains("That round isn't open.")
   })
 }
 

@@ -25,6 +25,7 @@ The brief is silent on these. Each has the answer that the app gives today.
 13. A ballot counts only for the pot numbers that it was written for.
 14. A result counts every ballot that was handed in for its group and draw, and no other.
 15. A draw gives each entry one pot, at its own table.
+16. A host's decision to start, reopen, close or cancel only counts in the stage and the draw that it was made in.
 
 ### Who may see and do what
 | Person | Sees | Does |

@@ -19,6 +19,10 @@ pub table Stage | label: Str {
   results       | "Results"
 }
 
+// How far a cookoff has got. Reopening entries brings a stage round again, but never with the same
+// draw, so a host's decision names the phase that it was made in.
+pub data Phase { draw: Int, stage: Stage }
+
 // The pots that are ranked against each other, and the stage in which that happens.
 pub table Group | label: Str  | stage: Stage {
   table_a       | "Table A"   | :first_round

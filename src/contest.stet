@@ -1,7 +1,7 @@
 // The contest itself: which pots are in which group, who judges them, and what has been decided.
 // A cook judges exactly the groups that their own pot isn't in.
 import random
-import ../share/terms { Group, Stage, Table, finalists_per_table, min_cooks }
+import ../share/terms { Group, Phase, Stage, Table, finalists_per_table, min_cooks }
 import ./scoring { Tally }
 
 pub data Pot { number: Int, cook_id: Text, table: Table }
@@ -72,6 +72,8 @@ pub fn Contest.stage(self) -> Stage {
   if @first_round is not none { return :final }
   if @pots.is_empty() { :entries } else { :first_round }
 }
+
+pub fn Contest.phase(self) -> Phase { Phase { draw: @draw, stage: @stage() } }
 
 pub fn Contest.pot_of(self, cook_id: Str) -> Pot? {
   claim match result {

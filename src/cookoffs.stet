@@ -3,7 +3,7 @@ import calls { Edit, Seen }
 import server/backend { After, Tx, User }
 import ../share/details { Details }
 import ../share/dish { Dish }
-import ../share/terms { Part, Stage }
+import ../share/terms { Part, Phase, Stage }
 import ./access
 import ./account
 import ./codes
@@ -84,11 +84,11 @@ export mutation change_details(
   details
 }
 
-export mutation cancel(user: User, edit db: State, id: Text, seen: Seen<Stage>) {
+export mutation cancel(user: User, edit db: State, id: Text, seen: Seen<Phase>) {
   cookoff = access.hosted(db, user, id)
   cookoff.check_not_over()
   seen.check_unchanged(
-    cookoff.contest.stage(),
+    cookoff.contest.phase(),
     message: "The cookoff has moved on, so it wasn't canceled.",
   )
   _ = db.ballots.remove_range(:under(id))

@@ -84,7 +84,7 @@ test "canceling in the final deletes every dish and ballot, even those of an ear
     event.all_vote()
     tables = ["cookoffs", "entries", "ballots"]
     expect tables.map(name => scenarios.stored_rows(name).size) == [1, 6, 14]
-    event.host.send(Server.cookoffs.cancel(event.id, Seen.of(Stage.final)))
+    event.host.send(Server.cookoffs.cancel(event.id, Seen.of(event.phase())))
     expect tables.all(name => scenarios.stored_rows(name).is_empty())
   })
 }
@@ -109,7 +109,7 @@ test "a cook can't edit or cancel the cookoff, and an admin can't even see it" {
     renaming = Edit.of(Details { title: "County Fair" }, Details { title: "Mine" })
     expect ann.send(Server.cookoffs.change_details(id, renaming)) fails e and e.kind is :forbidden
     expect ann.send(Server.cookoffs.replace_code(id)) fails e and e.kind is :forbidden
-    expect ann.send(Server.cookoffs.cancel(id, Seen.of(Stage.entries))) fails e
+    expect ann.send(Server.cookoffs.cancel(id, Seen.of(event.phase()))) fails e
       and e.message == "Only the host can do that."
     expect account.signed_in("admin").send(Server.cookoffs.overview(id)) fails e
       and e.kind is :not_found

@@ -5,7 +5,7 @@ import test_tabs { BrowserTab }
 import server/scenarios { TestClient }
 import ../share/details { Details }
 import ../share/dish { Dish }
-import ../share/terms { Group, Stage }
+import ../share/terms { Group, Phase, Stage }
 import ./account { joined }
 import ./cookoffs
 import ./entries
@@ -36,7 +36,11 @@ pub fn Fair.open_as(self, person: TestClient) -> BrowserTab { person.open_tab("/
 
 pub fn Fair.seats(self) -> List<lineup.Seat> { @host.send(Server.lineup.get(@id)).seats }
 
-pub fn Fair.start(self) { @host.send(Server.lineup.start(@id, Seen.of(@seats()))) }
+pub fn Fair.phase(self) -> Phase { @host.send(Server.rounds.progress(@id)).phase }
+
+pub fn Fair.start(self) {
+  @host.send(Server.lineup.start(@id, @phase(), Seen.of(@seats())))
+}
 
 pub fn started(cook_count: Int) -> Fair {
   made = with_cooks(cook_count)
@@ -91,7 +95,9 @@ pub fn Fair.all_vote(self) {
   }
 }
 
-pub fn Fair.close(self, round: Stage) { @host.send(Server.rounds.close(@id, round)) }
+pub fn Fair.close(self, round: Stage) {
+  @host.send(Server.rounds.close(@id, Phase { ..@phase(), stage: round }))
+}
 
 data SavedScore { pot: Int, total: Int, firsts: Int }
 data SavedTally { scores: List<SavedScore> }

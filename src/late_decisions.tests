@@ -1,6 +1,7 @@
 // A host's decision can arrive late, from a slow network or a question that was left open.
 import calls { ExportCall, Seen }
-import server/scenarios { stored_rows }
+import test_tabs
+import server/scenarios { stored_rows, wait }
 import ./cookoffs
 import ./fair { Fair }
 import ./lineup
@@ -11,13 +12,12 @@ type Decision = start | reopen | close | cancel
 
 // The call that the host's screen would make at this moment.
 fn made_now(event: Fair, decision: Decision) -> ExportCall<()> {
-  stage = event.host.send(Server.cookoffs.overview(event.id)).stage
-  draw = event.host.send(Server.rounds.progress(event.id)).draw
+  phase = event.phase()
   match decision {
-    :start => Server.lineup.start(event.id, Seen.of(event.seats()))
-    :reopen => Server.lineup.reopen(event.id, draw)
-    :close => Server.rounds.close(event.id, stage)
-    :cancel => Server.cookoffs.cancel(event.id, Seen.of(stage))
+    :start => Server.lineup.start(event.id, phase, Seen.of(event.seats()))
+    :reopen => Server.lineup.reopen(event.id, phase.draw)
+    :close => Server.rounds.close(event.id, phase)
+    :cancel => Server.cookoffs.cancel(event.id, Seen.of(phase))
   }
 }
 
@@ -36,5 +36,26 @@ test "once a cookoff has moved on, every earlier decision about it is refused" w
       for late in held_up { expect event.host.send(late) fails e and e.kind is :invalid }
       expect stored_rows("cookoffs") == saved
     }
+  })
+}
+
+test "a question that was left open doesn't start or cancel a reopened cookoff"
+    with scenarios, test_tabs {
+  (button, answer) =
+    each(("Number the pots", "Start the tasting"), ("Cancel the cookoff", "Yes, cancel it"))
+  play(() => {
+    event = fair.with_cooks(6)
+    tab = event.open_as(event.host)
+    tab.click(button)
+    event.start()
+    event.host.send(made_now(event, :reopen))
+    wait(2s)
+    saved = stored_rows("cookoffs")
+    tab.click(answer)
+    expect stored_rows("cookoffs") == saved
+
+    tab.click(button)
+    tab.click(answer)
+    expect stored_rows("cookoffs") != saved
   })
 }

@@ -3,7 +3,7 @@ import calls { Seen }
 import random
 import unicode
 import server/backend { After, Tx, User }
-import ../share/terms { Table }
+import ../share/terms { Phase, Table }
 import ./access
 import ./account
 import ./contest { Contest }
@@ -78,16 +78,21 @@ Shuffle is backend.Change {
 
 // Numbers the pots, which opens the first round. It's refused if anyone has entered, left or moved
 // since the host looked.
-export mutation start(_user: User, id: Text, seen: Seen<List<Seat>>) -> After<Start, ()> {
+export mutation start(
+  _user: User,
+  id: Text,
+  phase: Phase,
+  seen: Seen<List<Seat>>,
+) -> After<Start, ()> {
   // A seed that's fixed, or comes from the clock or an id, would let anyone work out the numbers.
   claim if succeeds {
     any Random.bytes(_) returned fresh { result.value.seed == fresh.load_le64(0) }
   }
 
-  After(Start { id, seen, seed: new_seed() })
+  After(Start { id, phase, seen, seed: new_seed() })
 }
 
-data Start { id: Text, seen: Seen<List<Seat>>, seed: u64 }
+data Start { id: Text, phase: Phase, seen: Seen<List<Seat>>, seed: u64 }
 
 Start is backend.Change {
   fn save(self, user: User, edit db: State, edit _tx: Tx) {
@@ -95,6 +100,10 @@ Start is backend.Change {
 
     cookoff = access.hosted(db, user, @id)
     cookoff.check_takes_entries()
+    if @phase != cookoff.contest.phase() {
+      fail calls.invalid("Entries have been reopened. Check the tables, and start again.")
+    }
+
     seats = seats_of(db, @id)
     @seen.check_unchanged(seats, message: "The tables have changed. Check them, and start again.")
     if start_refusal(seats) is some(reason) { fail calls.invalid(reason) }

@@ -87,7 +87,7 @@ test "a start is refused if someone has entered since the host looked" {
     event = with_cooks(6)
     seen = Seen.of(event.seats())
     _ = event.entered("Gus")
-    expect event.host.send(Server.lineup.start(event.id, seen)) fails e
+    expect event.host.send(Server.lineup.start(event.id, event.phase(), seen)) fails e
       and e.message == "The tables have changed. Check them, and start again."
   })
 }
@@ -95,7 +95,7 @@ test "a start is refused if someone has entered since the host looked" {
 test "if a cook withdraws just as the host starts, exactly one of them succeeds" {
   play(() => {
     event = with_cooks(6)
-    starting = Server.lineup.start(event.id, Seen.of(event.seats()))
+    starting = Server.lineup.start(event.id, event.phase(), Seen.of(event.seats()))
     simulate(only: [], () => {
       replies = tasks.map_index(2, i => {
         if i == 0 {
@@ -134,7 +134,8 @@ test "a cook can't see the tables, or arrange them" {
     expect ann.send(Server.lineup.move(seats[0].cook_id, id, :b)) fails e and e.kind is :forbidden
     expect ann.send(Server.lineup.remove(seats[1].cook_id, id)) fails e and e.kind is :forbidden
     expect ann.send(Server.lineup.shuffle(id)) fails e and e.kind is :forbidden
-    expect ann.send(Server.lineup.start(id, Seen.of(seats))) fails e and e.kind is :forbidden
+    expect ann.send(Server.lineup.start(id, event.phase(), Seen.of(seats))) fails e
+      and e.kind is :forbidden
   })
 }
 

@@ -3,7 +3,6 @@ import test_tabs { BrowserTab, css }
 import server/scenarios { kill, start, wait }
 import ../share/details { Details }
 import ../share/dish { Dish }
-import ../share/terms { Stage }
 import ./account { joined }
 import ./cookoffs
 import ./entries
@@ -84,7 +83,7 @@ test "a cookoff that's over can't be changed or canceled" {
     (id, over) = (event.id, "This cookoff is over, so it stays as it is.")
     renamed = calls.Edit.of(Details { title: "County Fair" }, Details { title: "State Fair" })
     redone = calls.Edit.of(Dish { name: "Ann's Red" }, Dish { name: "Robbed" })
-    expect event.host.send(Server.cookoffs.cancel(id, calls.Seen.of(Stage.results))) fails e
+    expect event.host.send(Server.cookoffs.cancel(id, calls.Seen.of(event.phase()))) fails e
       and e.message == over
     expect event.host.send(Server.cookoffs.change_details(id, renamed)) fails e
       and e.message == over

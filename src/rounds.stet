@@ -2,7 +2,7 @@
 import calls
 import unicode
 import server/backend { User }
-import ../share/terms { Group, Part, Stage, Table, min_ballots }
+import ../share/terms { Group, Part, Phase, Table, min_ballots }
 import ./access
 import ./account
 import ./contest { Contest, FirstRound }
@@ -21,7 +21,7 @@ pub data Turnout {
 }
 
 // `refusal` says why the round can't be closed yet.
-pub data Progress { draw: Int, groups: List<Turnout>, refusal: Text? }
+pub data Progress { phase: Phase, groups: List<Turnout>, refusal: Text? }
 
 export query progress(user: User, db: State, id: Text) -> Progress {
   // Nobody who has a dish in it, even the host, is told a pot's cook or who was knocked out.
@@ -34,7 +34,7 @@ export query progress(user: User, db: State, id: Text) -> Progress {
 
   (current, part) = (access.cookoff(db, user, id).contest, access.part(db, user, id))
   Progress {
-    draw: current.draw,
+    phase: current.phase(),
     groups: current.open_groups().map(group => turnout(db, id, current, group, part)),
     refusal: close_refusal(db, id, current),
   }
@@ -79,16 +79,16 @@ fn close_refusal(db: State, id: Str, current: Contest) -> Text? {
   "{short.label} needs at least {min_ballots} ballots, or its result would give one away."
 }
 
-// `round` is the one that the host is looking at, so a second press can't close the next one too.
-export mutation close(user: User, edit db: State, id: Text, round: Stage) {
+// `round` is the one that the host is looking at, so a late press can't close another.
+export mutation close(user: User, edit db: State, id: Text, round: Phase) {
   cookoff = access.hosted(db, user, id)
   current = cookoff.contest
-  if round != current.stage() or round is :entries | :results {
+  if round != current.phase() or round.stage is :entries | :results {
     fail calls.invalid("That round isn't open.")
   }
 
   if close_refusal(db, id, current) is some(reason) { fail calls.invalid(reason) }
-  counted = if round == :first_round {
+  counted = if round.stage == :first_round {
     (a, b) = (
       access.count_ballots(db, id, current, :table_a),
       access.count_ballots(db, id, current, :table_b),

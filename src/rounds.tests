@@ -1,6 +1,7 @@
 import tasks
 import test_tabs { css }
 import server/scenarios { TestClient, wait }
+import ../share/terms { Stage }
 import ./fair { Fair, in_final, started }
 import ./lineup
 import ./main { play }
@@ -36,7 +37,7 @@ test "only the host closes a round, once, and only with two ballots in each grou
       and e.message == "Table B needs at least 2 ballots, or its result would give one away."
 
     event.vote("Cy", "Bo Di Flo")
-    expect event.cook("Ann").send(Server.rounds.close(event.id, :first_round)) fails e
+    expect event.cook("Ann").send(Server.rounds.close(event.id, event.phase())) fails e
       and e.kind is :forbidden
     event.close(:first_round)
     event.all_vote()
@@ -55,7 +56,7 @@ test "a ballot that's sent as the round closes is counted exactly if it's accept
     event.vote("Ed", "Bo Di Flo")
     requests = [
       (event.cook("Ed"), event.ballot(:table_b, "Bo Flo Di")),
-      (event.host, Server.rounds.close(event.id, :first_round)),
+      (event.host, Server.rounds.close(event.id, event.phase())),
     ]
 
     replies =

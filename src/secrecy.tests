@@ -163,8 +163,9 @@ test "a host who cooks can't tell whose pot is whose, or who reached the final"
 }
 
 fn start_with_seed(event: fair.Fair, seats: List<lineup.Seat>, seed: u64) -> Reply {
+  starting = Server.lineup.start(event.id, event.phase(), Seen.of(seats))
   ChosenSeed.set(seed)
-  reply = event.host.post_call(Server.lineup.start(event.id, Seen.of(seats)))
+  reply = event.host.post_call(starting)
   ChosenSeed.set(none)
   reply
 }

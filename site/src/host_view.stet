@@ -2,7 +2,7 @@
 import calls
 import router
 import widgets/dialog
-import ../../share/terms { Part }
+import ../../share/terms { Part, Phase }
 import ../../src/cookoffs { Overview }
 import ../../src/lineup
 import ../../src/rounds { Progress }
@@ -16,9 +16,9 @@ pub view HostView(cookoff: Overview, progress: Progress) {
   <div class="with-side">
     <div>
       if cookoff.stage != :entries {
-        <RoundBoard id={cookoff.id} round={cookoff.stage} progress={progress}/>
+        <RoundBoard id={cookoff.id} progress={progress}/>
       } else if @lineup is some(current) {
-        <LineupBoard id={cookoff.id} lineup={current}/>
+        <LineupBoard id={cookoff.id} phase={progress.phase} lineup={current}/>
       }
     </div>
     <aside class="stack">
@@ -26,8 +26,8 @@ pub view HostView(cookoff: Overview, progress: Progress) {
         <InviteCard cookoff={cookoff} code={current.code}/>
       }
       if cookoff.stage != :entries { <Discretion part={cookoff.part}/> }
-      if cookoff.stage == :first_round { <Reopen id={cookoff.id} draw={progress.draw}/> }
-      <Settings cookoff={cookoff}/>
+      if cookoff.stage == :first_round { <Reopen id={cookoff.id} draw={progress.phase.draw}/> }
+      <Settings cookoff={cookoff} phase={progress.phase}/>
     </aside>
   </div>
 }
@@ -66,8 +66,8 @@ view Reopen(id: Str, draw: Int) {
   </div>
 }
 
-view Settings(cookoff: Overview) {
-  live decision = calls.deciding_on(cookoff.stage)
+view Settings(cookoff: Overview, phase: Phase) {
+  live decision = calls.deciding_on(phase)
 
   fn cancel() {
     is_sure = await dialog.confirm(

@@ -4,20 +4,21 @@ import calls
 import icons { Icon }
 import extra/sortable
 import widgets/dialog
-import ../../share/terms { Table }
+import ../../share/terms { Phase, Table }
 import ../../src/lineup { Lineup, Seat }
 
-pub view LineupBoard(id: Str, lineup: Lineup) {
+pub view LineupBoard(id: Str, phase: Phase, lineup: Lineup) {
   fn start() {
     // allow(unchecked-edit): Cooks arrive as the host watches, so only a later change matters.
     seen = calls.Seen.of(lineup.seats)
+    asked_about = phase
     is_sure = await dialog.confirm(
       "Start with {lineup.seats.size} cooks?",
       detail: "Entries close, each pot gets a secret number, and the cooks get their tasting lists.",
       accept: "Start the tasting",
     )
 
-    if is_sure { await Server.lineup.start(id, seen) }
+    if is_sure { await Server.lineup.start(id, asked_about, seen) }
   }
 
   <div class="stack">

@@ -1,16 +1,15 @@
 // Where the host watches the ballots come in, and closes the round.
 import widgets/dialog
-import ../../share/terms { Stage }
 import ../../src/rounds { Progress, Turnout }
 import ./pot { PotPicture }
 import ./turnout { TurnoutBar }
 
-pub view RoundBoard(id: Str, round: Stage, progress: Progress) {
-  live is_final = round == :final
+pub view RoundBoard(id: Str, progress: Progress) {
+  live is_final = progress.phase.stage == :final
 
   fn close() {
-    // The round may be closed on another device while the question is open.
-    asked_about = round
+    // The cookoff may be moved on from another device while the question is open.
+    asked_about = progress.phase
     missing = progress.groups.sum(turnout => turnout.judge_count - turnout.ballot_count)
     is_sure = await dialog.confirm(
       if missing == 0 {

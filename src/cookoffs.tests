@@ -37,6 +37,18 @@ test "each person's list has only their own cookoffs, newest first" {
   })
 }
 
+// Comparing every pair of cookoffs would take minutes, which is past the time limit of a test.
+test "listing the cookoffs of someone who hosts and cooks in thousands doesn't tie up the server" {
+  var db = State {}
+  ids = List.filled_by(150_000, number => Text(Int(number).zero_pad(6)))
+  for id in ids {
+    db.cookoffs.insert(id, Cookoff { host_id: "hal", code: id, details: Details { title: "Fair" } })
+    db.entries.insert((id, "hal"), state.Entry { dish: Dish { name: "Red" }, table: :a })
+  }
+
+  expect mine(backend.fake_user("hal"), db).map(it => it.id) == ids.reversed()
+}
+
 test "the host copies the link, and replacing the code ends the old one" with test_tabs {
   play(() => {
     event = with_cooks(1)

@@ -33,7 +33,7 @@ pub fn cookoff(db: State, user: User, id: Str) -> Cookoff {
 pub fn cookoff_ids(db: State, user: User) -> List<Text> {
   hosting = db.cookoffs.all_with_key(it => it.host, user.id).keys()
   entered = db.entries.all_with_key(it => it.cook, user.id).keys().map(key => key.0)
-  (hosting + entered.filter(id => not hosting.has(id))).sorted().reversed()
+  Set.of(hosting + entered).keys().sorted().reversed()
 }
 
 pub fn hosted(db: State, user: User, id: Str) -> Cookoff {

@@ -109,6 +109,15 @@ test "a code can be typed in, and a wrong one is explained" with test_tabs {
   })
 }
 
+test "a dot in place of a code is explained" with test_tabs {
+  play(() => {
+    tab = joined("Bo").open_tab("/")
+    tab.type("Have a code from a host?", ".")
+    tab.click("Find it")
+    expect tab.screen().contains("Check it with your host.")
+  })
+}
+
 test "a cook renames their dish, and then withdraws it" with test_tabs {
   play(() => {
     tab = with_cooks(1).cooks[0].open_tab("/")

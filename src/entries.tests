@@ -118,6 +118,24 @@ test "a dot in place of a code is explained" with test_tabs {
   })
 }
 
+// A code goes into an address, where each of these but the last two has a meaning.
+const keys: List<Text> = [".", "/", "\\", "?", "#", "%", "%2e", ";", " ", "K", "é"]
+
+test "whatever is typed as a wrong code, the person is told to check it" with test_tabs {
+  set_time_limit(2m)
+  first = each(keys)
+  play(() => {
+    tab = joined("Bo").open_tab("/")
+    for second in keys {
+      if (first + second).is_blank() { continue }  // The button is disabled.
+      tab.type("Have a code from a host?", first + second)
+      tab.click("Find it")
+      expect tab.screen().contains("Check it with your host.")
+      tab.visit("/")
+    }
+  })
+}
+
 test "a cook renames their dish, and then withdraws it" with test_tabs {
   play(() => {
     tab = with_cooks(1).cooks[0].open_tab("/")

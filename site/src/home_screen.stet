@@ -1,4 +1,5 @@
 // The first screen lists the cookoffs that someone hosts or cooks in.
+import calls
 import icons { Icon }
 import router
 import ../../src/cookoffs { Overview }
@@ -44,7 +45,18 @@ view CookoffCard(cookoff: Overview) {
 view CodeForm() {
   var code = ""
 
-  <form class="code-form" on.submit={router.push("/join/{@code.trim()}")}>
+  fn find() {
+    typed = @code.trim()
+
+    // No code has any other characters, and an address can't hold all of them.
+    if not typed.bytes.all(c => c is 'a'..='z' | 'A'..='Z' | '0'..='9' | '-' | ' ') {
+      fail calls.invalid("That isn't a code. Check it with your host.")
+    }
+
+    router.push("/join/{typed}")
+  }
+
+  <form class="code-form" on.submit={find()}>
     <label>
       "Have a code from a host?"
       <input

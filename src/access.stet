@@ -25,6 +25,10 @@ pub fn part(db: State, user: User, id: Str) -> Part {
 
 // A cookoff that the user hosts or cooks in.
 pub fn cookoff(db: State, user: User, id: Str) -> Cookoff {
+  claim succeeds
+    == (db.cookoffs.row(id) is some(saved)
+      and (saved.host_id == user.id or db.entries.row((id, user.id)) is not none))
+
   _ = part(db, user, id)
   db.cookoffs.get(id) else fail calls.not_found(not_yours)
 }
@@ -37,6 +41,8 @@ pub fn cookoff_ids(db: State, user: User) -> List<Text> {
 }
 
 pub fn hosted(db: State, user: User, id: Str) -> Cookoff {
+  claim succeeds == (db.cookoffs.row(id)?.host_id == user.id)
+
   found = cookoff(db, user, id)
   if found.host_id != user.id { fail calls.forbidden("Only the host can do that.") }
   found

@@ -91,6 +91,9 @@ fn hold_cookoffs(host: TestClient, name: Str) -> List<TestClient> {
   reopened = with_entries(host, cooks, name)
   reopened.start()
   host.send(Server.lineup.reopen(reopened.id, 1))
+  seats = reopened.seats().filter(seat => seat.name != name)
+  host.send(Server.lineup.move(seats[0].cook_id, reopened.id, :a))
+  host.send(Server.lineup.remove(seats[1].cook_id, reopened.id))
   cooks
 }
 

@@ -68,6 +68,11 @@ pub fn Contest.with_next_draw(self, cooks: [(Text, Table)], seed: u64) -> Contes
 pub fn Contest.without_pots(self) -> Contest { Contest { draw: @draw } }
 
 pub fn Contest.stage(self) -> Stage {
+  // The rules and the code both call this, so no other claim would notice a mistake in it.
+  claim (result == :results) == (@final is not none)
+  claim (result == :final) == (@first_round is not none and @final is none)
+  claim (result == :entries) == (@pots.is_empty() and @first_round is none and @final is none)
+
   if @final is not none { return :results }
   if @first_round is not none { return :final }
   if @pots.is_empty() { :entries } else { :first_round }

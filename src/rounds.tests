@@ -2,6 +2,7 @@ import tasks
 import test_tabs { css }
 import server/scenarios { TestClient, wait }
 import ../share/terms { Stage }
+import ./account { joined }
 import ./fair { Fair, in_final, started }
 import ./lineup
 import ./main { play }
@@ -78,6 +79,12 @@ test "a cook learns how many have voted, and the host also learns who and whose"
     for pot in for_host.flat_map(it => it.pots) {
       expect event.pots(pot.cook else never) == [pot.number]
     }
+  })
+}
+
+test "a stranger isn't told how a round is going" {
+  play(() => {
+    expect groups_for(started(6), joined("Mal")) fails e and e.kind is :not_found
   })
 }
 

@@ -20,6 +20,20 @@ pub data Sheet { own_pot: Sample, list: TastingList? }
 
 // This is none until the user has a numbered pot.
 export query sheet(user: User, db: State, id: Text) -> Sheet? {
+  // A cook labels their pot from this sheet, and tastes by it.
+  claim if succeeds {
+    (result is none) == (db.cookoffs.row(id)?.contest.pot_of(user.id) is none)
+  }
+
+  claim if succeeds and result is some(sent) {
+    db.cookoffs.row(id)?.contest is some(saved)
+      and saved.pot_of(user.id)?.number == sent.own_pot.number
+      and sent.list?.group == saved.group_to_rank(user.id)
+      and if sent.list is some(shown) {
+        shown.samples.map(sample => sample.number) == saved.numbers_in(shown.group)
+      }
+  }
+
   current = access.cookoff(db, user, id).contest
   own_pot = sample_of(db, id, try current.pot_of(user.id))
   group = current.group_to_rank(user.id) else return Sheet { own_pot, list: none }
@@ -34,6 +48,10 @@ export query sheet(user: User, db: State, id: Text) -> Sheet? {
 }
 
 fn sample_of(db: State, id: Str, pot: Pot) -> Sample {
+  claim result.number == pot.number
+  claim db.entries.row((id, pot.cook_id)) is some(entry)
+    and result.allergens == entry.dish.allergens
+
   dish = db.dish_in(id, pot)
   Sample { number: pot.number, table: pot.table, heat: dish.heat, allergens: dish.allergens }
 }

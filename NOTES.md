@@ -1,13 +1,15 @@
 # Notes
 
 ## Open questions
-The brief is silent on these. Each has the answer that the app gives today.
+The brief doesn't settle these. Each has the answer that the app gives today. The first three permit real harm, so they need the owner's answer before a release.
 
-- **May the host cook?** Yes. A host who cooks judges blind like everyone else: they know who is at which table, since they split them, but not whose pot is whose.
-- **Is five cooks enough?** No, it takes six. With five, one cook would be knocked out, and the final's result would be that cook's ballot for all to see.
-- **What if a cook never votes?** The host may close a round without them, once each group has two ballots. A result from a single ballot would give that ballot away. So if all but one of the final's judges refuse to vote, the cookoff can only be canceled.
+- **Are two ballots enough to keep each one secret?** Today a result takes two, which is all that a six-cook final has. But its order alone can give a ballot away. Of all the ways that four pots can be ranked, a judge learns the other's whole ballot in 18% with two ballots, both the others' in 0.7% with three, and all the others' in none with four. Asking for four would take eight cooks, with all of them voting.
+- **May a host judge after entries have been reopened?** Yes, though they may no longer be blind. A host who cooks can move a cook between draws, and pick out that cook's pot by its heat and allergens. One who doesn't can see whose pot is whose, reopen, and enter a dish. Barring the host's dish from any later draw would stop both, but a host who cooks would lose their entry to let in a latecomer. It wouldn't stop a host who cooks under a second account.
+- **What if a cook never votes?** The host may close a round without them, once each group has two ballots. That can be four of sixty, and a host who cooks sees who has voted in the first round, so can stop once their friends have. Requiring most of the ballots, or all, would let absent cooks block a round. As it is, if all but one of the final's judges refuse to vote, the cookoff can only be canceled.
 - **Should the results show totals?** No, only each group's order. Totals and first places show every ballot of a unanimous group, and in a small group a judge can usually subtract their own ballot and work out the rest. They're still saved, so they could be shown for large groups, at that risk.
-- **May a host who cooks reopen entries?** Yes. But by moving a cook between draws, and seeing which heat and allergens move too, that host could pick out the cook's pot.
+- **May the host cook?** Yes. They know who is at which table, since they split them, but aren't told whose pot is whose.
+- **Is five cooks enough?** No, it takes six. With five, one cook would be knocked out, and the final's result would be that cook's ballot for all to see.
+- **How many cookoffs may one account host?** Any number. Anyone can join, so a script could fill the server's memory in time. Staff can disable its account, but can't delete its cookoffs.
 
 ## Rules that always hold
 1. No cook ever ranks a group that has their own dish in it.

@@ -39,6 +39,7 @@ test "each person's list has only their own cookoffs, newest first" {
 
 // Comparing every pair of cookoffs would take minutes, which is past the time limit of a test.
 test "listing the cookoffs of someone who hosts and cooks in thousands doesn't tie up the server" {
+  set_time_limit(1m)
   var db = State {}
   ids = List.filled_by(150_000, number => Text(Int(number).zero_pad(6)))
   for id in ids {

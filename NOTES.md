@@ -1,14 +1,10 @@
 # Notes
 
 ## Open questions
-The brief doesn't settle these. Each has the answer that the app gives today. The first three permit real harm, so they need the owner's answer before a release.
+The brief doesn't settle these. Each has the answer that the app gives today.
 
-- **Are two ballots enough to keep each one secret?** Today a result takes two, which is all that a six-cook final has. But its order alone can give a ballot away. Of all the ways that four pots can be ranked, a judge learns the other's whole ballot in 18% with two ballots, both the others' in 0.7% with three, and all the others' in none with four. Asking for four would take eight cooks, with all of them voting.
 - **May a host judge after entries have been reopened?** Yes, though they may no longer be blind. A host who cooks can move a cook between draws, and pick out that cook's pot by its heat and allergens. One who doesn't can see whose pot is whose, reopen, and enter a dish. Barring the host's dish from any later draw would stop both, but a host who cooks would lose their entry to let in a latecomer. It wouldn't stop a host who cooks under a second account.
 - **What if a cook never votes?** The host may close a round without them, once each group has two ballots. That can be four of sixty, and a host who cooks sees who has voted in the first round, so can stop once their friends have. Requiring most of the ballots, or all, would let absent cooks block a round. As it is, if all but one of the final's judges refuse to vote, the cookoff can only be canceled.
-- **Should the results show totals?** No, only each group's order. Totals and first places show every ballot of a unanimous group, and in a small group a judge can usually subtract their own ballot and work out the rest. They're still saved, so they could be shown for large groups, at that risk.
-- **May the host cook?** Yes. They know who is at which table, since they split them, but aren't told whose pot is whose.
-- **Is five cooks enough?** No, it takes six. With five, one cook would be knocked out, and the final's result would be that cook's ballot for all to see.
 - **How many cookoffs may one account host?** Any number. Anyone can join, so a script could fill the server's memory in time. Staff can disable its account, but can't delete its cookoffs.
 
 ## Rules that always hold
@@ -40,7 +36,11 @@ The brief doesn't settle these. Each has the answer that the app gives today. Th
 | Staff and admins | Accounts, and no more of a cookoff than anyone else | Invite and disable accounts. Admins give out those two roles |
 
 ## Other rules
-- A cookoff has 6 to 60 cooks, and its tables differ in size by one at most.
+- The host may cook. They know who is at which table, but aren't told whose pot is whose.
+- A cookoff has 6 to 60 cooks, and its tables differ in size by one at most. With five, the final's result would be one cook's ballot.
+- Two ballots can make a result, and one can't.
+- When a group has fewer than four judges, their tasting list says, before they hand it in, that the results may reveal how they voted.
+- The results show only each group's order, with no totals, first places or tie-break notes, since ballots can be worked out from those.
 - A new cook joins the smaller table, until the host moves them.
 - Pot numbers are drawn at random across both tables, so the last tie-break favors neither.
 - A dish's heat and allergens are shown beside its number to those who taste it. Its cook can correct it until the results.

@@ -22,8 +22,12 @@ pub fn with_cooks(count: Int) -> Fair {
   host = joined("Hal")
   id = host.send(Server.cookoffs.create(Details { title: "County Fair" }))
   var made = Fair { id, code: host.send(Server.lineup.get(id)).code, host }
-  for name in names[..count] { made.cooks.push(made.entered(name)) }
+  made.add_cooks(count)
   made
+}
+
+fn Fair.add_cooks(edit self, count: Int) {
+  for index in 0..count { @cooks.push(@entered(names.get(index) else "cook{index}")) }
 }
 
 pub fn Fair.entered(self, name: Str) -> TestClient {
@@ -51,7 +55,7 @@ pub fn started(cook_count: Int) -> Fair {
 // Hal is the sixth cook, at Table B.
 pub fn with_host_entered() -> Fair {
   var made = with_cooks(5)
-  _ = made.host.send(Server.entries.enter(made.code, Dish { name: "Hal's Red" }))
+  made.enter_host()
   made.cooks.push(copy made.host)
   made
 }
@@ -61,6 +65,19 @@ pub fn with_cooking_host() -> Fair {
   made = with_host_entered()
   made.start()
   made
+}
+
+// `count` cooks in all. Hal enters first, so he's at Table A with Bo, Di and Flo.
+pub fn with_host_among(count: Int) -> Fair {
+  var made = with_cooks(0)
+  made.enter_host()
+  made.cooks.push(copy made.host)
+  made.add_cooks(count - 1)
+  made
+}
+
+pub fn Fair.enter_host(self) {
+  _ = @host.send(Server.entries.enter(@code, Dish { name: "Hal's Red" }))
 }
 
 pub fn Fair.cook(self, name: Str) -> TestClient {
@@ -93,6 +110,20 @@ pub fn Fair.all_vote(self) {
     ranking = sheets.filter(it => list.samples.has(it.own_pot)).map(it => it.own_pot.number)
     @cooks[index].send(Server.tasting.hand_in(@id, list.draw, list.group, ranking))
   }
+}
+
+// The group's first `count` judges hand in a ballot, or hand theirs in again.
+pub fn Fair.some_vote(self, group: Group, count: Int) {
+  var left = count
+  for cook in @cooks {
+    list = cook.send(Server.tasting.sheet(@id))?.list else continue
+    if list.group != group { continue }
+    cook.send(Server.tasting.hand_in(@id, list.draw, group, list.samples.map(it => it.number)))
+    left -= 1
+    if left == 0 { return }
+  }
+
+  panic("the group hasn't that many judges")
 }
 
 pub fn Fair.close(self, round: Stage) {

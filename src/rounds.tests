@@ -6,6 +6,7 @@ import ./account { joined }
 import ./fair { Fair, in_final, started }
 import ./lineup
 import ./main { play }
+import ./tasting
 
 with scenarios
 
@@ -45,6 +46,92 @@ test "only the host closes a round, once, and only with two ballots in each grou
     for round in [Stage.entries, Stage.first_round, Stage.results] {
       expect event.close(round) fails e and e.message == "That round isn't open."
     }
+  })
+}
+
+const needs_most = "You have a dish in this, so more than half of each group's judges must vote."
+
+test "among sixty cooks, a host who cooks needs 16 ballots for a table, and 29 for the final" {
+  set_time_limit(2m)
+  play(() => {
+    event = fair.with_host_among(60)
+    event.start()
+    for group in [Group.table_a, Group.table_b] { event.some_vote(group, 2) }
+    expect event.close(:first_round) fails e
+      and e.message == "Table A needs 14 more ballots. Table B needs 14 more ballots. {needs_most}"
+
+    event.some_vote(:table_a, 16)
+    event.some_vote(:table_b, 15)
+    expect event.close(:first_round) fails e
+      and e.message == "Table B needs 1 more ballot. {needs_most}"
+    event.some_vote(:table_b, 16)
+    event.close(:first_round)
+
+    event.some_vote(:final, 28)
+    expect event.close(:final) fails e
+      and e.message == "The final needs 1 more ballot. {needs_most}"
+    event.some_vote(:final, 29)
+    event.close(:final)
+  })
+}
+
+test "among sixty cooks, a host with no dish needs only two ballots for each group" {
+  set_time_limit(2m)
+  play(() => {
+    event = started(60)
+    for group in [Group.table_a, Group.table_b] { event.some_vote(group, 2) }
+    event.close(:first_round)
+    event.some_vote(:final, 2)
+    event.close(:final)
+    expect event.phase().stage == :results
+  })
+}
+
+test "a host who cooks needs most of the final's ballots, whether or not their pot is in it" {
+  is_finalist = each(true, false)
+  play(() => {
+    var event = fair.with_host_among(8)
+    if not is_finalist { event.cooks.reverse() }  // Everyone then puts Hal's pot last.
+    event.start()
+    event.all_vote()
+    event.close(:first_round)
+    expect (event.host.send(Server.tasting.sheet(event.id))?.list is none) == is_finalist
+
+    event.some_vote(:final, 2)
+    expect event.close(:final) fails e
+      and e.message == "The final needs 1 more ballot. {needs_most}"
+    event.some_vote(:final, 3)
+    event.close(:final)
+  })
+}
+
+test "a host who cooks is shown which group is short, and by how many ballots" with test_tabs {
+  play(() => {
+    event = fair.with_host_among(7)
+    event.start()
+    tab = event.open_as(event.host)
+    expect tab.is_visible(
+      "Table A needs 2 more ballots. Table B needs 3 more ballots. {needs_most}"
+    )
+    for group in [Group.table_a, Group.table_b] { event.some_vote(group, 2) }
+    wait(2s)
+    expect tab.is_visible("Table B needs 1 more ballot. {needs_most}")
+    expect tab.is_disabled("Close the first round")
+    expect event.close(:first_round) fails e and e.kind is :invalid
+
+    event.some_vote(:table_b, 3)
+    wait(2s)
+    tab.click("Close the first round")
+    tab.click("Count them")
+    event.some_vote(:final, 1)
+    wait(2s)
+    expect tab.is_visible("The final needs 1 more ballot. {needs_most}")
+
+    event.some_vote(:final, 2)
+    wait(2s)
+    tab.click("Reveal the results")
+    tab.click("Count them")
+    expect tab.texts(css("[aria-current=step]")) == ["Results"]
   })
 }
 

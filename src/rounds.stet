@@ -81,6 +81,9 @@ fn close_refusal(db: State, id: Str, current: Contest) -> Text? {
 
 // `round` is the one that the host is looking at, so a late press can't close another.
 export mutation close(user: User, edit db: State, id: Text, round: Phase) {
+  // The rules would let this hold out for more ballots than a round needs.
+  claim succeeds == can_close(old db, user.id, id, round)
+
   cookoff = access.hosted(db, user, id)
   current = cookoff.contest
   if round != current.phase() or round.stage is :entries | :results {
@@ -99,4 +102,18 @@ export mutation close(user: User, edit db: State, id: Text, round: Phase) {
   }
 
   db.cookoffs.put(id, Cookoff { ..cookoff, contest: counted })
+}
+
+spec fn can_close(db: State, user_id: Str, id: Str, round: Phase) -> Bool {
+  cookoff = db.cookoffs.row(id) else return false
+  current = cookoff.contest
+  has_dish = db.entries.row((id, user_id)) is not none
+  cookoff.host_id == user_id
+    and round == current.phase()
+    and round.stage is :first_round | :final
+    and every group: Group {
+      voted = db.ballots.count_under((id, current.draw, group.name))
+      judges = current.pots.count(pot => not current.is_in(pot, group))
+      if group.stage == round.stage { voted >= 2 and (not has_dish or 2 * voted > judges) }
+    }
 }

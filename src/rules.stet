@@ -42,6 +42,15 @@ pub fn is_the_count(before: State, id: Str, group: Group, tally: Tally) -> Bool 
   current.stage() == group.stage and tally == scoring.tally(current.numbers_in(group), rankings)
 }
 
+// The judges whom such a host shuts out are always fewer than those who were heard.
+pub fn cooking_host_waits_for_most(before: State, id: Str, was: Cookoff?, now: Cookoff?) -> Bool {
+  earlier = was else return true
+  not before.entries.has((id, earlier.host_id)) or all_new_results(was, now, (group, tally) => {
+    judge_count = earlier.contest.pots.count(pot => not earlier.contest.is_in(pot, group))
+    Int(judge_count) - tally.ballot_count < tally.ballot_count
+  })
+}
+
 pub fn keeps_numbers(was: Cookoff?, now: Cookoff?) -> Bool {
   earlier = was?.contest else return true
   later = now?.contest else return true

@@ -155,6 +155,14 @@ pub State is saved_state.Stored {
     kept_never_one_ballot = tx.keeps_rule("a result takes two ballots or more", never_one_ballot)
     proved require kept_never_one_ballot
 
+    most_have_voted = cookoffs.all_changes(before.cookoffs, (id, was, now) => {
+      rules.cooking_host_waits_for_most(before, id, was, now)
+    })
+
+    kept_most_have_voted =
+      tx.keeps_rule("a host who cooks waits for most of each group's judges", most_have_voted)
+    proved require kept_most_have_voted
+
     numbers_stand =
       cookoffs.all_changes(before.cookoffs, (_, was, now) => rules.keeps_numbers(was, now))
     kept_numbers_stand = tx.keeps_rule("pots only get other numbers in a new draw", numbers_stand)

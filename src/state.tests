@@ -188,6 +188,40 @@ test "a result takes two ballots or more" {
     == "a result takes two ballots or more"
 }
 
+// Nine cooks are named by their pots' numbers, and Table A has the odd ones.
+fn closing(host_id: Str, for_a: Int, for_b: Int) -> Text? {
+  pots = List.filled_by(9, i => {
+    Pot { number: i + 1, cook_id: "{i + 1}", table: if i % 2 == 0 { :a } else { :b } }
+  })
+
+  current = Contest { pots }
+  var db = State {}, tallies = List<scoring.Tally>()
+  db.cookoffs.put("fair", Cookoff { ..hosted_by(host_id), contest: current })
+  for pot in current.pots {
+    db.entries.insert(("fair", pot.cook_id), entry(table: pot.table))
+  }
+
+  for (group, count) in [(Group.table_a, for_a), (Group.table_b, for_b)] {
+    ranking = current.numbers_in(group)
+    for judge in current.judges_of(group)[..count] { vote(edit db, judge, group, ranking) }
+    tallies.push(scoring.tally(ranking, List.filled(count, ranking)))
+  }
+
+  counted = Contest { ..current, first_round: FirstRound { a: tallies[0], b: tallies[1] } }
+  closed = Cookoff { ..hosted_by(host_id), contest: counted }
+  broken_rule(db, host_id, it => it.cookoffs.put("fair", closed))
+}
+
+test "a host who cooks waits for most of each group's judges" {
+  (for_a, for_b) = (each(2..=4), each(2..=5))  // Table A has four judges, and Table B five.
+  expect closing("hal", for_a, for_b) is none
+  if for_a >= 3 and for_b >= 3 {
+    expect closing("1", for_a, for_b) is none
+  } else {
+    expect closing("1", for_a, for_b) == "a host who cooks waits for most of each group's judges"
+  }
+}
+
 test "a round's result never changes once it's counted" {
   over = with_final([finalists, finalists])
   rule = "a round's result never changes once it's counted"

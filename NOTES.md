@@ -4,7 +4,6 @@
 The brief doesn't settle these. Each has the answer that the app gives today.
 
 - **May a host judge after entries have been reopened?** Yes, though they may no longer be blind. A host who cooks can move a cook between draws, and pick out that cook's pot by its heat and allergens. One who doesn't can see whose pot is whose, reopen, and enter a dish. Barring the host's dish from any later draw would stop both, but a host who cooks would lose their entry to let in a latecomer. It wouldn't stop a host who cooks under a second account.
-- **What if a cook never votes?** The host may close a round without them, once each group has two ballots. That can be four of sixty, and a host who cooks sees who has voted in the first round, so can stop once their friends have. Requiring most of the ballots, or all, would let absent cooks block a round. As it is, if all but one of the final's judges refuse to vote, the cookoff can only be canceled.
 - **How many cookoffs may one account host?** Any number. Anyone can join, so a script could fill the server's memory in time. Staff can disable its account, but can't delete its cookoffs.
 
 ## Rules that always hold
@@ -24,6 +23,7 @@ The brief doesn't settle these. Each has the answer that the app gives today.
 14. A result counts every ballot that was handed in for its group and draw, and no other.
 15. A draw gives each entry one pot, at its own table.
 16. A host's decision to start, reopen, close or cancel only counts in the stage and the draw that it was made in.
+17. A host with a dish never closes a round unless more than half of each group's judges have voted. That goes for the final, whether or not their pot is in it.
 
 ### Who may see and do what
 | Person | Sees | Does |
@@ -38,7 +38,8 @@ The brief doesn't settle these. Each has the answer that the app gives today.
 ## Other rules
 - The host may cook. They know who is at which table, but aren't told whose pot is whose.
 - A cookoff has 6 to 60 cooks, and its tables differ in size by one at most. With five, the final's result would be one cook's ballot.
-- Two ballots can make a result, and one can't.
+- Two ballots can make a result, and one can't. A host with no dish may close a round once each group has two.
+- Absent cooks can hold up a round whose host cooks. The host's screen says which groups are short, and by how many ballots.
 - When a group has fewer than four judges, their tasting list says, before they hand it in, that the results may reveal how they voted.
 - The results show only each group's order, with no totals, first places or tie-break notes, since ballots can be worked out from those.
 - A new cook joins the smaller table, until the host moves them.

@@ -36,7 +36,7 @@ export query progress(user: User, db: State, id: Text) -> Progress {
   Progress {
     phase: current.phase(),
     groups: current.open_groups().map(group => turnout(db, id, current, group, part)),
-    refusal: close_refusal(db, id, current),
+    refusal: close_refusal(db, id, current, part),
   }
 }
 
@@ -73,10 +73,34 @@ fn ballot_count(db: State, id: Str, current: Contest, group: Group) -> Int {
   db.ballots.count_under((id, current.draw, group.name))
 }
 
-fn close_refusal(db: State, id: Str, current: Contest) -> Text? {
-  short = try current.open_groups()
-    .first_where(group => ballot_count(db, id, current, group) < min_ballots)
-  "{short.label} needs at least {min_ballots} ballots, or its result would give one away."
+fn shortfall(db: State, id: Str, current: Contest, group: Group, part: Part) -> Int {
+  claim (result <= 0) == is_ready(db, id, current, group, part == :cooking_host)
+
+  most = Int(current.judges_of(group).size) / 2 + 1
+  needed = if access.must_wait_for_most(part) { max(most, min_ballots) } else { min_ballots }
+  needed - ballot_count(db, id, current, group)
+}
+
+fn close_refusal(db: State, id: Str, current: Contest, part: Part) -> Text? {
+  claim (result is none) == has_enough_ballots(db, id, current, part == :cooking_host)
+
+  short = current.open_groups().filter(group => shortfall(db, id, current, group, part) > 0)
+  prove every group: Group {
+    short.has(group)
+      == (group.stage == current.stage() and shortfall(db, id, current, group, part) > 0)
+  }
+
+  first = try short.first()
+  if not access.must_wait_for_most(part) {
+    return "{first.label} needs at least {min_ballots} ballots, or its result would give one away."
+  }
+
+  needs = short.map(group => {
+    missing = shortfall(db, id, current, group, part)
+    Text("{group.label} needs {missing.with_noun("more ballot", "more ballots")}.")
+  })
+
+  "{needs.join(" ")} You have a dish in this, so more than half of each group's judges must vote."
 }
 
 // `round` is the one that the host is looking at, so a late press can't close another.
@@ -90,7 +114,8 @@ export mutation close(user: User, edit db: State, id: Text, round: Phase) {
     fail calls.invalid("That round isn't open.")
   }
 
-  if close_refusal(db, id, current) is some(reason) { fail calls.invalid(reason) }
+  part = access.part(db, user, id)
+  if close_refusal(db, id, current, part) is some(reason) { fail calls.invalid(reason) }
   counted = if round.stage == :first_round {
     (a, b) = (
       access.count_ballots(db, id, current, :table_a),
@@ -105,15 +130,24 @@ export mutation close(user: User, edit db: State, id: Text, round: Phase) {
 }
 
 spec fn can_close(db: State, user_id: Str, id: Str, round: Phase) -> Bool {
-  cookoff = db.cookoffs.row(id) else return false
-  current = cookoff.contest
-  has_dish = db.entries.row((id, user_id)) is not none
-  cookoff.host_id == user_id
-    and round == current.phase()
+  db.cookoffs.row(id) is some(cookoff)
+    and cookoff.host_id == user_id
+    and round == cookoff.contest.phase()
     and round.stage is :first_round | :final
-    and every group: Group {
-      voted = db.ballots.count_under((id, current.draw, group.name))
-      judges = current.pots.count(pot => not current.is_in(pot, group))
-      if group.stage == round.stage { voted >= 2 and (not has_dish or 2 * voted > judges) }
-    }
+    and has_enough_ballots(db, id, cookoff.contest, db.entries.row((id, user_id)) is not none)
+}
+
+spec fn has_enough_ballots(db: State, id: Str, current: Contest, host_cooks: Bool) -> Bool {
+  match current.stage() {
+    :first_round => is_ready(db, id, current, :table_a, host_cooks)
+      and is_ready(db, id, current, :table_b, host_cooks)
+    :final => is_ready(db, id, current, :final, host_cooks)
+    else => true
+  }
+}
+
+spec fn is_ready(db: State, id: Str, current: Contest, group: Group, host_cooks: Bool) -> Bool {
+  voted = db.ballots.count_under((id, current.draw, group.name))
+  judges = current.pots.count(pot => not current.is_in(pot, group))
+  voted >= 2 and (not host_cooks or 2 * voted > judges)
 }

@@ -70,7 +70,62 @@ test "the sixtieth cook is the last" {
   expect entry_refusal(db, "fair", cookoff) == "This cookoff is full, with 60 cooks."
 }
 
+const too_late_for_host = "You can't enter a dish, since the pots have been numbered, and a host may have seen whose is whose."
+
+test "after a reopen, a latecomer can enter, but not a host who has seen whose pot is whose" {
+  play(() => {
+    event = fair.started(6)
+    event.reopen()
+    expect event.enter_host() fails e and e.message == too_late_for_host
+    _ = event.entered("Gus")
+    event.host.send(Server.lineup.shuffle(event.id))
+    expect event.seats().map(seat => seat.name) == fair.names[..7]
+  })
+}
+
+test "a host keeps their dish through a reopen, but can't enter again once it's gone" {
+  is_withdrawn = each(true, false)
+  play(() => {
+    event = fair.with_cooking_host()
+    event.reopen()
+    correction = Edit.of(Dish { name: "Hal's Red" }, Dish { name: "Verde" })
+    _ = event.host.send(Server.entries.change_dish(event.id, correction))
+    expect event.host.send(Server.cookoffs.overview(event.id)).dish?.name == "Verde"
+
+    event.host.send(
+      if is_withdrawn {
+        Server.entries.withdraw(event.id)
+      } else {
+        Server.lineup.remove(event.seats()[5].cook_id, event.id)
+      }
+    )
+
+    expect event.enter_host() fails e and e.message == too_late_for_host
+  })
+}
+
+test "before any numbering, a host may withdraw and enter again" {
+  play(() => {
+    event = fair.with_host_entered()
+    event.host.send(Server.entries.withdraw(event.id))
+    event.enter_host()
+    expect event.host.send(Server.cookoffs.overview(event.id)).part == :cooking_host
+  })
+}
+
 // ## Through the page
+
+test "a host who can't enter is told why, and isn't offered the form" with test_tabs {
+  play(() => {
+    event = fair.started(6)
+    tab = event.open_as(event.host)
+    tab.click("Reopen entries")
+    tab.click("Yes, reopen them")
+    expect tab.is_visible(too_late_for_host) and not tab.is_visible("Enter a dish of your own")
+    tab.visit("/join/{event.code}")
+    expect tab.is_visible(too_late_for_host) and tab.count(css("form")) == 0
+  })
+}
 
 test "a newcomer follows the host's link, joins, and enters a dish" with test_tabs {
   play(() => {

@@ -46,6 +46,8 @@ pub fn Fair.start(self) {
   @host.send(Server.lineup.start(@id, @phase(), Seen.of(@seats())))
 }
 
+pub fn Fair.reopen(self) { @host.send(Server.lineup.reopen(@id, @phase().draw)) }
+
 pub fn started(cook_count: Int) -> Fair {
   made = with_cooks(cook_count)
   made.start()

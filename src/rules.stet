@@ -51,8 +51,9 @@ pub fn cooking_host_waits_for_most(before: State, id: Str, was: Cookoff?, now: C
   })
 }
 
+// This also keeps `draw` above 0 for good, once a cookoff has had pots.
 pub fn keeps_numbers(was: Cookoff?, now: Cookoff?) -> Bool {
-  earlier = was?.contest else return true
+  earlier = was?.contest else Contest {}
   later = now?.contest else return true
   if later.draw == earlier.draw { return later.pots == earlier.pots or later.pots.is_empty() }
   later.draw > earlier.draw and earlier.pots.is_empty()
@@ -110,6 +111,10 @@ pub fn entry_changes_in_time(cookoff: Cookoff?, was: Entry?, now: Entry?) -> Boo
     some(:results) => was == now
     none => now is none
   }
+}
+
+pub fn has_hosted_a_draw(cookoff: Cookoff?, user_id: Str) -> Bool {
+  cookoff is some(saved) and saved.host_id == user_id and saved.contest.draw > 0
 }
 
 // Returns whether each ballot that a change saves is the reader's own, is filed under their name

@@ -197,6 +197,14 @@ pub State is saved_state.Stored {
       tx.keeps_rule("nobody enters, leaves or moves while the pots have numbers", field_is_fixed)
     proved require kept_field_is_fixed
 
+    host_enters_blind = entries.all_changes(before.entries, (key, was, _) => {
+      was is not none or not rules.has_hosted_a_draw(cookoffs.get(key.0), key.1)
+    })
+
+    kept_host_enters_blind =
+      tx.keeps_rule("a host only enters before the pots are first numbered", host_enters_blind)
+    proved require kept_host_enters_blind
+
     within_limit = entries.all_changes(before.entries, (key, was, _) => {
       was is not none or entries.count_under(key.0) <= 60
     })

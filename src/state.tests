@@ -92,6 +92,14 @@ test "nobody enters, leaves or moves while the pots have numbers" {
   expect is_allowed("ann", during: started, it => it.entries.put(("fair", "ann"), entry("Green")))
 }
 
+test "a host only enters before the pots are first numbered" {
+  reopened = Contest { draw: each(1, 2) }
+  expect broken_rule(fair_with(reopened), "hal", it => it.entries.put(("fair", "hal"), entry()))
+    == "a host only enters before the pots are first numbered"
+  expect is_allowed("zed", during: reopened, it => it.entries.put(("fair", "zed"), entry()))
+  expect is_allowed("hal", it => it.entries.put(("fair", "hal"), entry()))
+}
+
 fn may_vote(cook_id: Str, during: Contest, group: Group, ranking: Ranking) -> Bool {
   is_allowed(cook_id, during: during, it => vote(edit it, cook_id, group, ranking))
 }
@@ -239,6 +247,8 @@ test "pots only get other numbers in a new draw, for which no ballot can be wait
   expect replacing(Contest {}, Contest { ..started, draw: 1 }) is none
   expect replacing(Contest { draw: each(0, 1) }, started) == rule
   expect replacing(started, Contest { draw: each(0, 1), pots: started.pots[1..] }) == rule
+  expect replacing(Contest { ..started, draw: 1 }, Contest {}) == rule
+  expect broken_rule(State {}, "hal", it => set_contest(edit it, started)) == rule
 
   early = Private("ann", Ballot { group: :table_b, ranking: [2, 3, 6] })
   expect not is_allowed(

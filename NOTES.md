@@ -3,7 +3,7 @@
 ## Open questions
 The brief doesn't settle these. Each has the answer that the app gives today.
 
-- **May a host judge after entries have been reopened?** Yes, though they may no longer be blind. A host who cooks can move a cook between draws, and pick out that cook's pot by its heat and allergens. One who doesn't can see whose pot is whose, reopen, and enter a dish. Barring the host's dish from any later draw would stop both, but a host who cooks would lose their entry to let in a latecomer. It wouldn't stop a host who cooks under a second account.
+- **Should a host who entered after a reopen, before rule 18 was enforced, still judge?** They do. Saved cookoffs have to keep every dish and go on, and nothing saved says when a host entered, so such a host can't be told from one who entered in time.
 - **How many cookoffs may one account host?** Any number. Anyone can join, so a script could fill the server's memory in time. Staff can disable its account, but can't delete its cookoffs.
 
 ## Rules that always hold
@@ -24,6 +24,7 @@ The brief doesn't settle these. Each has the answer that the app gives today.
 15. A draw gives each entry one pot, at its own table.
 16. A host's decision to start, reopen, close or cancel only counts in the stage and the draw that it was made in.
 17. A host with a dish never closes a round unless more than half of each group's judges have voted. That goes for the final, whether or not their pot is in it.
+18. A host who was ever shown whose pot is whose never judges in that cookoff. So once its pots have ever been numbered, its host can't enter it, even after withdrawing an earlier dish.
 
 ### Who may see and do what
 | Person | Sees | Does |
@@ -51,4 +52,5 @@ The brief doesn't settle these. Each has the answer that the app gives today.
 - A cook may hand in a ballot again until its round closes, and the last to arrive counts.
 - Tasting notes, and an order that hasn't been handed in, stay on the cook's device until they sign out.
 - Until the first round is counted, the host may reopen entries. The pots are then numbered afresh, and the earlier ballots don't count.
+- A host who entered before the first numbering keeps that dish through a reopen, and can change or withdraw it. One who can't enter is told why, and is offered no form.
 - The host may replace a cookoff's code, and the old one stops working.

@@ -40,3 +40,6 @@ pub const min_cooks = 2 * finalists_per_table + min_ballots
 
 // Each cook then has thirty pots to taste.
 pub const max_cooks = 60
+
+pub const why_host_is_barred =
+  "You can't enter a dish, since the pots have been numbered, and a host may have seen whose is whose."

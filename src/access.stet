@@ -58,6 +58,11 @@ pub fn by_code(db: State, code: Str) -> (Text, Cookoff) {
 
 pub fn own_entry(db: State, user: User, id: Str) -> Entry? { db.entries.get((id, user.id)) }
 
+// A host with no dish is shown whose pot is whose, so mustn't become a judge afterwards.
+pub fn is_barred_from_entering(user: User, event: Cookoff) -> Bool {
+  event.host_id == user.id and event.contest.was_ever_numbered()
+}
+
 // ## Names
 
 // Someone has to be able to check the labels, but it can't be anyone who judges.

@@ -67,6 +67,9 @@ pub fn Contest.with_next_draw(self, cooks: [(Text, Table)], seed: u64) -> Contes
 
 pub fn Contest.without_pots(self) -> Contest { Contest { draw: @draw } }
 
+// This stays true through a reopen.
+pub fn Contest.was_ever_numbered(self) -> Bool { @draw > 0 }
+
 pub fn Contest.stage(self) -> Stage {
   // The rules and the code both call this, so no other claim would notice a mistake in it.
   claim (result == :results) == (@final is not none)

@@ -18,6 +18,7 @@ pub data Overview {
   cook_count: Int,
   part: Part,
   dish: Dish?,
+  is_barred_from_entering: Bool,
 }
 
 export query overview(user: User, db: State, id: Text) -> Overview {
@@ -30,6 +31,7 @@ export query overview(user: User, db: State, id: Text) -> Overview {
     cook_count: db.entries.count_under(id),
     part: access.part(db, user, id),
     dish: access.own_entry(db, user, id)?.dish,
+    is_barred_from_entering: access.is_barred_from_entering(user, cookoff),
   }
 }
 

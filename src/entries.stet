@@ -3,12 +3,12 @@ import calls { Edit }
 import server/backend { User }
 import ../share/details { Details }
 import ../share/dish { Dish }
-import ../share/terms { Table, max_cooks }
+import ../share/terms { Table, max_cooks, why_host_is_barred }
 import ./access
 import ./account
 import ./state { Cookoff, Entry, State }
 
-// `refusal` says why no more dishes can be entered.
+// `refusal` says why the user can't enter a dish.
 pub data Invitation { id: Text, details: Details, host: Text, has_entered: Bool, refusal: Text? }
 
 export query invitation(user: User, db: State, code: Text) -> Invitation {
@@ -18,11 +18,12 @@ export query invitation(user: User, db: State, code: Text) -> Invitation {
     details: cookoff.details,
     host: account.name_of(db, cookoff.host_id),
     has_entered: access.own_entry(db, user, id) is not none,
-    refusal: entry_refusal(db, id, cookoff),
+    refusal: entry_refusal(db, user, id, cookoff),
   }
 }
 
-fn entry_refusal(db: State, id: Str, cookoff: Cookoff) -> Text? {
+fn entry_refusal(db: State, user: User, id: Str, cookoff: Cookoff) -> Text? {
+  if access.is_barred_from_entering(user, cookoff) { return why_host_is_barred }
   if not cookoff.takes_entries() {
     return "Entries have closed, since the pots have their numbers."
   }
@@ -41,7 +42,7 @@ export mutation enter(user: User, edit db: State, code: Text, dish: Dish) -> Tex
     fail calls.invalid("You already have a dish in this cookoff.")
   }
 
-  if entry_refusal(db, id, cookoff) is some(reason) { fail calls.invalid(reason) }
+  if entry_refusal(db, user, id, cookoff) is some(reason) { fail calls.invalid(reason) }
   db.entries.insert((id, user.id), Entry { dish, table: smaller_table(db, id) })
   id
 }

@@ -61,13 +61,14 @@ test "a date that has passed doesn't close the entries, and a host who cooks is 
 
 test "the sixtieth cook is the last" {
   cookoff = Cookoff { host_id: "hal", code: "FAIR", details: Details { title: "Fair" } }
+  zed = backend.fake_user("zed")
   var db = State {}
   for cook in 0..60 {
-    expect entry_refusal(db, "fair", cookoff) is none
+    expect entry_refusal(db, zed, "fair", cookoff) is none
     db.entries.insert(("fair", "{cook}"), Entry { dish: Dish { name: "Red" }, table: :a })
   }
 
-  expect entry_refusal(db, "fair", cookoff) == "This cookoff is full, with 60 cooks."
+  expect entry_refusal(db, zed, "fair", cookoff) == "This cookoff is full, with 60 cooks."
 }
 
 const too_late_for_host = "You can't enter a dish, since the pots have been numbered, and a host may have seen whose is whose."

@@ -3,6 +3,7 @@ import browser
 import icons { Icon }
 import widgets/dialog
 import widgets/toasts
+import ../../share/terms { why_host_is_barred }
 import ../../src/cookoffs { Overview }
 
 pub view InviteCard(cookoff: Overview, code: Str) {
@@ -34,8 +35,12 @@ pub view InviteCard(cookoff: Overview, code: Str) {
     </div>
     if cookoff.dish is none {
       <p class="muted">
-        <a href="/join/{code}">"Enter a dish of your own"</a>
-        " if you like. You'll then judge blind, like everyone else."
+        if cookoff.is_barred_from_entering {
+          {why_host_is_barred}
+        } else {
+          <a href="/join/{code}">"Enter a dish of your own"</a>
+          " if you like. You'll then judge blind, like everyone else."
+        }
       </p>
     }
   </div>

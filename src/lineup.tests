@@ -188,3 +188,108 @@ test "only the host reopens entries, and not from an old screen or after a count
     expect event.host.send(Server.lineup.reopen(event.id, 2)) fails e and e.message == too_late
   })
 }
+
+// ## A host who cooks, after a reopen
+
+const only_to_even_out = "You have a dish in this and the pots have had numbers, so moving a cook could show you which pot is theirs. You can't shuffle, and can only move a cook from a table that has at least two more than the other."
+
+// Bo, Di, Flo, Hal and Ida are at Table A. Ann, Cy, Ed and Gus are at Table B.
+fn reopened_by_a_cook() -> fair.Fair {
+  event = fair.with_host_among(9)
+  event.start()
+  event.reopen()
+  event
+}
+
+fn id_of(event: fair.Fair, name: Str) -> Text {
+  event.seats().first_where(seat => seat.name == name)?.cook_id else panic("no such cook")
+}
+
+fn moving(event: fair.Fair, name: Str, table: Table) -> calls.ExportCall<()> {
+  Server.lineup.move(id_of(event, name), event.id, table)
+}
+
+test "after a reopen, a host who cooks can only even the tables out" {
+  play(() => {
+    event = reopened_by_a_cook()
+    hal = event.host
+    for call in [
+      moving(event, "Bo", :b),
+      moving(event, "Hal", :b),
+      moving(event, "Cy", :a),
+      Server.lineup.shuffle(event.id),
+    ] {
+      expect hal.send(call) fails e and e.message == only_to_even_out
+    }
+
+    hal.send(Server.lineup.remove(id_of(event, "Ann"), event.id))
+    for call in [moving(event, "Cy", :a), Server.lineup.shuffle(event.id)] {
+      expect hal.send(call) fails e and e.message == only_to_even_out
+    }
+
+    hal.send(moving(event, "Bo", :b))
+    hal.send(moving(event, "Bo", :b))  // He's there already, so this moves nobody.
+    expect hal.send(moving(event, "Di", :b)) fails e and e.message == only_to_even_out
+    event.start()
+    expect event.seats().filter(seat => seat.table == :b).map(seat => seat.name)
+      == ["Bo", "Cy", "Ed", "Gus"]
+  })
+}
+
+test "of two moves at once that would each even the tables out, only one is made" {
+  play(() => {
+    event = reopened_by_a_cook()
+    event.host.send(Server.lineup.remove(id_of(event, "Ann"), event.id))
+    moves = [moving(event, "Bo", :b), moving(event, "Di", :b)]
+    replies = simulate(only: [], () => tasks.map_index(2, i => event.host.post_call(moves[i])))
+    expect replies.count(reply => reply.status() == 200) == 1
+    expect event.seats().count(seat => seat.table == :b) == 4
+  })
+}
+
+test "a host moves and shuffles freely before the first numbering, or with no dish" {
+  has_dish = each(true, false)
+  play(() => {
+    event = if has_dish { fair.with_host_among(9) } else { reopened_by_a_cook() }
+    if not has_dish { event.host.send(Server.entries.withdraw(event.id)) }
+    for name in ["Ann", "Cy"] { event.host.send(moving(event, name, :a)) }
+    expect event.seats().count(seat => seat.table == :b) == 2
+    event.host.send(Server.lineup.shuffle(event.id))
+    expect event.seats().count(seat => seat.table == :b) == 4
+  })
+}
+
+test "only a host who cooks is told, before a reopen, that moves will be limited" with test_tabs {
+  has_dish = each(true, false)
+  play(() => {
+    event = if has_dish { fair.with_cooking_host() } else { fair.started(6) }
+    tab = event.open_as(event.host)
+    tab.click("Reopen entries")
+    expect tab.screen().contains("The ballots so far won't count")
+    expect tab.screen().contains(only_to_even_out) == has_dish
+  })
+}
+
+test "after a reopen, a host who cooks is offered only the moves that even out" with test_tabs {
+  play(() => {
+    event = reopened_by_a_cook()
+    tab = event.open_as(event.host)
+    moves = css("[aria-label^=Move]")  // A row's button, or the handle that drags it.
+    expect tab.is_visible(only_to_even_out) and not tab.is_visible("Shuffle tables")
+    expect tables_on(tab) == ("Bo Di Flo Hal Ida", "Ann Cy Ed Gus") and tab.count(moves) == 0
+
+    tab.click("Remove Ann")
+    tab.click("Remove")
+    expect tab.count(moves) == 5 and tab.count(css(".table-a [aria-label^=Move]")) == 5
+
+    // A second move isn't offered, even while the first is on its way.
+    tab.set_network(:late_request(5s))
+    tab.click("Move Bo to Table B")
+    tab.set_network(:ok)
+    expect tab.count(moves) == 0
+    wait(7s)
+    for name in ["Abe", "Zed"] { _ = event.entered(name) }
+    wait(2s)
+    expect tables_on(tab) == ("Abe Di Flo Hal Ida", "Bo Cy Ed Gus Zed") and tab.count(moves) == 0
+  })
+}

@@ -1,7 +1,7 @@
 // The longer tests of `State.rules`. Each is about one row as it `was` and as it is `now`, which is
 // none before it's added and after it's removed.
 import server/private_rows { Reader }
-import ../share/terms { Group }
+import ../share/terms { Group, Table }
 import ./contest { Contest, Pot }
 import ./scoring { Tally }
 import ./state { Ballot, Cookoff, Entry, State }
@@ -115,6 +115,27 @@ pub fn entry_changes_in_time(cookoff: Cookoff?, was: Entry?, now: Entry?) -> Boo
 
 pub fn has_hosted_a_draw(cookoff: Cookoff?, user_id: Str) -> Bool {
   cookoff is some(saved) and saved.host_id == user_id and saved.contest.draw > 0
+}
+
+// The table that a cook leaves loses some of its lead, and doesn't end up the smaller.
+pub fn cooking_host_only_evens_out(
+  before: State,
+  after: State,
+  id: Str,
+  was: Entry?,
+  now: Entry?,
+) -> Bool {
+  (some(left), some(joined)) = (was?.table, now?.table) else return true
+  cookoff = before.cookoffs.get(id) else return true
+  is_limited = cookoff.contest.draw > 0 and before.entries.has((id, cookoff.host_id))
+  left == joined
+    or not is_limited
+    or 0 <= lead(after, id, left, joined) < lead(before, id, left, joined)
+}
+
+fn lead(db: State, id: Str, table: Table, other: Table) -> Int {
+  db.entries.count_by(it => it.table, (id, table.name))
+    - db.entries.count_by(it => it.table, (id, other.name))
 }
 
 // Returns whether each ballot that a change saves is the reader's own, is filed under their name

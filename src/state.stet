@@ -45,10 +45,15 @@ pub CookoffIndexes is store.Indexes<Text, Cookoff> {
 }
 
 pub data Entry { dish: Dish, table: Table }
-pub data EntryIndexes { cook: store.Index<Text> }
+
+// `table` goes by the cookoff's id and the table's name.
+pub data EntryIndexes { cook: store.Index<Text>, table: store.Index<(Text, Text)> }
 
 pub EntryIndexes is store.Indexes<(Text, Text), Entry> {
-  fn add_keys(edit self, key: (Text, Text), _entry: Entry) { @cook.add(key.1) }
+  fn add_keys(edit self, key: (Text, Text), entry: Entry) {
+    @cook.add(key.1)
+    @table.add((key.0, entry.table.name))
+  }
 }
 
 pub data Ballot { group: Group, ranking: Ranking }
@@ -204,6 +209,14 @@ pub State is saved_state.Stored {
     kept_host_enters_blind =
       tx.keeps_rule("a host only enters before the pots are first numbered", host_enters_blind)
     proved require kept_host_enters_blind
+
+    only_evens_out = entries.all_changes(before.entries, (key, was, now) => {
+      rules.cooking_host_only_evens_out(before, after, key.0, was, now)
+    })
+
+    kept_only_evens_out =
+      tx.keeps_rule("after a draw, a host who cooks only evens the tables out", only_evens_out)
+    proved require kept_only_evens_out
 
     within_limit = entries.all_changes(before.entries, (key, was, _) => {
       was is not none or entries.count_under(key.0) <= 60

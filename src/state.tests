@@ -100,6 +100,28 @@ test "a host only enters before the pots are first numbered" {
   expect is_allowed("hal", it => it.entries.put(("fair", "hal"), entry()))
 }
 
+test "after a draw, a host who cooks only evens the tables out" {
+  (draw, has_dish) = (each(0, 1), each(true, false))
+  (at_a, to_b, to_a) = (each(3..=7), each(0..=3), each(0, 1))  // Table B has three cooks.
+  var db = fair_with(Contest { draw })
+  for cook in 3..at_a { db.entries.insert(("fair", "{cook}"), entry()) }
+  if has_dish {
+    db.entries.remove(("fair", "flo"))
+    db.entries.insert(("fair", "hal"), entry(table: :b))
+  }
+
+  broken = broken_rule(db, "hal", it => {
+    for cook in ["ann", "cy", "ed"][..to_b] { it.entries.put(("fair", cook), entry(table: :b)) }
+    if to_a == 1 { it.entries.put(("fair", "bo"), entry(table: :a)) }
+  })
+
+  if draw == 1 and has_dish and (to_a > 0 or at_a - to_b < 3 + to_b) {
+    expect broken == "after a draw, a host who cooks only evens the tables out"
+  } else {
+    expect broken is none
+  }
+}
+
 fn may_vote(cook_id: Str, during: Contest, group: Group, ranking: Ranking) -> Bool {
   is_allowed(cook_id, during: during, it => vote(edit it, cook_id, group, ranking))
 }

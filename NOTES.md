@@ -25,6 +25,7 @@ The brief doesn't settle these. Each has the answer that the app gives today.
 16. A host's decision to start, reopen, close or cancel only counts in the stage and the draw that it was made in.
 17. A host with a dish never closes a round unless more than half of each group's judges have voted. That goes for the final, whether or not their pot is in it.
 18. A host who was ever shown whose pot is whose never judges in that cookoff. So once its pots have ever been numbered, its host can't enter it, even after withdrawing an earlier dish.
+19. After the first numbering, a host with a dish changes a cook's table only to even the tables out. They can't shuffle, and can move a cook only from a table that has at least two more than the other.
 
 ### Who may see and do what
 | Person | Sees | Does |
@@ -53,4 +54,5 @@ The brief doesn't settle these. Each has the answer that the app gives today.
 - Tasting notes, and an order that hasn't been handed in, stay on the cook's device until they sign out.
 - Until the first round is counted, the host may reopen entries. The pots are then numbered afresh, and the earlier ballots don't count.
 - A host who entered before the first numbering keeps that dish through a reopen, and can change or withdraw it. One who can't enter is told why, and is offered no form.
+- A host who cooks is told of rule 19 before confirming a reopen, and that they can't withdraw and enter again. Their screen then offers only the moves that it allows, with no dragging. They can still remove a cook.
 - The host may replace a cookoff's code, and the old one stops working.

@@ -63,6 +63,11 @@ pub fn is_barred_from_entering(user: User, event: Cookoff) -> Bool {
   event.host_id == user.id and event.contest.was_ever_numbered()
 }
 
+// A host who cooks could otherwise move someone between draws, and know their pot by its allergens.
+pub fn may_only_even_tables(mover: Part, current: Contest) -> Bool {
+  mover == :cooking_host and current.was_ever_numbered()
+}
+
 // ## Names
 
 // Someone has to be able to check the labels, but it can't be anyone who judges.

@@ -92,8 +92,11 @@ fn hold_cookoffs(host: TestClient, name: Str) -> List<TestClient> {
   reopened.start()
   host.send(Server.lineup.reopen(reopened.id, 1))
   seats = reopened.seats().filter(seat => seat.name != name)
+  for seat in seats.filter(it => it.table == :a) {
+    host.send(Server.lineup.remove(seat.cook_id, reopened.id))
+  }
+
   host.send(Server.lineup.move(seats[0].cook_id, reopened.id, :a))
-  host.send(Server.lineup.remove(seats[1].cook_id, reopened.id))
   cooks
 }
 

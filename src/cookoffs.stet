@@ -19,19 +19,21 @@ pub data Overview {
   part: Part,
   dish: Dish?,
   is_barred_from_entering: Bool,
+  may_only_even_tables: Bool,
 }
 
 export query overview(user: User, db: State, id: Text) -> Overview {
-  cookoff = access.cookoff(db, user, id)
+  (cookoff, part) = (access.cookoff(db, user, id), access.part(db, user, id))
   Overview {
     id,
     details: cookoff.details,
     host: account.name_of(db, cookoff.host_id),
     stage: cookoff.contest.stage(),
     cook_count: db.entries.count_under(id),
-    part: access.part(db, user, id),
+    part,
     dish: access.own_entry(db, user, id)?.dish,
     is_barred_from_entering: access.is_barred_from_entering(user, cookoff),
+    may_only_even_tables: access.may_only_even_tables(part, cookoff.contest),
   }
 }
 

@@ -3,11 +3,11 @@ import calls { Seen }
 import random
 import unicode
 import server/backend { After, Tx, User }
-import ../share/terms { Phase, Table }
+import ../share/terms { Phase, Table, evens_out, why_moves_are_limited }
 import ./access
 import ./account
 import ./contest { Contest }
-import ./state { Cookoff, State }
+import ./state { Cookoff, Entry, State }
 
 pub data Seat { key cook_id: Text, name: Text, table: Table }
 
@@ -44,9 +44,16 @@ fn start_refusal(seats: [Seat]) -> Text? {
 }
 
 export mutation move(user: User, edit db: State, cook_id: Text, id: Text, table: Table) {
-  access.hosted(db, user, id).check_takes_entries()
-  is_found = db.entries.update((id, cook_id), entry => { entry.table = table })
-  if not is_found { fail calls.invalid("That cook has withdrawn.") }
+  cookoff = access.hosted(db, user, id)
+  cookoff.check_takes_entries()
+  entry = db.entries.get((id, cook_id)) else fail calls.invalid("That cook has withdrawn.")
+  if entry.table == table { return }
+  if access.may_only_even_tables(access.part(db, user, id), cookoff.contest)
+      and not evens_out(db.cooks_at(id, entry.table), db.cooks_at(id, table)) {
+    fail calls.invalid(why_moves_are_limited)
+  }
+
+  db.entries.put((id, cook_id), Entry { ..entry, table })
 }
 
 export mutation remove(user: User, edit db: State, cook_id: Text, id: Text) {
@@ -66,10 +73,18 @@ data Shuffle { id: Text, seed: u64 }
 
 Shuffle is backend.Change {
   fn save(self, user: User, edit db: State, edit _tx: Tx) {
-    access.hosted(db, user, @id).check_takes_entries()
+    cookoff = access.hosted(db, user, @id)
+    cookoff.check_takes_entries()
+    if access.may_only_even_tables(access.part(db, user, @id), cookoff.contest) {
+      fail calls.invalid(why_moves_are_limited)
+    }
+
     var rng = random.new(@seed), seats = seats_of(db, @id)
     rng.shuffle(edit seats)
+    spec undealt = db.entries
     for index, seat in seats {
+      invariant every key: (Text, Text) { key.0 == @id or db.entries.row(key) == undealt.row(key) }
+
       table = if index % 2 == 0 { Table.a } else { Table.b }
       _ = db.entries.update((@id, seat.cook_id), entry => { entry.table = table })
     }

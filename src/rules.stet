@@ -134,8 +134,7 @@ pub fn cooking_host_only_evens_out(
 }
 
 fn lead(db: State, id: Str, table: Table, other: Table) -> Int {
-  db.entries.count_by(it => it.table, (id, table.name))
-    - db.entries.count_by(it => it.table, (id, other.name))
+  db.cooks_at(id, table) - db.cooks_at(id, other)
 }
 
 // Returns whether each ballot that a change saves is the reader's own, is filed under their name

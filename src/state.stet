@@ -76,6 +76,10 @@ pub fn State.dish_in(self, id: Str, pot: Pot) -> Dish {
   @entries.get((id, pot.cook_id))?.dish else panic("a cook with a pot can't leave")
 }
 
+pub fn State.cooks_at(self, id: Str, table: Table) -> Int {
+  @entries.count_by(it => it.table, (id, table.name))
+}
+
 // Every ballot that's filed under this cookoff, draw and group, once each, and still unopened.
 pub fn State.ballots_for(
   self,

@@ -2,7 +2,7 @@
 import calls
 import router
 import widgets/dialog
-import ../../share/terms { Part, Phase }
+import ../../share/terms { Part, Phase, why_moves_are_limited }
 import ../../src/cookoffs { Overview }
 import ../../src/lineup
 import ../../src/rounds { Progress }
@@ -18,7 +18,7 @@ pub view HostView(cookoff: Overview, progress: Progress) {
       if cookoff.stage != :entries {
         <RoundBoard id={cookoff.id} progress={progress}/>
       } else if @lineup is some(current) {
-        <LineupBoard id={cookoff.id} phase={progress.phase} lineup={current}/>
+        <LineupBoard id={cookoff.id} phase={progress.phase} lineup={current} may_only_even={cookoff.may_only_even_tables}/>
       }
     </div>
     <aside class="stack">
@@ -26,7 +26,7 @@ pub view HostView(cookoff: Overview, progress: Progress) {
         <InviteCard cookoff={cookoff} code={current.code}/>
       }
       if cookoff.stage != :entries { <Discretion part={cookoff.part}/> }
-      if cookoff.stage == :first_round { <Reopen id={cookoff.id} draw={progress.phase.draw}/> }
+      if cookoff.stage == :first_round { <Reopen cookoff={cookoff} draw={progress.phase.draw}/> }
       <Settings cookoff={cookoff} phase={progress.phase}/>
     </aside>
   </div>
@@ -44,17 +44,22 @@ view Discretion(part: Part) {
   </hgroup>
 }
 
-view Reopen(id: Str, draw: Int) {
+view Reopen(cookoff: Overview, draw: Int) {
   fn reopen() {
     asked_about = draw
+    var detail = "The ballots so far won't count, and the pots will be numbered afresh when you start again."
+    if cookoff.may_only_even_tables {
+      detail += " {why_moves_are_limited} If you withdraw, you can't enter again."
+    }
+
     is_sure = await dialog.confirm(
       "Reopen entries?",
-      detail: "The ballots so far won't count, and the pots will be numbered afresh when you start again.",
+      detail: detail,
       accept: "Yes, reopen them",
       is_destructive: true,
     )
 
-    if is_sure { await Server.lineup.reopen(id, asked_about) }
+    if is_sure { await Server.lineup.reopen(cookoff.id, asked_about) }
   }
 
   <div class="card stack">

@@ -1,3 +1,4 @@
+import tasks
 import test_tabs { css, open_tab }
 import server/scenarios { becomes_true }
 import ./account { join_by_form, joined }
@@ -34,6 +35,65 @@ test "each person's list has only their own cookoffs, newest first" {
     for title in ["Spring", "Fall"] { _ = hal.send(Server.cookoffs.create(Details { title })) }
     expect hal.send(Server.cookoffs.mine()).map(it => Text(it.details.title)) == ["Fall", "Spring"]
     expect bo.send(Server.cookoffs.mine()).is_empty()
+  })
+}
+
+const at_the_limit =
+  "You can host up to 50 unfinished cookoffs. Finish or cancel one to make room for another."
+
+fn creating() -> calls.ExportCall<Text> { Server.cookoffs.create(Details { title: "Another" }) }
+
+test "with fifty unfinished cookoffs, a host gets one more for each that's canceled or finished" {
+  play(() => {
+    event = fair.started(6)
+    hal = event.host
+    ids = List.filled_by(49, _ => hal.send(creating()))
+    for round in [Stage.first_round, Stage.final] {
+      expect hal.send(creating()) fails e and e.message == at_the_limit
+      event.all_vote()
+      event.close(round)
+    }
+
+    _ = hal.send(creating())
+    expect hal.send(creating()) fails e and e.message == at_the_limit
+
+    hal.send(Server.cookoffs.cancel(ids[0], Seen.of(Phase { draw: 0, stage: :entries })))
+    _ = hal.send(creating())
+    expect hal.send(creating()) fails e and e.message == at_the_limit
+  })
+}
+
+test "the cookoffs that someone only cooks in don't count, and aren't limited" {
+  play(() => {
+    event = with_cooks(1)
+    (hal, ann) = (event.host, event.cook("Ann"))
+    for _ in 0..50 { _ = ann.send(creating()) }
+    code = hal.send(Server.lineup.get(hal.send(creating()))).code
+    _ = ann.send(Server.entries.enter(code, Dish { name: "Red" }))
+    expect ann.send(Server.cookoffs.mine()).size == 52
+  })
+}
+
+test "of two requests at once for a fiftieth cookoff, only one succeeds" {
+  set_time_limit(2m)
+  play(() => {
+    hal = joined("Hal")
+    for _ in 0..49 { _ = hal.send(creating()) }
+    replies = simulate(only: [], () => tasks.map_index(2, _ => hal.post_call(creating())))
+    expect replies.count(reply => reply.status() == 200) == 1
+    expect replies.count(reply => reply.contains(at_the_limit)) == 1
+    expect hal.send(Server.cookoffs.mine()).size == 50
+  })
+}
+
+test "the form for a fifty-first cookoff says to finish or cancel one" with test_tabs {
+  play(() => {
+    hal = joined("Hal")
+    for _ in 0..50 { _ = hal.send(creating()) }
+    tab = hal.open_tab("/new")
+    tab.type("Name of the cookoff", "One too many")
+    tab.click("Create the cookoff")
+    expect tab.is_visible(at_the_limit) and tab.address() == "/new"
   })
 }
 

@@ -35,11 +35,16 @@ pub fn Cookoff.check_not_over(self) {
   }
 }
 
-pub data CookoffIndexes { host: store.Index<Text>, code: store.Index<Text> }
+pub data CookoffIndexes {
+  host: store.Index<Text>,
+  host_until_over: store.Index<Text>,
+  code: store.Index<Text>,
+}
 
 pub CookoffIndexes is store.Indexes<Text, Cookoff> {
   fn add_keys(edit self, _id: Text, cookoff: Cookoff) {
     @host.add(cookoff.host_id)
+    if not cookoff.is_over() { @host_until_over.add(cookoff.host_id) }
     @code.add_unique(codes.key(cookoff.code))
   }
 }
@@ -74,6 +79,10 @@ pub State is store.Tables
 
 pub fn State.dish_in(self, id: Str, pot: Pot) -> Dish {
   @entries.get((id, pot.cook_id))?.dish else panic("a cook with a pot can't leave")
+}
+
+pub fn State.unfinished_count(self, host_id: Str) -> Int {
+  @cookoffs.count_by(it => it.host_until_over, host_id)
 }
 
 pub fn State.cooks_at(self, id: Str, table: Table) -> Int {
@@ -269,5 +278,15 @@ pub State is saved_state.Stored {
 
     kept_nothing_left = tx.keeps_rule("a canceled cookoff leaves no dish or ballot", nothing_left)
     proved require kept_nothing_left
+
+    // This tests only a new cookoff, so an account that's over the limit can go on with its own.
+    within_fifty = cookoffs.all_new_values(
+      before.cookoffs,
+      cookoff => cookoff.host_id,
+      host_id => after.unfinished_count(host_id) <= 50,
+    )
+
+    kept_within_fifty = tx.keeps_rule("nobody adds to fifty unfinished cookoffs", within_fifty)
+    proved require kept_within_fifty
   }
 }

@@ -66,6 +66,21 @@ test "only its host can run a cookoff" {
   expect not is_allowed("bo", current => current.cookoffs.put("other", hosted_by("hal", "OTHER")))
 }
 
+test "nobody adds to fifty unfinished cookoffs" {
+  count = each(49, 50, 51)
+  var db = State {}
+  for number in 0..count { db.cookoffs.insert("{number}", hosted_by("hal", "{number}")) }
+  broken = broken_rule(db, "hal", it => it.cookoffs.insert("fair", hosted_by("hal")))
+  expect if count < 50 {
+    broken is none
+  } else {
+    broken == "nobody adds to fifty unfinished cookoffs"
+  }
+
+  expect broken_rule(db, "bo", it => it.cookoffs.insert("fair", hosted_by("bo"))) is none
+  expect broken_rule(db, "hal", it => it.cookoffs.put("0", hosted_by("hal", "NEW"))) is none
+}
+
 test "only its cook can enter or change a dish" {
   user_id = each("ann", "bo", "zed", "hal")
   expect is_allowed(user_id, it => it.entries.put(("fair", "zed"), entry())) == (user_id == "zed")

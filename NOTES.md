@@ -4,7 +4,6 @@
 The brief doesn't settle these. Each has the answer that the app gives today.
 
 - **Should a host who entered after a reopen, before rule 18 was enforced, still judge?** They do. Saved cookoffs have to keep every dish and go on, and nothing saved says when a host entered, so such a host can't be told from one who entered in time.
-- **How many cookoffs may one account host?** Any number. Anyone can join, so a script could fill the server's memory in time. Staff can disable its account, but can't delete its cookoffs.
 
 ## Rules that always hold
 1. No cook ever ranks a group that has their own dish in it.
@@ -26,6 +25,7 @@ The brief doesn't settle these. Each has the answer that the app gives today.
 17. A host with a dish never closes a round unless more than half of each group's judges have voted. That goes for the final, whether or not their pot is in it.
 18. A host who was ever shown whose pot is whose never judges in that cookoff. So once its pots have ever been numbered, its host can't enter it, even after withdrawing an earlier dish.
 19. After the first numbering, a host with a dish changes a cook's table only to even the tables out. They can't shuffle, and can move a cook only from a table that has at least two more than the other.
+20. An account that hosts 50 or more cookoffs that haven't reached their results is refused another, and told to finish or cancel one. Those that it only cooks in don't count.
 
 ### Who may see and do what
 | Person | Sees | Does |

@@ -46,10 +46,18 @@ export mutation create(_user: User, details: Details) -> After<NewCookoff, Text>
   After(NewCookoff { details, code: codes.new() })
 }
 
+const max_unfinished = 50
+
 data NewCookoff { details: Details, code: Text }
 
 NewCookoff is backend.Change {
   fn save(self, user: User, edit db: State, edit tx: Tx) -> Text {
+    if db.unfinished_count(user.id) >= max_unfinished {
+      fail calls.invalid(
+        "You can host up to {max_unfinished} unfinished cookoffs. Finish or cancel one to make room for another."
+      )
+    }
+
     id = tx.new_id()
     db.cookoffs.insert(id, Cookoff { host_id: user.id, code: @code, details: @details })
     id

@@ -13,7 +13,16 @@ import ./state { Ballot, State }
 pub data Sample { key number: Int, table: Table, heat: Heat, allergens: Text }
 
 // `ballot` is the ranking that this cook has handed in, with the best pot first.
-pub data TastingList { draw: Int, group: Group, samples: List<Sample>, ballot: List<Int>? }
+pub data TastingList {
+  draw: Int,
+  group: Group,
+  samples: List<Sample>,
+  ballot: List<Int>?,
+  has_few_judges: Bool,
+}
+
+// With fewer, a group's order can give a ballot away.
+const enough_judges = 4
 
 // A finalist has no `list` in the final.
 pub data Sheet { own_pot: Sample, list: TastingList? }
@@ -31,6 +40,8 @@ export query sheet(user: User, db: State, id: Text) -> Sheet? {
       and sent.list?.group == saved.group_to_rank(user.id)
       and if sent.list is some(shown) {
         shown.samples.map(sample => sample.number) == saved.numbers_in(shown.group)
+          and shown.has_few_judges
+            == (saved.pots.count(pot => not saved.is_in(pot, shown.group)) < 4)
       }
   }
 
@@ -42,6 +53,7 @@ export query sheet(user: User, db: State, id: Text) -> Sheet? {
     group,
     samples: current.pots_in(group).map(pot => sample_of(db, id, pot)),
     ballot: access.own_ballot(db, user, id, current.draw, group)?.ranking,
+    has_few_judges: current.judges_of(group).size < enough_judges,
   }
 
   Sheet { own_pot, list }

@@ -19,6 +19,35 @@ test "each cook's tasting list is the other table, in the order of its numbers" 
   })
 }
 
+// The cooks whose tasting lists have the warning, in place of the promise of secrecy.
+fn warned(event: fair.Fair) -> Text {
+  var found = List<Text>()
+  for name in fair.names[..event.cooks.size] {
+    if event.sheet_of(name).list is none { continue }
+    tab = event.open_as(event.cook(name))
+    is_warned = tab.is_visible("With so few judges, the results may reveal how you voted.")
+    expect tab.screen().contains("Nobody else will see how you ranked them.") != is_warned
+    if is_warned { found.push(name) }
+    tab.close()
+  }
+
+  found.join(" ")
+}
+
+test "a group's judges are warned before they vote, if there are fewer than four" with test_tabs {
+  set_time_limit(2m)
+  (cook_count, at_the_tables, in_the_final) =
+    each((6, "Ann Bo Cy Di Ed Flo", "Ed Flo"), (7, "Bo Di Flo", "Ed Flo Gus"), (8, "", ""))
+
+  play(() => {
+    event = started(cook_count)
+    expect warned(event) == at_the_tables
+    event.all_vote()
+    event.close(:first_round)
+    expect warned(event) == in_the_final
+  })
+}
+
 fn ballot_on(tab: BrowserTab) -> List<Int> {
   tab.texts(css(".placed strong")).filter_map(label => label.strip_prefix("Pot ")?.to_int())
 }

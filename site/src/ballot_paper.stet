@@ -29,8 +29,14 @@ pub view BallotPaper(id: Str, list: TastingList) {
   <div class="card cloth stack group-{list.group.name}">
     <hgroup>
       <h2>"Your tasting list: {list.group.label}"</h2>
-      <p>"Taste every pot, and put it on your ballot. Nobody else will see how you ranked them."</p>
+      <p>
+        "Taste every pot, and put it on your ballot."
+        if not list.has_few_judges { " Nobody else will see how you ranked them." }
+      </p>
     </hgroup>
+    if list.has_few_judges {
+      <p class="alert warning">"With so few judges, the results may reveal how you voted."</p>
+    }
     if not @unplaced.is_empty() {
       <Unplaced
         draw_id={@draw_id}

@@ -41,11 +41,9 @@ pub const min_cooks = 2 * finalists_per_table + min_ballots
 // Each cook then has thirty pots to taste.
 pub const max_cooks = 60
 
-pub const why_host_is_barred =
-  "You can't enter a dish, since the pots have been numbered, and a host may have seen whose is whose."
+pub const why_host_is_barred = "You can't enter a dish, since the pots have been numbered, and a host may have seen whose is whose."
 
 // Whether moving one cook between tables of these sizes brings them closer.
 pub fn evens_out(from_size: Int, to_size: Int) -> Bool { from_size >= to_size + 2 }
 
-pub const why_moves_are_limited =
-  "You have a dish in this and the pots have had numbers, so moving a cook could show you which pot is theirs. You can't shuffle, and can only move a cook from a table that has at least two more than the other."
+pub const why_moves_are_limited = "You have a dish in this and the pots have had numbers, so moving a cook could show you which pot is theirs. You can't shuffle, and can only move a cook from a table that has at least two more than the other."

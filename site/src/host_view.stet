@@ -18,7 +18,12 @@ pub view HostView(cookoff: Overview, progress: Progress) {
       if cookoff.stage != :entries {
         <RoundBoard id={cookoff.id} progress={progress}/>
       } else if @lineup is some(current) {
-        <LineupBoard id={cookoff.id} phase={progress.phase} lineup={current} may_only_even={cookoff.may_only_even_tables}/>
+        <LineupBoard
+          id={cookoff.id}
+          phase={progress.phase}
+          lineup={current}
+          may_only_even={cookoff.may_only_even_tables}
+        />
       }
     </div>
     <aside class="stack">
@@ -47,7 +52,8 @@ view Discretion(part: Part) {
 view Reopen(cookoff: Overview, draw: Int) {
   fn reopen() {
     asked_about = draw
-    var detail = "The ballots so far won't count, and the pots will be numbered afresh when you start again."
+    var detail =
+      "The ballots so far won't count, and the pots will be numbered afresh when you start again."
     if cookoff.may_only_even_tables {
       detail += " {why_moves_are_limited} If you withdraw, you can't enter again."
     }

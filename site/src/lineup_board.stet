@@ -71,7 +71,9 @@ view Tables(id: Str, seats: [Seat], may_only_even: Bool) {
         if may_only_even {
           can_move = evens_out(@lists[index].size, @lists[1 - index].size)
           <ul class="list" aria-label={table.label}>
-            for seat in @lists[index] { <li><SeatRow id={id} seat={seat} can_move={can_move}/></li> }
+            for seat in @lists[index] {
+              <li><SeatRow id={id} seat={seat} can_move={can_move}/></li>
+            }
           </ul>
         } else {
           <sortable.Column board={@board} index={index} label={table.label} class="seats">

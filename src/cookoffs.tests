@@ -6,6 +6,7 @@ import ./fair { with_cooks }
 import ./main { play }
 import ./entries
 import ./lineup
+import ./older_data { change_as }
 
 with scenarios
 
@@ -84,6 +85,22 @@ test "of two requests at once for a fiftieth cookoff, only one succeeds" {
     expect replies.count(reply => reply.contains(at_the_limit)) == 1
     expect hal.send(Server.cookoffs.mine()).size == 50
   })
+}
+
+test "an account that was saved with fifty-one keeps them, and has to cancel two to make another" {
+  var db = older_data.saved()
+  expect mine(backend.fake_user("hal"), db).size == 51
+  another = NewCookoff { details: Details { title: "Another" }, code: "NEW" }
+  seen = Seen.of(Phase { draw: 0, stage: :entries })
+  for id in ["0", "1"] {
+    expect change_as(edit db, "hal", (hal, it, tx) => {
+      _ = another.save(hal, edit it, edit tx)
+    }) fails calls.CallError(e) and e.message == at_the_limit
+
+    change_as(edit db, "hal", (hal, it, _) => cancel(hal, edit it, id, seen))
+  }
+
+  change_as(edit db, "hal", (hal, it, tx) => { _ = another.save(hal, edit it, edit tx) })
 }
 
 test "the form for a fifty-first cookoff says to finish or cancel one" with test_tabs {

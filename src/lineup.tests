@@ -6,7 +6,9 @@ import ./account { joined }
 import ./entries
 import ./fair { with_cooks }
 import ./main { play }
+import ./older_data { change_as }
 import ./rounds
+import ./tasting
 
 with scenarios
 
@@ -257,6 +259,18 @@ test "a host moves and shuffles freely before the first numbering, or with no di
     event.host.send(Server.lineup.shuffle(event.id))
     expect event.seats().count(seat => seat.table == :b) == 4
   })
+}
+
+test "a cookoff that was saved with a host's late dish goes on, with that dish in it" {
+  var db = older_data.saved()
+  (id, phase) = ("reopened", Phase { draw: 1, stage: :entries })
+  starting = Start { id, phase, seen: Seen.of(seats_of(db, id)), seed: 0 }
+  change_as(edit db, "hal", (hal, it, tx) => starting.save(hal, edit it, edit tx))
+
+  list = tasting.sheet(backend.fake_user("hal"), db, id)?.list else never
+  ranking = list.samples.map(sample => sample.number)
+  expect ranking.size == 3
+  change_as(edit db, "hal", (hal, it, _) => tasting.hand_in(hal, edit it, id, 2, :table_b, ranking))
 }
 
 test "only a host who cooks is told, before a reopen, that moves will be limited" with test_tabs {

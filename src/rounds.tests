@@ -6,6 +6,7 @@ import ./account { joined }
 import ./fair { Fair, in_final, started }
 import ./lineup
 import ./main { play }
+import ./older_data { change_as }
 import ./tasting
 
 with scenarios
@@ -103,6 +104,31 @@ test "a host who cooks needs most of the final's ballots, whether or not their p
     event.some_vote(:final, 3)
     event.close(:final)
   })
+}
+
+test "a first round that was saved with few ballots stands, and its final takes five of eight" {
+  var db = older_data.saved()
+  id = "hurried"
+  current = copy db.cookoffs.get(id)?.contest else never
+  (judges, ranking) = (current.judges_of(:final), current.numbers_in(:final))
+  expect judges.size == 8
+  for voted, judge in judges[..5] {
+    expect change_as(
+      edit db,
+      "hal",
+      (hal, it, _) => close(hal, edit it, id, current.phase()),
+    ) fails calls.CallError(e) and e.message.starts_with("The final needs {5 - voted} more ballot")
+    change_as(
+      edit db,
+      judge,
+      (cook, it, _) => tasting.hand_in(cook, edit it, id, 1, :final, ranking),
+    )
+  }
+
+  change_as(edit db, "hal", (hal, it, _) => close(hal, edit it, id, current.phase()))
+  expect db.cookoffs.get(id) is some(cookoff)
+    and cookoff.is_over()
+    and cookoff.contest.first_round == current.first_round
 }
 
 test "a host who cooks is shown which group is short, and by how many ballots" with test_tabs {

@@ -4,7 +4,7 @@ import server/scenarios { TestClient, anonymous }
 import server/two_worlds
 import ../share/details { Details }
 import ../share/dish { Dish }
-import ../share/terms { Stage }
+import ../share/terms { Stage, Table }
 import ./account { joined, signed_in }
 import ./fair { Fair }
 import ./main { play }
@@ -89,9 +89,13 @@ fn hold_cookoffs(host: TestClient, name: Str) -> List<TestClient> {
   }
 
   reopened = with_entries(host, cooks, name)
+  seats = reopened.seats().filter(seat => seat.name != name)
+  for table in Table.all {
+    host.send(Server.lineup.move(seats[0].cook_id, reopened.id, table))
+  }
+
   reopened.start()
   host.send(Server.lineup.reopen(reopened.id, 1))
-  seats = reopened.seats().filter(seat => seat.name != name)
   for seat in seats.filter(it => it.table == :a) {
     host.send(Server.lineup.remove(seat.cook_id, reopened.id))
   }

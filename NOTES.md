@@ -1,8 +1,6 @@
 # Notes
 
 ## Open questions
-The brief doesn't settle these. Each has the answer that the app gives today.
-
 - **Should a host who entered after a reopen, before rule 18 was enforced, still judge?** They do. Saved cookoffs have to keep every dish and go on, and nothing saved says when a host entered, so such a host can't be told from one who entered in time.
 
 ## Rules that always hold
@@ -34,6 +32,7 @@ The brief doesn't settle these. Each has the answer that the app gives today.
 | Anyone signed in | Their own cookoffs, and the invitation of any whose code they have | Hosts a cookoff, or enters one by its code |
 | A cook | Their own dish, pot number and ballot, their tasting list, which pot numbers are in each group, how many have entered and voted, and the final results | Changes their dish, withdraws, and ranks |
 | The host | The code, who is at which table, who has yet to vote in the first round, and the final results | Edits or cancels the cookoff, removes a cook, splits the tables, has the pots numbered, reopens entries, and closes each round |
+| A host who cooks | What a cook and the host see | What both do, within rules 17 and 19 |
 | A host who isn't cooking | Also whose pot is whose, and who has yet to vote in the final | Never ranks |
 | Staff and admins | Accounts, and no more of a cookoff than anyone else | Invite and disable accounts. Admins give out those two roles |
 

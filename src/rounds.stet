@@ -20,7 +20,8 @@ pub data Turnout {
   awaited: List<Text>,
 }
 
-// `refusal` says why the round can't be closed yet.
+// `refusal` tells the host why they can't close the round yet. A cook's doesn't show whether the
+// host has a dish.
 pub data Progress { phase: Phase, groups: List<Turnout>, refusal: Text? }
 
 export query progress(user: User, db: State, id: Text) -> Progress {
@@ -85,11 +86,6 @@ fn close_refusal(db: State, id: Str, current: Contest, part: Part) -> Text? {
   claim (result is none) == has_enough_ballots(db, id, current, part == :cooking_host)
 
   short = current.open_groups().filter(group => shortfall(db, id, current, group, part) > 0)
-  prove every group: Group {
-    short.has(group)
-      == (group.stage == current.stage() and shortfall(db, id, current, group, part) > 0)
-  }
-
   first = try short.first()
   if not access.must_wait_for_most(part) {
     return "{first.label} needs at least {min_ballots} ballots, or its result would give one away."

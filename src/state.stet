@@ -82,10 +82,27 @@ pub fn State.dish_in(self, id: Str, pot: Pot) -> Dish {
 }
 
 pub fn State.unfinished_count(self, host_id: Str) -> Int {
+  // The rules and the code both call this, so no other claim would notice a mistake in it.
+  spec counted = @cookoffs.rows_with(it => it.host_until_over, host_id)
+  claim result == min(counted.size(), 1 << 50)
+  claim every id: Text {
+    counted.has(id)
+      == (@cookoffs.row(id) is some(saved)
+        and saved.host_id == host_id
+        and saved.contest.final is none)
+  }
+
   @cookoffs.count_by(it => it.host_until_over, host_id)
 }
 
 pub fn State.cooks_at(self, id: Str, table: Table) -> Int {
+  // The rules and the code both call this, so no other claim would notice a mistake in it.
+  spec counted = @entries.rows_with(it => it.table, (id, table.name))
+  claim result == min(counted.size(), 1 << 50)
+  claim every key: (Text, Text) {
+    counted.has(key) == (key.0 == id and @entries.row(key)?.table == table)
+  }
+
   @entries.count_by(it => it.table, (id, table.name))
 }
 

@@ -1,44 +1,47 @@
 # Notes
 
 ## Open questions
-- **Should a host who entered after a reopen, before rule 18 was enforced, still judge?** They do. Saved cookoffs have to keep every dish and go on, and nothing saved says when a host entered, so such a host can't be told from one who entered in time.
+None.
 
 ## Rules that always hold
-1. No cook ever ranks a group that has their own dish in it.
-2. Only the cookoff's cooks rank. Each ranks the other table, and those who are knocked out rank the final.
-3. A ballot places every pot in its group exactly once.
+1. No cook ever ranks a group that has their own dish in it, or had it until it was scratched.
+2. Only the cookoff's cooks rank. Each ranks the other table, and those who are knocked out rank the final. A scratch changes no group's judges: a cook who is scratched in the first round counts as knocked out, and a scratched finalist doesn't.
+3. When it's handed in, a ballot places every remaining pot in its group exactly once, and no scratched one.
 4. A cook has one ballot in a round. Only they can hand it in or change it, and only while that round is open.
 5. Nobody sees another cook's ballot. That includes the host and the site's admins. It stops at what the published results give away.
 6. A pot's total is the sum of its ranks, and the lowest total wins. Equal totals are separated by first places, and then by the lower pot number.
-7. The best two pots from each table go to the final.
-8. No cook is told whose pot is whose, or what another dish is called, until the final results.
+7. The best two remaining pots from each table go to the final. Nobody takes a scratched finalist's place.
+8. No cook is told whose pot is whose, or what another dish is called, until the final results. Nor is any cook but its own told who scratched a pot. That includes a host who cooks.
 9. A cook has one dish in a cookoff, and only they can enter it or change it.
 10. Nobody enters, leaves or changes tables while the pots have numbers.
-11. Only its host can run a cookoff.
+11. Only its host can run a cookoff. A cook's scratch of their own pot is the only change that anyone else makes to it.
 12. A round's result never changes once it's counted.
 13. A ballot counts only for the pot numbers that it was written for.
-14. A result counts every ballot that was handed in for its group and draw, and no other.
+14. A result counts every ballot that was handed in for its group and draw, and no other. The group's scratched pots are struck from each ballot, the pots below move up, and none of those struck gets a place.
 15. A draw gives each entry one pot, at its own table.
-16. A host's decision to start, reopen, close or cancel only counts in the stage and the draw that it was made in.
+16. A host's decision to start, reopen, close or cancel only counts in the stage and the draw that it was made in. So does anyone's scratch.
 17. A host with a dish never closes a round unless more than half of each group's judges have voted. That goes for the final, whether or not their pot is in it.
-18. A host who was ever shown whose pot is whose never judges in that cookoff. So once its pots have ever been numbered, its host can't enter it, even after withdrawing an earlier dish.
+18. A host who was ever shown whose pot is whose never judges in that cookoff. So once its pots have ever been numbered, its host can't enter it, even after withdrawing an earlier dish. The one exception is a host who entered after a reopen, before that was refused. They still judge.
 19. After the first numbering, a host with a dish changes a cook's table only to even the tables out. They can't shuffle, and can move a cook only from a table that has at least two more than the other.
 20. An account that hosts 50 or more cookoffs that haven't reached their results is refused another, and told to finish or cancel one. Those that it only cooks in don't count.
+21. Only its cook or a host with no dish scratches a pot, and only while its group is being ranked. A host who scratches their own pot does so as its cook, and is still a host who cooks.
+22. A scratch never leaves its group fewer than two pots, and changes no pot's number or table.
+23. A scratch can't be undone, and scratching the pot again changes nothing. Only a reopen clears the scratches, and their cooks are still entered.
 
 ### Who may see and do what
 | Person | Sees | Does |
 |-|-|-|
 | A visitor | How a cookoff works | Creates an account, or signs in |
 | Anyone signed in | Their own cookoffs, and the invitation of any whose code they have | Hosts a cookoff, or enters one by its code |
-| A cook | Their own dish, pot number and ballot, their tasting list, which pot numbers are in each group, how many have entered and voted, and the final results | Changes their dish, withdraws, and ranks |
-| The host | The code, who is at which table, who has yet to vote in the first round, and the final results | Edits or cancels the cookoff, removes a cook, splits the tables, has the pots numbered, reopens entries, and closes each round |
+| A cook | Their own dish, pot number and ballot, their tasting list, which pot numbers are in each open group and which of those are scratched, who scratched their own pot, how many have entered and voted, and the final results | Changes their dish, withdraws, ranks, and scratches their own pot |
+| The host | The code, who is at which table, which numbers are scratched in the open round, who has yet to vote in the first round, and the final results | Edits or cancels the cookoff, removes a cook, splits the tables, has the pots numbered, reopens entries, and closes each round |
 | A host who cooks | What a cook and the host see | What both do, within rules 17 and 19 |
-| A host who isn't cooking | Also whose pot is whose, and who has yet to vote in the final | Never ranks |
+| A host who isn't cooking | Also whose pot is whose, and who has yet to vote in the final | Scratches any pot, and never ranks |
 | Staff and admins | Accounts, and no more of a cookoff than anyone else | Invite and disable accounts. Admins give out those two roles |
 
 ## Other rules
 - The host may cook. They know who is at which table, but aren't told whose pot is whose.
-- A cookoff has 6 to 60 cooks, and its tables differ in size by one at most. With five, the final's result would be one cook's ballot.
+- A cookoff has 6 to 60 cooks, and its tables are drawn to differ in size by one at most, though scratches may make them uneven. With five, the final's result would be one cook's ballot.
 - Two ballots can make a result, and one can't. A host with no dish may close a round once each group has two.
 - Absent cooks can hold up a round whose host cooks. The host's screen says which groups are short, and by how many ballots.
 - When a group has fewer than four judges, their tasting list says, before they hand it in, that the results may reveal how they voted.
@@ -54,4 +57,9 @@
 - Until the first round is counted, the host may reopen entries. The pots are then numbered afresh, and the earlier ballots don't count.
 - A host who entered before the first numbering keeps that dish through a reopen, and can change or withdraw it. One who can't enter is told why, and is offered no form.
 - A host who cooks is told of rule 19 before confirming a reopen, and that they can't withdraw and enter again. Their screen then offers only the moves that it allows, with no dragging. They can still remove a cook.
+- The screen asks before a scratch. A scratch that's refused is given the reason.
+- A scratched pot drops out of an open tasting list by itself, with a notice of its number. The cook's order for the others and their notes stay, and a ballot that was in is still in.
+- A ballot that names scratched pots is refused with their numbers.
+- The results list a scratched pot under the group that it was scratched from, after the placed pots and by number, with its cook, its dish and who scratched it. A scratched finalist keeps its place at its table. The podium has only placed pots.
+- The host's card for a latecomer or a no-show says when a scratch will do in place of a reopen.
 - The host may replace a cookoff's code, and the old one stops working.

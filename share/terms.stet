@@ -30,6 +30,12 @@ pub table Group | label: Str  | stage: Stage {
   final         | "The final" | :final
 }
 
+// Who scratched a pot. A host's own pot counts as scratched by its cook.
+pub table Scratcher | label: Str {
+  cook              | "Scratched by its cook"
+  host              | "Scratched by the host"
+}
+
 pub const finalists_per_table = 2
 
 // The result of a single ballot would be that ballot, for everyone to see.
@@ -40,6 +46,24 @@ pub const min_cooks = 2 * finalists_per_table + min_ballots
 
 // Each cook then has thirty pots to taste.
 pub const max_cooks = 60
+
+// Takes the scratched pots out of a ranking, so that those below them move up.
+pub fn closed_up(ranking: [Int], scratched: [Int]) -> List<Int> {
+  // The rules and the code both call this, so no other claim would notice a mistake in it.
+  claim result == ranking.filter(number => not scratched.has(number))
+
+  ranking.filter(number => not scratched.has(number))
+}
+
+pub fn scratch_notice(numbers: [Int]) -> Text {
+  last = numbers.last() else return "No pot was scratched."
+  others = numbers[..numbers.size - 1].map(number => Text("{number}")).join(", ")
+  if others.is_empty() {
+    "Pot {last} was scratched."
+  } else {
+    "Pots {others} and {last} were scratched."
+  }
+}
 
 pub const why_host_is_barred = "You can't enter a dish, since the pots have been numbered, and a host may have seen whose is whose."
 

@@ -3,7 +3,7 @@
 import calls
 import server/backend { User }
 import server/private_rows
-import ../share/terms { Group, Part }
+import ../share/terms { Group, Part, closed_up }
 import ./codes
 import ./contest { Contest }
 import ./scoring { Tally }
@@ -100,5 +100,6 @@ pub fn count_ballots(db: State, id: Str, current: Contest, group: Group) -> Tall
     stored.read(private_rows.read_as(stored.owner))?.ranking else panic("its owner can read it")
   })
 
-  scoring.tally(current.numbers_in(group), rankings)
+  scratched = current.scratched_from(group)
+  scoring.tally(current.numbers_left_in(group), rankings.map(it => closed_up(it, scratched)))
 }

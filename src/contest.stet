@@ -1,11 +1,17 @@
 // The contest itself: which pots are in which group, who judges them, and what has been decided.
-// A cook judges exactly the groups that their own pot isn't in.
+// A cook judges exactly the groups that their own pot isn't in. A scratched pot still belongs to
+// its group, so a scratch changes what's ranked, and never who ranks it.
 import random
-import ../share/terms { Group, Phase, Stage, Table, finalists_per_table, min_cooks }
+import ../share/terms {
+  Group, Phase, Scratcher, Stage, Table, finalists_per_table, min_cooks, scratch_notice,
+}
 import ./scoring { Tally }
 
 pub data Pot { number: Int, cook_id: Text, table: Table }
 pub data FirstRound { a: Tally, b: Tally }
+
+// `group` is the one that was being ranked, so a scratched finalist keeps its place at its table.
+pub data Scratch { pot: Int, group: Group, by: Scratcher }
 
 // The pots and the results are filled in one after another, so the stage and the finalists needn't
 // be saved. `draw` counts the times that the pots have been numbered. Ballots are filed under it,
@@ -15,6 +21,7 @@ pub data Contest {
   pots: List<Pot> = [],
   first_round: FirstRound? = none,
   final: Tally? = none,
+  scratches: List<Scratch> = [],
 } where are_distinct(pots)
 
 // No two pots share a number or a cook.
@@ -62,10 +69,10 @@ pub fn Contest.with_next_draw(self, cooks: [(Text, Table)], seed: u64) -> Contes
   rng.shuffle(edit order)
   for index, (cook_id, table) in order { pots.push(Pot { number: index + 1, cook_id, table }) }
 
-  Contest { draw: @draw + 1, pots }
+  Contest { draw: @draw + 1, pots, scratches: [] }
 }
 
-pub fn Contest.without_pots(self) -> Contest { Contest { draw: @draw } }
+pub fn Contest.without_pots(self) -> Contest { Contest { draw: @draw, scratches: [] } }
 
 // This stays true through a reopen.
 pub fn Contest.was_ever_numbered(self) -> Bool { @draw > 0 }
@@ -119,15 +126,36 @@ fn qualifies(tally: Tally, pot: Pot) -> Bool {
 
 pub fn Contest.pots_in(self, group: Group) -> List<Pot> { @pots.filter(pot => @is_in(pot, group)) }
 
-pub fn Contest.numbers_in(self, group: Group) -> List<Int> {
-  claim every pot in @pots { result.has(pot.number) == @is_in(pot, group) }
+// The numbers that were scratched from the group, lowest first.
+pub fn Contest.scratched_from(self, group: Group) -> List<Int> {
+  claim every number: Int {
+    result.has(number)
+      == any scratch in @scratches { scratch.pot == number and scratch.group == group }
+  }
+
+  @scratches.filter(scratch => scratch.group == group).map(scratch => scratch.pot).sorted()
+}
+
+pub fn Contest.is_left_in(self, pot: Pot, group: Group) -> Bool {
+  // The rules and the code both call this, so no other claim would notice a mistake in it.
+  claim result == (@is_in(pot, group) and not @scratched_from(group).has(pot.number))
+
+  @is_in(pot, group) and not @scratches.any(it => it.pot == pot.number and it.group == group)
+}
+
+pub fn Contest.pots_left_in(self, group: Group) -> List<Pot> {
+  @pots.filter(pot => @is_left_in(pot, group))
+}
+
+pub fn Contest.numbers_left_in(self, group: Group) -> List<Int> {
+  claim every pot in @pots { result.has(pot.number) == @is_left_in(pot, group) }
   claim every number in result {
     any pot in @pots { pot.number == number }
   }
 
-  claim result.size == @pots.count(pot => @is_in(pot, group))
+  claim result.size == @pots.count(pot => @is_left_in(pot, group))
 
-  @pots_in(group).map(pot => pot.number)
+  @pots_left_in(group).map(pot => pot.number)
 }
 
 pub fn Contest.judges_of(self, group: Group) -> List<Text> {
@@ -157,7 +185,7 @@ pub fn Contest.ballot_refusal(self, cook_id: Str, group: Group, ranking: [Int]) 
     == (@pot_of(cook_id) is some(pot)
       and not @is_in(pot, group)
       and group.stage == @stage()
-      and scoring.places_each_once(ranking, @numbers_in(group)))
+      and scoring.places_each_once(ranking, @numbers_left_in(group)))
 
   // Whatever the groups are, nobody gets to place their own pot.
   claim if result is none {
@@ -174,9 +202,8 @@ pub fn Contest.ballot_refusal(self, cook_id: Str, group: Group, ranking: [Int]) 
     return "You can't rank a group that has your own dish in it."
   }
 
-  if not scoring.places_each_once(ranking, @numbers_in(group)) {
-    return "Place every pot on your tasting list exactly once."
-  }
-
-  none
+  if scoring.places_each_once(ranking, @numbers_left_in(group)) { return none }
+  named = @scratches.map(scratch => scratch.pot).filter(number => ranking.has(number)).sorted()
+  if named.is_empty() { return "Place every pot on your tasting list exactly once." }
+  "{scratch_notice(named)} This ballot wasn't counted, so hand it in again with the pots that are left."
 }

@@ -18,6 +18,14 @@ pub fn in_final() -> Contest {
   Contest { ..in_first_round(), first_round }
 }
 
+// The same contest, once the cooks of these pots have scratched them.
+pub fn without(current: Contest, group: Group, pots: [Int]) -> Contest {
+  Contest {
+    ..current,
+    scratches: current.scratches + pots.map(pot => Scratch { pot, group, by: :cook }),
+  }
+}
+
 test "it takes six cooks, in two halves" {
   expect split_refusal(0, 0) == "It takes 6 cooks to start, so you need 6 more."
   expect split_refusal(3, 2) == "It takes 6 cooks to start, so you need 1 more."
@@ -44,15 +52,15 @@ test "any cook may draw pot 1" {
 
 test "in the first round, each cook ranks the other table" {
   contest = in_first_round()
-  expect contest.group_to_rank("ann") == :table_b and contest.numbers_in(:table_b) == [2, 3, 6]
-  expect contest.group_to_rank("bo") == :table_a and contest.numbers_in(:table_a) == [1, 4, 5]
+  expect contest.group_to_rank("ann") == :table_b and contest.numbers_left_in(:table_b) == [2, 3, 6]
+  expect contest.group_to_rank("bo") == :table_a and contest.numbers_left_in(:table_a) == [1, 4, 5]
   expect contest.group_to_rank("hal") is none
   expect contest.judges_of(:table_a) == ["bo", "di", "flo"]
 }
 
 test "the final has the best two from each table, and the rest rank it" {
   contest = in_final()
-  expect contest.numbers_in(:final) == [2, 4, 5, 6]
+  expect contest.numbers_left_in(:final) == [2, 4, 5, 6]
   expect contest.judges_of(:final) == ["ann", "di"]
   expect contest.group_to_rank(each("ann", "di")) == :final
   expect contest.group_to_rank(each("bo", "cy", "ed", "flo")) is none
@@ -70,4 +78,24 @@ test "a ballot that's refused is given the reason" {
     == "Place every pot on your tasting list exactly once."
   expect last.ballot_refusal("ann", :table_b, [6, 2, 3])
     == "The host has closed that round, so this ballot wasn't counted."
+}
+
+test "a scratch takes a pot out of one group, and changes nobody's group to rank" {
+  (first, last) = (without(in_first_round(), :table_b, [3]), without(in_final(), :final, [5]))
+  expect first.numbers_left_in(:table_b) == [2, 6] and first.numbers_left_in(:table_a) == [1, 4, 5]
+  expect first.group_to_rank("di") == :table_a and first.judges_of(:table_b) == ["ann", "cy", "ed"]
+  expect last.numbers_left_in(:final) == [2, 4, 6] and last.numbers_left_in(:table_a) == [1, 4, 5]
+  expect last.group_to_rank("ed") is none and last.judges_of(:final) == ["ann", "di"]
+}
+
+test "a ballot that names scratched pots is refused with their numbers" {
+  last = without(in_final(), :final, [5, 2])
+  again = "This ballot wasn't counted, so hand it in again with the pots that are left."
+  expect last.ballot_refusal("ann", :final, [6, 4]) is none
+  expect last.ballot_refusal("ann", :final, [6, 5, 4]) == "Pot 5 was scratched. {again}"
+  expect last.ballot_refusal("ann", :final, [6, 5, 4, 2]) == "Pots 2 and 5 were scratched. {again}"
+  expect last.ballot_refusal("ann", :final, [6])
+    == "Place every pot on your tasting list exactly once."
+  expect last.ballot_refusal("ed", :final, [6, 4])
+    == "You can't rank a group that has your own dish in it."
 }

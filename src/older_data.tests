@@ -38,7 +38,7 @@ pub fn saved() -> State {
 
   drawn = Contest {}.with_next_draw(enter_cooks(edit db, "hurried", 12), 0)
   for group in [Group.table_a, Group.table_b] {
-    ranking = drawn.numbers_in(group)
+    ranking = drawn.numbers_left_in(group)
     for judge in drawn.judges_of(group)[..2] {
       db.ballots.insert(("hurried", 1, group.name, judge), Private(judge, Ballot {
         group,

@@ -110,7 +110,7 @@ test "a first round that was saved with few ballots stands, and its final takes 
   var db = older_data.saved()
   id = "hurried"
   current = copy db.cookoffs.get(id)?.contest else never
-  (judges, ranking) = (current.judges_of(:final), current.numbers_in(:final))
+  (judges, ranking) = (current.judges_of(:final), current.numbers_left_in(:final))
   expect judges.size == 8
   for voted, judge in judges[..5] {
     expect change_as(

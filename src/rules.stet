@@ -1,7 +1,7 @@
 // The longer tests of `State.rules`. Each is about one row as it `was` and as it is `now`, which is
 // none before it's added and after it's removed.
 import server/private_rows { Reader }
-import ../share/terms { Group, Table }
+import ../share/terms { Group, Table, closed_up }
 import ./contest { Contest, Pot }
 import ./scoring { Tally }
 import ./state { Ballot, Cookoff, Entry, State }
@@ -39,7 +39,8 @@ pub fn is_the_count(before: State, id: Str, group: Group, tally: Tally) -> Bool 
     stored.read(private_rows.read_as(stored.owner))?.ranking else panic("its owner can read it")
   })
 
-  current.stage() == group.stage and tally == scoring.tally(current.numbers_in(group), rankings)
+  struck = rankings.map(ranking => closed_up(ranking, current.scratched_from(group)))
+  current.stage() == group.stage and tally == scoring.tally(current.numbers_left_in(group), struck)
 }
 
 // The judges whom such a host shuts out are always fewer than those who were heard.

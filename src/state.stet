@@ -275,11 +275,11 @@ pub State is saved_state.Stored {
     proved require kept_never_own_dish
 
     each_pot_once = rules.all_new_ballots(before, after, reader, (current, ballot) => {
-      scoring.places_each_once(ballot.ranking, current.numbers_in(ballot.group))
+      scoring.places_each_once(ballot.ranking, current.numbers_left_in(ballot.group))
     })
 
     kept_each_pot_once =
-      tx.keeps_rule("a ballot places every pot in its group exactly once", each_pot_once)
+      tx.keeps_rule("a ballot places every pot left in its group exactly once", each_pot_once)
     proved require kept_each_pot_once
 
     ballots_stay = ballots.all_changes(before.ballots, (key, _, now) => {

@@ -1,7 +1,7 @@
 // These tests break each rule in `State.rules` on purpose. The mutations never do, so nothing else
 // would notice if a rule were weakened or removed.
 
-import ./contest { FirstRound, in_final, in_first_round }
+import ./contest { FirstRound, in_final, in_first_round, without }
 
 fn hosted_by(host_id: Str, code: Str = "FAIR") -> Cookoff {
   Cookoff { host_id, code, details: Details { title: "Fair" } }
@@ -154,6 +154,14 @@ test "a ballot places every pot in its group exactly once" {
   }
 }
 
+test "a ballot leaves out a scratched pot, and a scratched finalist has no ballot" {
+  (first, last) = (without(in_first_round(), :table_b, [3]), without(in_final(), :final, [5]))
+  expect may_vote("ann", first, :table_b, [6, 2])
+    and not may_vote("ann", first, :table_b, [6, 3, 2])
+  expect may_vote("di", first, :table_a, [5, 1, 4]) and not may_vote("di", first, :table_b, [6, 2])
+  expect may_vote("ann", last, :final, [6, 2, 4]) and not may_vote("ed", last, :final, [6, 2, 4])
+}
+
 test "a cook hands in their own ballot, once, while its round is open" {
   started = in_first_round()
   expect may_vote("cy", started, :table_b, [6, 3, 2])
@@ -226,6 +234,15 @@ test "a result is the count of all its open group's ballots, and no others" {
   expect counting(in_first_round(), with_final([finalists, finalists])) == rule
 }
 
+test "a result is counted from ballots that are closed up" {
+  (last, rule) =
+    (without(in_final(), :final, [4]), "a result is the count of its open group's ballots")
+  right = scoring.tally([2, 5, 6], [[2, 5, 6], [2, 5, 6]])
+  expect counting(last, Contest { ..last, final: right }) is none
+  expect counting(last, Contest { ..last, final: scoring.tally([2, 5, 6], [finalists, finalists]) })
+    == rule
+}
+
 test "a result takes two ballots or more" {
   var db = fair_with(in_final())
   vote(edit db, "ann", :final, finalists)
@@ -247,7 +264,7 @@ fn closing(host_id: Str, for_a: Int, for_b: Int) -> Text? {
   }
 
   for (group, count) in [(Group.table_a, for_a), (Group.table_b, for_b)] {
-    ranking = current.numbers_in(group)
+    ranking = current.numbers_left_in(group)
     for judge in current.judges_of(group)[..count] { vote(edit db, judge, group, ranking) }
     tallies.push(scoring.tally(ranking, List.filled(count, ranking)))
   }

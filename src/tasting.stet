@@ -39,7 +39,7 @@ export query sheet(user: User, db: State, id: Text) -> Sheet? {
       and saved.pot_of(user.id)?.number == sent.own_pot.number
       and sent.list?.group == saved.group_to_rank(user.id)
       and if sent.list is some(shown) {
-        shown.samples.map(sample => sample.number) == saved.numbers_in(shown.group)
+        shown.samples.map(sample => sample.number) == saved.numbers_left_in(shown.group)
           and shown.has_few_judges
             == (saved.pots.count(pot => not saved.is_in(pot, shown.group)) < 4)
       }
@@ -51,7 +51,7 @@ export query sheet(user: User, db: State, id: Text) -> Sheet? {
   list = TastingList {
     draw: current.draw,
     group,
-    samples: current.pots_in(group).map(pot => sample_of(db, id, pot)),
+    samples: current.pots_left_in(group).map(pot => sample_of(db, id, pot)),
     ballot: access.own_ballot(db, user, id, current.draw, group)?.ranking,
     has_few_judges: current.judges_of(group).size < enough_judges,
   }
@@ -82,7 +82,7 @@ export mutation hand_in(
       and db.entries.row((id, user.id)) is not none
       and draw == current.draw
       and current.group_to_rank(user.id) == group
-      and scoring.places_each_once(ranking, current.numbers_in(group)) {
+      and scoring.places_each_once(ranking, current.numbers_left_in(group)) {
     succeeds
   }
 

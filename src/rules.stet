@@ -2,9 +2,21 @@
 // none before it's added and after it's removed.
 import server/private_rows { Reader }
 import ../share/terms { Group, Table, closed_up }
-import ./contest { Contest, Pot }
+import ./contest { Contest, Pot, Scratch }
 import ./scoring { Tally }
 import ./state { Ballot, Cookoff, Entry, State }
+
+// Whose pot may be scratched is left to `is_theirs_to_scratch`.
+pub fn is_host_or_only_scratches(user_id: Str, was: Cookoff?, now: Cookoff?) -> Bool {
+  earlier = was else return true
+  if earlier.host_id == user_id { return true }
+  later = now else return false
+  new_scratch(was, now) is not none
+    and later == Cookoff {
+      ..earlier,
+      contest: Contest { ..earlier.contest, scratches: later.contest.scratches },
+    }
+}
 
 pub fn keeps_results(was: Cookoff?, now: Cookoff?) -> Bool {
   earlier = was else return true
@@ -89,6 +101,54 @@ pub fn draws_two_halves(was: Cookoff?, now: Cookoff?) -> Bool {
   pots = new_pots(was, now) else return true
   (at_a, at_b) = (pots.count(pot => pot.table == :a), pots.count(pot => pot.table == :b))
   at_a >= 3 and at_b >= 3 and -1 <= Int(at_a) - at_b <= 1
+}
+
+// Scratches are added one at a time, and last for as long as the pots keep their numbers.
+pub fn keeps_scratches(was: Cookoff?, now: Cookoff?) -> Bool {
+  earlier = was?.contest else Contest {}
+  later = now?.contest else return true
+  if later.draw != earlier.draw or later.pots != earlier.pots { return later.scratches.is_empty() }
+  added = new_scratch(was, now) else return later.scratches == earlier.scratches
+  later.scratches == earlier.scratches + [added]
+    and not earlier.scratched_from(added.group).has(added.pot)
+}
+
+// Given the rule above, this is the only scratch that a change can have added.
+fn new_scratch(was: Cookoff?, now: Cookoff?) -> Scratch? {
+  scratches = try now?.contest.scratches
+  if was?.contest.scratches == scratches { none } else { scratches.last() }
+}
+
+// Returns whether any scratch that a change adds passes `test`, with the cookoff that now has it.
+pub fn all_new_scratches(was: Cookoff?, now: Cookoff?, test: fn(Cookoff, Scratch) -> Bool) -> Bool {
+  (some(later), some(added)) = (now, new_scratch(was, now)) else return true
+  test(later, added)
+}
+
+// What's saved of who scratched it has to be true as well.
+pub fn is_theirs_to_scratch(
+  before: State,
+  user_id: Str,
+  id: Str,
+  cookoff: Cookoff,
+  scratch: Scratch,
+) -> Bool {
+  match scratch.by {
+    :cook => cookoff.contest.pots.any(pot => pot.number == scratch.pot and pot.cook_id == user_id)
+    :host => cookoff.host_id == user_id and not before.entries.has((id, user_id))
+  }
+}
+
+pub fn is_being_ranked(current: Contest, scratch: Scratch) -> Bool {
+  scratch.group.stage == current.stage()
+    and current.pots.any(pot => pot.number == scratch.pot and current.is_in(pot, scratch.group))
+}
+
+pub fn places_no_scratched_pot(was: Cookoff?, now: Cookoff?) -> Bool {
+  later = now?.contest else return true
+  all_new_results(was, now, (group, tally) => {
+    tally.scores.all(score => not later.scratched_from(group).has(score.pot))
+  })
 }
 
 pub fn may_change_entry(

@@ -156,7 +156,10 @@ pub State is saved_state.Stored {
       only_own_name or tx.role >= Role.staff.rank(),
     )
 
-    only_host = cookoffs.all_old_rows(before.cookoffs, cookoff => cookoff.host_id == tx.user_id)
+    only_host = cookoffs.all_changes(
+      before.cookoffs,
+      (_, was, now) => rules.is_host_or_only_scratches(tx.user_id, was, now),
+    )
       and cookoffs.all_new_values(
         before.cookoffs,
         cookoff => cookoff.host_id,
@@ -215,6 +218,50 @@ pub State is saved_state.Stored {
       cookoffs.all_changes(before.cookoffs, (_, was, now) => rules.draws_two_halves(was, now))
     kept_two_halves = tx.keeps_rule("the tables are two halves, of three pots or more", two_halves)
     proved require kept_two_halves
+
+    scratches_stand =
+      cookoffs.all_changes(before.cookoffs, (_, was, now) => rules.keeps_scratches(was, now))
+    kept_scratches_stand =
+      tx.keeps_rule("a pot is scratched once, until entries are reopened", scratches_stand)
+    proved require kept_scratches_stand
+
+    theirs_to_scratch = cookoffs.all_changes(before.cookoffs, (id, was, now) => {
+      rules.all_new_scratches(was, now, (cookoff, scratch) => {
+        rules.is_theirs_to_scratch(before, tx.user_id, id, cookoff, scratch)
+      })
+    })
+
+    kept_theirs_to_scratch =
+      tx.keeps_rule("only its cook or a host with no dish scratches a pot", theirs_to_scratch)
+    proved require kept_theirs_to_scratch
+
+    scratched_in_time = cookoffs.all_changes(before.cookoffs, (_, was, now) => {
+      rules.all_new_scratches(was, now, (cookoff, scratch) => {
+        was?.contest.stage() == scratch.group.stage
+          and rules.is_being_ranked(cookoff.contest, scratch)
+      })
+    })
+
+    kept_scratched_in_time =
+      tx.keeps_rule("a pot is only scratched while its group is being ranked", scratched_in_time)
+    proved require kept_scratched_in_time
+
+    two_pots_stay = cookoffs.all_changes(before.cookoffs, (_, was, now) => {
+      rules.all_new_scratches(was, now, (cookoff, scratch) => {
+        cookoff.contest.numbers_left_in(scratch.group).size >= 2
+      })
+    })
+
+    kept_two_pots_stay = tx.keeps_rule("a scratch leaves its group two pots", two_pots_stay)
+    proved require kept_two_pots_stay
+
+    scratched_are_unplaced = cookoffs.all_changes(
+      before.cookoffs,
+      (_, was, now) => rules.places_no_scratched_pot(was, now),
+    )
+    kept_scratched_are_unplaced =
+      tx.keeps_rule("a result gives no scratched pot a place", scratched_are_unplaced)
+    proved require kept_scratched_are_unplaced
 
     only_own_dish = entries.all_changes(before.entries, (key, was, now) => {
       rules.may_change_entry(before, tx.user_id, key, was, now)

@@ -1,7 +1,8 @@
 // These tests break each rule in `State.rules` on purpose. The mutations never do, so nothing else
 // would notice if a rule were weakened or removed.
 
-import ./contest { FirstRound, in_final, in_first_round, without }
+import ../share/terms { Scratcher }
+import ./contest { FirstRound, Scratch, in_final, in_first_round, without }
 
 fn hosted_by(host_id: Str, code: Str = "FAIR") -> Cookoff {
   Cookoff { host_id, code, details: Details { title: "Fair" } }
@@ -360,4 +361,81 @@ test "a canceled cookoff leaves no dish or ballot" {
     it.cookoffs.clear()
     it.ballots.clear()
   }) == rule
+}
+
+fn scratching(before: State, user_id: Str, scratch: Scratch) -> Text? {
+  broken_rule(before, user_id, it => {
+    _ = it.cookoffs.update("fair", cookoff => cookoff.contest.scratches.push(scratch))
+  })
+}
+
+test "only its cook or a host with no dish scratches a pot, and as who they are" {
+  (host_id, user_id, by) = (each("hal", "ann", "bo"), each("hal", "ann", "bo"), each(Scratcher.all))
+  var db = fair_with(in_first_round())
+  db.cookoffs.put("fair", Cookoff { ..hosted_by(host_id), contest: in_first_round() })
+  broken = scratching(db, user_id, Scratch { pot: 1, group: :table_a, by })  // Pot 1 is Ann's.
+  if (user_id, by) is ("ann", :cook) or (host_id, user_id, by) is ("hal", "hal", :host) {
+    expect broken is none
+  } else {
+    expect broken == "only its cook or a host with no dish scratches a pot"
+  }
+}
+
+test "a cook who scratches their pot can change nothing else" {
+  (db, scratched) = (fair_with(in_first_round()), without(in_first_round(), :table_a, [1]))
+  for wrong in [
+    Cookoff { ..hosted_by("hal", "MINE"), contest: scratched },
+    Cookoff { ..hosted_by("ann"), contest: scratched },
+    Cookoff { ..hosted_by("hal"), contest: Contest { ..scratched, draw: 1 } },
+  ] {
+    expect broken_rule(db, "ann", it => it.cookoffs.put("fair", wrong))
+      == "only its host can run a cookoff"
+  }
+}
+
+test "a pot is only scratched while its group is being ranked" {
+  (pot, group, is_final) = (each(1, 4, 7), each(Group.all), each(false, true))
+  db = fair_with(if is_final { in_final() } else { in_first_round() })
+  broken = scratching(db, "hal", Scratch { pot, group, by: :host })
+  if (is_final, group, pot) is (false, :table_a, 1 | 4) | (true, :final, 4) {
+    expect broken is none
+  } else {
+    expect broken == "a pot is only scratched while its group is being ranked"
+  }
+}
+
+test "a scratch leaves its group two pots" {
+  rule = "a scratch leaves its group two pots"
+  first = fair_with(without(in_first_round(), :table_a, [1]))
+  expect scratching(first, "hal", Scratch { pot: 4, group: :table_a, by: :host }) == rule
+  expect scratching(first, "hal", Scratch { pot: 2, group: :table_b, by: :host }) is none
+
+  last = Scratch { pot: 6, group: :final, by: :cook }
+  expect scratching(fair_with(without(in_final(), :final, [2])), "flo", last) is none
+  expect scratching(fair_with(without(in_final(), :final, [2, 4])), "flo", last) == rule
+}
+
+test "a pot is scratched once, until entries are reopened" {
+  rule = "a pot is scratched once, until entries are reopened"
+  scratched = without(in_first_round(), :table_a, [1])
+  (again, other) =
+    (Scratch { pot: 1, group: :table_a, by: :host }, Scratch { pot: 2, group: :table_b, by: :host })
+  wrong: List<List<Scratch>> = [[], [again], [other], scratched.scratches + [again]]
+  for scratches in wrong {
+    expect replacing(scratched, Contest { ..scratched, scratches }) == rule
+  }
+
+  expect replacing(scratched, scratched.without_pots()) is none
+  expect replacing(scratched, Contest { ..scratched, pots: [] }) == rule
+  expect replacing(in_final(), without(in_final(), :final, [2, 4])) == rule
+}
+
+// An earlier rule refuses this too, so the test asks this one directly.
+test "a result gives no scratched pot a place" {
+  was = Cookoff { ..hosted_by("hal"), contest: without(in_final(), :final, [4]) }
+  rankings: List<Ranking> = [finalists, [2, 5, 6]]
+  for ranking in rankings {
+    counted = Contest { ..was.contest, final: scoring.tally(ranking, [ranking, ranking]) }
+    expect rules.places_no_scratched_pot(was, Cookoff { ..was, contest: counted }) != ranking.has(4)
+  }
 }

@@ -41,6 +41,9 @@ pub const finalists_per_table = 2
 // The result of a single ballot would be that ballot, for everyone to see.
 pub const min_ballots = 2
 
+// A scratch has to leave its group something to rank, and a table its finalists.
+pub const min_pots = 2
+
 // This leaves the final enough judges.
 pub const min_cooks = 2 * finalists_per_table + min_ballots
 

@@ -3,7 +3,7 @@
 import calls
 import server/backend { User }
 import server/private_rows
-import ../share/terms { Group, Part, closed_up }
+import ../share/terms { Group, Part, Scratcher, closed_up }
 import ./codes
 import ./contest { Contest }
 import ./scoring { Tally }
@@ -66,6 +66,18 @@ pub fn is_barred_from_entering(user: User, event: Cookoff) -> Bool {
 // A host who cooks could otherwise move someone between draws, and know their pot by its allergens.
 pub fn may_only_even_tables(mover: Part, current: Contest) -> Bool {
   mover == :cooking_host and current.was_ever_numbered()
+}
+
+// ## Scratches
+
+// Says as whom the user may scratch this pot. A host who cooks could otherwise remove their rivals.
+pub fn scratcher(db: State, user: User, id: Str, current: Contest, number: Int) -> Scratcher {
+  if part(db, user, id) == :host { return :host }
+  if current.pot_of(user.id)?.number != number {
+    fail calls.forbidden("You can only scratch your own pot.")
+  }
+
+  :cook
 }
 
 // ## Names

@@ -13,6 +13,8 @@ import ./cookoffs
 import ./entries
 import ./lineup
 import ./results
+import ./rounds
+import ./scratches
 
 // This fails if a user can see or change what's another's, or use what's only for staff. It finds
 // each export by itself. What the app is meant to share is listed here.
@@ -77,7 +79,7 @@ fn set_up_users(name: Str) -> Customer {
 // The test learns from these calls how to make each export work, so a cookoff is left at each
 // stage. This returns the cooks, of whom the host is one.
 fn hold_cookoffs(host: TestClient, name: Str) -> List<TestClient> {
-  cooks = List.filled_by(6, i => if i == 0 { copy host } else { joined("cook{i}-{name}") })
+  var cooks = List.filled_by(6, i => if i == 0 { copy host } else { joined("cook{i}-{name}") })
   for last in Stage.all {
     event = with_entries(host, cooks, name)
     for stage in Stage.all[..Int(last)] {
@@ -101,7 +103,20 @@ fn hold_cookoffs(host: TestClient, name: Str) -> List<TestClient> {
   }
 
   host.send(Server.lineup.move(seats[0].cook_id, reopened.id, :a))
+  cooks.push(joined("cook6-{name}"))
+  scratch_in_each_round(host, cooks[1..], name)
   cooks
+}
+
+// This host has no dish, so may scratch pot 1 whoever draws it when the calls are replayed.
+fn scratch_in_each_round(host: TestClient, cooks: [TestClient], name: Str) {
+  event = with_entries(host, cooks, name)
+  event.start()
+  event.all_vote()
+  host.send(Server.scratches.add(event.id, event.phase(), 1))
+  event.close(:first_round)
+  last = host.send(Server.rounds.progress(event.id))
+  host.send(Server.scratches.add(event.id, last.phase, last.groups[0].pots[0].number))
 }
 
 fn with_entries(host: TestClient, cooks: [TestClient], name: Str) -> Fair {
@@ -109,6 +124,6 @@ fn with_entries(host: TestClient, cooks: [TestClient], name: Str) -> Fair {
   code = host.send(Server.lineup.get(id)).code
   dish = Dish { name: "{name}'s chili", allergens: "{name}'s peanuts" }
   for cook in cooks { _ = cook.send(Server.entries.enter(code, dish)) }
-  _ = host.send(Server.entries.change_dish(id, calls.Edit.of(dish, dish)))
+  _ = cooks[0].send(Server.entries.change_dish(id, calls.Edit.of(dish, dish)))
   Fair { id, code, host, cooks }
 }

@@ -167,6 +167,12 @@ pub fn Contest.open_groups(self) -> List<Group> {
   Group.all.filter(group => group.stage == @stage())
 }
 
+// The group in which this pot is being ranked now, or would be if it hadn't been scratched.
+pub fn Contest.open_group_of(self, number: Int) -> Group? {
+  pot = try @pots.first_where(it => it.number == number)
+  @open_groups().first_where(group => @is_in(pot, group))
+}
+
 // This is none for a finalist in the final, and for everyone while no round is open.
 pub fn Contest.group_to_rank(self, cook_id: Str) -> Group? {
   claim result == match (@stage(), @pot_of(cook_id)) {

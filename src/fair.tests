@@ -11,6 +11,7 @@ import ./cookoffs
 import ./entries
 import ./lineup
 import ./rounds
+import ./scratches
 import ./tasting
 
 pub const names: List<Text> = ["Ann", "Bo", "Cy", "Di", "Ed", "Flo", "Gus", "Ida"]
@@ -132,6 +133,13 @@ pub fn Fair.close(self, round: Stage) {
   @host.send(Server.rounds.close(@id, Phase { ..@phase(), stage: round }))
 }
 
+pub fn Fair.scratching(self, cook: Str) -> ExportCall<()> {
+  Server.scratches.add(@id, @phase(), @pots(cook)[0])
+}
+
+// The cook scratches their own pot.
+pub fn Fair.scratch(self, cook: Str) { @cook(cook).send(@scratching(cook)) }
+
 data SavedScore { pot: Int, total: Int, firsts: Int }
 data SavedTally { scores: List<SavedScore> }
 data SavedRound { a: SavedTally, b: SavedTally }
@@ -160,4 +168,34 @@ pub fn in_final() -> Fair {
   made.vote("Gus", "Flo Bo Di")
   made.close(:first_round)
   made
+}
+
+// Gus has scratched his pot after all Table A's ballots, and Hal has scratched Ida's after two of
+// Table B's. Closed up, Table A has Ed on 7, Cy on 8 and Ann on 9. Otherwise Ann would beat Cy.
+pub fn with_scratches() -> Fair {
+  made = started(8)
+  made.vote("Bo", "Cy Ed Ann Gus")
+  made.vote("Di", "Cy Ed Ann Gus")
+  made.vote("Flo", "Ed Ann Gus Cy")
+  made.vote("Ida", "Ann Gus Ed Cy")
+  made.scratch("Gus")
+  made.vote("Ann", "Bo Flo Ida Di")
+  made.vote("Cy", "Ida Di Flo Bo")
+  made.host.send(made.scratching("Ida"))
+  made
+}
+
+// Table B then has Bo on 6, and Di and Flo on 9. Di has a first place, now that Ida's pot is out.
+pub fn Fair.open_final_after_scratches(self) {
+  @vote("Ed", "Bo Flo Di")
+  @vote("Gus", "Bo Di Flo")
+  @close(:first_round)
+}
+
+// Ed scratches his pot after three ballots, which leaves Bo on 5, Di on 6 and Cy on 7.
+pub fn Fair.scratch_a_finalist(self) {
+  @vote("Ann", "Cy Ed Di Bo")
+  @vote("Flo", "Bo Di Ed Cy")
+  @vote("Gus", "Ed Bo Di Cy")
+  @scratch("Ed")
 }

@@ -151,7 +151,7 @@ fn draw_for(seats: [Seat], current: Contest, seed: u64) -> Contest {
   drawn
 }
 
-// For a latecomer, or a pot that never arrived. `draw` is the one that the host is looking at.
+// For a latecomer, or when a scratch won't do. `draw` is the one that the host is looking at.
 export mutation reopen(user: User, edit db: State, id: Text, draw: Int) {
   cookoff = access.hosted(db, user, id)
   if cookoff.contest.stage() != :first_round or cookoff.contest.draw != draw {

@@ -10,6 +10,7 @@ import ./people
 import ./reset
 import ./results
 import ./rounds
+import ./scratches
 import ./state { database }
 import ./tasting
 
@@ -30,6 +31,7 @@ pub fn add(edit router: backend.Router) {
   reset.add_routes(edit router)
   results.add_routes(edit router)
   rounds.add_routes(edit router)
+  scratches.add_routes(edit router)
   tasting.add_routes(edit router)
   backend.add_sign_out(edit router, database)
   router.background(() => account_mail.send_codes(database))

@@ -1,0 +1,54 @@
+// Taking a pot out of the tasting, while the rest goes on.
+import calls
+import server/backend { User }
+import ../share/terms { Group, Phase, min_pots }
+import ./access
+import ./contest { Scratch }
+import ./state { State }
+
+// `round` is the one that the user is looking at, so a late press can't scratch from another.
+export mutation add(user: User, edit db: State, id: Text, round: Phase, number: Int) {
+  // The rules would let this refuse everything, or scratch another pot or none.
+  claim succeeds == can_scratch(old db, user.id, id, round, number)
+  claim if succeeds {
+    db.cookoffs.row(id)?.contest is some(saved) and any scratch in saved.scratches {
+      scratch.pot == number and scratch.group.stage == round.stage
+    }
+  }
+
+  var cookoff = access.cookoff(db, user, id)
+  current = copy cookoff.contest
+  if round != current.phase() {
+    fail calls.invalid("The cookoff has moved on, so the pot wasn't scratched.")
+  }
+
+  // This comes before any other test of the pot, so that a refusal tells a cook nothing about it.
+  by = access.scratcher(db, user, id, current, number)
+  group = current.open_group_of(number)
+    else fail calls.invalid("Pot {number} isn't being ranked now, so it can't be scratched.")
+  if current.scratched_from(group).has(number) { return }
+  if current.numbers_left_in(group).size <= min_pots {
+    fail calls.invalid(
+      "{group.label} has to keep {min_pots} pots, so pot {number} can't be scratched."
+    )
+  }
+
+  cookoff.contest.scratches.push(Scratch { pot: number, group, by })
+  db.cookoffs.put(id, cookoff)
+}
+
+spec fn can_scratch(db: State, user_id: Str, id: Str, round: Phase, number: Int) -> Bool {
+  cookoff = db.cookoffs.row(id) else return false
+  (current, has_dish) = (cookoff.contest, db.entries.row((id, user_id)) is not none)
+  is_theirs = if has_dish {
+    current.pot_of(user_id)?.number == number
+  } else {
+    cookoff.host_id == user_id
+  }
+
+  is_theirs and round == current.phase() and any group: Group {
+    group.stage == round.stage
+      and any pot in current.pots { pot.number == number and current.is_in(pot, group) }
+      and (current.scratched_from(group).has(number) or current.numbers_left_in(group).size > 2)
+  }
+}

@@ -136,6 +136,15 @@ pub fn Contest.scratched_from(self, group: Group) -> List<Int> {
   @scratches.filter(scratch => scratch.group == group).map(scratch => scratch.pot).sorted()
 }
 
+pub fn Contest.scratcher_of(self, number: Int) -> Scratcher? {
+  claim match result {
+    some(by) => any scratch in @scratches { scratch.pot == number and scratch.by == by }
+    none => every scratch in @scratches { scratch.pot != number }
+  }
+
+  @scratches.first_where(scratch => scratch.pot == number)?.by
+}
+
 pub fn Contest.is_left_in(self, pot: Pot, group: Group) -> Bool {
   // The rules and the code both call this, so no other claim would notice a mistake in it.
   claim result == (@is_in(pot, group) and not @scratched_from(group).has(pot.number))

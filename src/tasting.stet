@@ -3,7 +3,7 @@ import calls
 import server/backend { User }
 import server/private_rows { Private }
 import ../share/dish { Heat }
-import ../share/terms { Group, Table }
+import ../share/terms { Group, Scratcher, Table, closed_up }
 import ./access
 import ./contest { Pot }
 import ./scoring
@@ -12,11 +12,13 @@ import ./state { Ballot, State }
 // A pot as a taster knows it, with nothing to say whose it is.
 pub data Sample { key number: Int, table: Table, heat: Heat, allergens: Text }
 
-// `ballot` is the ranking that this cook has handed in, with the best pot first.
+// `ballot` is the ranking that this cook has handed in, with the best pot first. Neither it nor
+// `samples` has the pots that are `scratched`.
 pub data TastingList {
   draw: Int,
   group: Group,
   samples: List<Sample>,
+  scratched: List<Int>,
   ballot: List<Int>?,
   has_few_judges: Bool,
 }
@@ -24,8 +26,8 @@ pub data TastingList {
 // With fewer, a group's order can give a ballot away.
 const enough_judges = 4
 
-// A finalist has no `list` in the final.
-pub data Sheet { own_pot: Sample, list: TastingList? }
+// A finalist has no `list` in the final. `scratched_by` is about the cook's own pot.
+pub data Sheet { own_pot: Sample, scratched_by: Scratcher?, list: TastingList? }
 
 // This is none until the user has a numbered pot.
 export query sheet(user: User, db: State, id: Text) -> Sheet? {
@@ -37,9 +39,11 @@ export query sheet(user: User, db: State, id: Text) -> Sheet? {
   claim if succeeds and result is some(sent) {
     db.cookoffs.row(id)?.contest is some(saved)
       and saved.pot_of(user.id)?.number == sent.own_pot.number
+      and sent.scratched_by == saved.scratcher_of(sent.own_pot.number)
       and sent.list?.group == saved.group_to_rank(user.id)
       and if sent.list is some(shown) {
         shown.samples.map(sample => sample.number) == saved.numbers_left_in(shown.group)
+          and shown.scratched == saved.scratched_from(shown.group)
           and shown.has_few_judges
             == (saved.pots.count(pot => not saved.is_in(pot, shown.group)) < 4)
       }
@@ -47,16 +51,20 @@ export query sheet(user: User, db: State, id: Text) -> Sheet? {
 
   current = access.cookoff(db, user, id).contest
   own_pot = sample_of(db, id, try current.pot_of(user.id))
-  group = current.group_to_rank(user.id) else return Sheet { own_pot, list: none }
+  scratched_by = current.scratcher_of(own_pot.number)
+  group = current.group_to_rank(user.id) else return Sheet { own_pot, scratched_by, list: none }
+  scratched = current.scratched_from(group)
   list = TastingList {
     draw: current.draw,
     group,
     samples: current.pots_left_in(group).map(pot => sample_of(db, id, pot)),
-    ballot: access.own_ballot(db, user, id, current.draw, group)?.ranking,
+    scratched,
+    ballot: access.own_ballot(db, user, id, current.draw, group)
+      .map(it => closed_up(it.ranking, scratched)),
     has_few_judges: current.judges_of(group).size < enough_judges,
   }
 
-  Sheet { own_pot, list }
+  Sheet { own_pot, scratched_by, list }
 }
 
 fn sample_of(db: State, id: Str, pot: Pot) -> Sample {

@@ -237,3 +237,86 @@ test "a ballot that was accepted survives a crash, and one that wasn't leaves th
       or (reply.end is not :status(200) and saved == event.pots("Bo Di Flo"))
   })
 }
+
+const is_in = "Your ballot is in. You can change it until the host closes the round."
+
+fn notice_of(pot: Int) -> Text {
+  "Pot {pot} was scratched. Your order for the others stays as it was."
+}
+
+test "a scratched pot drops out of a ballot that's in, which stays in" with test_tabs {
+  play(() => {
+    event = started(8)
+    event.vote("Cy", "Ida Di Flo Bo")
+    (judge, cook) = (event.open_as(event.cook("Cy")), event.open_as(event.cook("Ida")))
+    ida = event.pots("Ida")[0]
+    event.host.send(event.scratching("Ida"))
+    wait(2s)
+    expect ballot_on(judge) == event.pots("Di Flo Bo") and judge.is_visible(notice_of(ida))
+    expect judge.is_visible(is_in) and judge.is_disabled("Hand in my ballot")
+    expect cook.texts(css("h2"))
+      == ["The host scratched your pot, number {ida}", "Your tasting list: Table A"]
+    expect not cook.is_visible(notice_of(ida))
+  })
+}
+
+test "a scratched pot drops out of an unfinished ballot, and the rest and the notes stay"
+    with test_tabs {
+  play(() => {
+    event = started(8)
+    phone = event.open_as(event.cook("Bo"))
+    [ann, cy, ed, gus] = event.pots("Ann Cy Ed Gus") else never
+    for number in [ann, gus, cy] { phone.click("Place pot {number}") }
+    phone.type("Your notes on pot {cy}", "Smoky")
+    event.scratch("Gus")
+    wait(2s)
+    expect phone.is_visible(notice_of(gus)) and ballot_on(phone) == [ann, cy]
+    expect phone.texts(css(".rank")) == ["1st", "2nd"]
+    expect phone.value("Your notes on pot {cy}") == "Smoky"
+    expect phone.texts(css(".unplaced strong")) == ["Pot {ed}"]
+    expect phone.is_visible("1 pot left to place.")
+
+    phone.click("Place pot {ed}")
+    phone.click("Hand in my ballot")
+    expect event.sheet_of("Bo").list?.ballot == event.pots("Ann Cy Ed") and phone.is_visible(is_in)
+  })
+}
+
+test "a ballot that crosses a scratch is refused, and can be handed in again as it stands"
+    with test_tabs {
+  play(() => {
+    event = started(6)
+    (tab, di) = (event.open_as(event.cook("Ann")), event.pots("Di")[0])
+    for number in event.pots("Flo Di Bo") { tab.click("Place pot {number}") }
+    tab.set_network(:late_request(5s))
+    tab.click("Hand in my ballot")
+    tab.set_network(:ok)
+    event.scratch("Di")
+    wait(7s)
+    expect tab.screen().contains("Pot {di} was scratched. This ballot wasn't counted")
+    tab.click("Hand in my ballot")
+    expect event.sheet_of("Ann").list?.ballot == event.pots("Flo Bo")
+
+    // The draft still had Di's pot. If it were kept, it would hide a ballot from another device.
+    event.vote("Ann", "Bo Flo")
+    wait(2s)
+    expect ballot_on(tab) == event.pots("Bo Flo") and tab.is_visible(is_in)
+  })
+}
+
+test "in the final, a scratched cook is told so, and only ranks it if they were never in it"
+    with test_tabs {
+  play(() => {
+    event = fair.with_scratches()
+    event.open_final_after_scratches()
+    (gus, ed) = (event.open_as(event.cook("Gus")), event.open_as(event.cook("Ed")))
+    expect gus.texts(css("h2"))
+      == ["You scratched your pot, number {event.pots("Gus")[0]}", "Your tasting list: The final"]
+    expect not gus.screen().contains("was scratched.")
+    event.scratch_a_finalist()
+    wait(2s)
+    expect ed.texts(css("h2")) == ["You scratched your pot, number {event.pots("Ed")[0]}"]
+    expect gus.is_visible(notice_of(event.pots("Ed")[0]))
+    expect ballot_on(gus) == event.pots("Bo Di Cy")
+  })
+}

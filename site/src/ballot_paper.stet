@@ -3,6 +3,7 @@ import icons { Icon }
 import json { Json }
 import storage
 import extra/sortable { Sortable }
+import ../../share/terms { closed_up, scratch_notice }
 import ../../src/tasting { Sample, TastingList }
 import ./places
 import ./sample { SampleCard }
@@ -15,7 +16,7 @@ Draft is Json
 pub view BallotPaper(id: Str, list: TastingList) {
   live draw_id = Text("{id}/{list.draw}")
   live draft = storage.slot("draft/{@draw_id}/{list.group.name}", Draft {})
-  live order = @draft.value.order else list.ballot else []
+  live order = closed_up(@draft.value.order else list.ballot else [], list.scratched)
   live placed = @order.filter_map(number => list.samples.first_where(it => it.number == number))
   live unplaced = list.samples.filter(sample => not @order.has(sample.number))
   live is_handed_in = list.ballot == @order
@@ -23,7 +24,7 @@ pub view BallotPaper(id: Str, list: TastingList) {
   fn hand_in() {
     ranking = copy @order
     await Server.tasting.hand_in(id, list.draw, list.group, ranking)
-    if @draft.value.order == ranking { @draft.set(Draft {}) }
+    if @order == closed_up(ranking, list.scratched) { @draft.set(Draft {}) }
   }
 
   <div class="card cloth stack group-{list.group.name}">
@@ -36,6 +37,11 @@ pub view BallotPaper(id: Str, list: TastingList) {
     </hgroup>
     if list.has_few_judges {
       <p class="alert warning">"With so few judges, the results may reveal how you voted."</p>
+    }
+    if not list.scratched.is_empty() {
+      <p class="alert" role="status">
+        "{scratch_notice(list.scratched)} Your order for the others stays as it was."
+      </p>
     }
     if not @unplaced.is_empty() {
       <Unplaced

@@ -2,11 +2,11 @@
 import router
 import widgets/dialog
 import ../../share/dish { Dish }
-import ../../share/terms { min_cooks }
+import ../../share/terms { Scratcher, min_cooks }
 import ../../src/cookoffs { Overview }
 import ../../src/entries
 import ../../src/rounds { Progress }
-import ../../src/tasting { Sheet }
+import ../../src/tasting { Sample, Sheet }
 import ./ballot_paper { BallotPaper }
 import ./dish_forms { DishEditor }
 import ./pot { PotPicture, Warnings }
@@ -41,9 +41,20 @@ view Judging(cookoff: Overview, sheet: Sheet) {
   if sheet.list is some(list) {
     <div class="stack">
       <div class="card own-pot">
-        <PotPicture number={pot.number} table={pot.table}/>
+        <PotPicture
+          number={pot.number}
+          table={pot.table}
+          is_scratched={sheet.scratched_by is not none}
+        />
         <hgroup>
-          if list.group == :final {
+          if sheet.scratched_by is some(by) {
+            <h2>{who_scratched(pot, by)}</h2>
+            if list.group == :final {
+              <p>"You're out, so you pick the winner."</p>
+            } else {
+              <p>"You still rank {list.group.label}, and then the final."</p>
+            }
+          } else if list.group == :final {
             <h2>"Your pot is out, so you pick the winner"</h2>
             <p>
               "Pot {pot.number} didn't make the final. You'll see where it came in the results."
@@ -56,6 +67,13 @@ view Judging(cookoff: Overview, sheet: Sheet) {
       </div>
       <BallotPaper key={(list.draw, list.group)} id={cookoff.id} list={list}/>
     </div>
+  } else if sheet.scratched_by is some(by) {
+    <div class="card cloth finalist">
+      <PotPicture number={pot.number} table={pot.table} is_scratched/>
+      <h2>{who_scratched(pot, by)}</h2>
+      <p>"It's out of the final, but keeps its place at {pot.table.label}."</p>
+      <p class="muted">"Your dish was in the final, so you don't rank it."</p>
+    </div>
   } else {
     <div class="card cloth finalist">
       <PotPicture number={pot.number} table={pot.table}/>
@@ -65,6 +83,13 @@ view Judging(cookoff: Overview, sheet: Sheet) {
         "The cooks who were knocked out are judging now, so keep a straight face."
       </p>
     </div>
+  }
+}
+
+fn who_scratched(pot: Sample, by: Scratcher) -> Text {
+  match by {
+    :cook => "You scratched your pot, number {pot.number}"
+    :host => "The host scratched your pot, number {pot.number}"
   }
 }
 

@@ -4,6 +4,8 @@
 .steam { stroke: var(--muted-foreground); stroke-width: 2; opacity: .45 }
 .handles { stroke: var(--enamel); stroke-width: 3 }
 .rim { fill: color-mix(in srgb, var(--enamel), black 22%) }
+.scratched { --enamel: #6f6a67 }
+.scratched .steam { display: none }
 text { fill: white; font: 700 24px var(--font-sans); text-anchor: middle }
 
 .warnings { display: inline-flex; flex-wrap: wrap; gap: 0 .75rem; font-size: .875rem; color: var(--muted-foreground) }

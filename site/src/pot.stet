@@ -4,8 +4,14 @@ import ../../share/dish { Heat }
 import ../../share/terms { Table }
 
 // It's in its table's color, and `--pot-size` sets its width. Before the draw it has no number.
-pub view PotPicture(number: Int? = none, table: Table? = none) {
-  <span class="pot" class.table-a={table == :a} class.table-b={table == :b} aria-hidden="true">
+pub view PotPicture(number: Int? = none, table: Table? = none, is_scratched: Bool = false) {
+  <span
+    class="pot"
+    class.table-a={table == :a}
+    class.table-b={table == :b}
+    class.scratched={is_scratched}
+    aria-hidden="true"
+  >
     <svg viewBox="0 0 64 64">
       <path class="steam" d="M22 16c-4-5 4-7 0-12M32 16c-4-5 4-8 0-14M42 16c-4-5 4-7 0-12"/>
       <path class="handles" d="M10 31H6a3.5 3.5 0 0 0 0 7h4M54 31h4a3.5 3.5 0 0 1 0 7h-4"/>

@@ -70,9 +70,12 @@ pub fn may_only_even_tables(mover: Part, current: Contest) -> Bool {
 
 // ## Scratches
 
-// Says as whom the user may scratch this pot. A host who cooks could otherwise remove their rivals.
+// A host who cooks could otherwise remove their rivals.
+pub fn may_scratch_any(asker: Part) -> Bool { asker == :host }
+
+// Says as whom the user may scratch this pot.
 pub fn scratcher(db: State, user: User, id: Str, current: Contest, number: Int) -> Scratcher {
-  if part(db, user, id) == :host { return :host }
+  if may_scratch_any(part(db, user, id)) { return :host }
   if current.pot_of(user.id)?.number != number {
     fail calls.forbidden("You can only scratch your own pot.")
   }

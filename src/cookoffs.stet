@@ -20,6 +20,7 @@ pub data Overview {
   dish: Dish?,
   is_barred_from_entering: Bool,
   may_only_even_tables: Bool,
+  may_scratch_any: Bool,
 }
 
 export query overview(user: User, db: State, id: Text) -> Overview {
@@ -34,6 +35,7 @@ export query overview(user: User, db: State, id: Text) -> Overview {
     dish: access.own_entry(db, user, id)?.dish,
     is_barred_from_entering: access.is_barred_from_entering(user, cookoff),
     may_only_even_tables: access.may_only_even_tables(part, cookoff.contest),
+    may_scratch_any: access.may_scratch_any(part),
   }
 }
 

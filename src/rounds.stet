@@ -9,7 +9,7 @@ import ./contest { Contest, FirstRound }
 import ./state { Cookoff, State }
 
 // `cook` is none for anyone who judges.
-pub data PotLabel { key number: Int, table: Table, cook: Text? }
+pub data PotLabel { key number: Int, table: Table, cook: Text?, is_scratched: Bool }
 
 // `awaited` names the judges who have yet to vote. It's empty for anyone who may not know that.
 pub data Turnout {
@@ -44,7 +44,12 @@ export query progress(user: User, db: State, id: Text) -> Progress {
 fn turnout(db: State, id: Str, current: Contest, group: Group, part: Part) -> Turnout {
   pots = current.pots_in(group).map(pot => {
     cook = if access.may_name_pots(part) { some(account.name_of(db, pot.cook_id)) } else { none }
-    PotLabel { number: pot.number, table: pot.table, cook }
+    PotLabel {
+      number: pot.number,
+      table: pot.table,
+      cook,
+      is_scratched: not current.is_left_in(pot, group),
+    }
   })
 
   Turnout {

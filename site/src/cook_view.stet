@@ -2,14 +2,15 @@
 import router
 import widgets/dialog
 import ../../share/dish { Dish }
-import ../../share/terms { Scratcher, min_cooks }
+import ../../share/terms { Scratcher, min_cooks, scratch_notice }
 import ../../src/cookoffs { Overview }
 import ../../src/entries
-import ../../src/rounds { Progress }
+import ../../src/rounds { Progress, Turnout }
 import ../../src/tasting { Sample, Sheet }
 import ./ballot_paper { BallotPaper }
 import ./dish_forms { DishEditor }
 import ./pot { PotPicture, Warnings }
+import ./scratch_button { ScratchButton }
 import ./turnout { TurnoutBar }
 import ./welcome { HowItWorks }
 
@@ -27,11 +28,35 @@ pub view CookView(cookoff: Overview, sheet: Sheet?, progress: Progress) {
       if not progress.groups.is_empty() {
         <div class="card stack">
           <p class="eyebrow">"Handed in so far"</p>
-          for turnout in progress.groups { <TurnoutBar turnout={turnout}/> }
+          for turnout in progress.groups { <OpenGroup turnout={turnout}/> }
         </div>
       }
       <OwnDish cookoff={cookoff} dish={dish}/>
+      if sheet?.own_pot.number is some(number) and is_being_tasted(progress, number) {
+        <div class="card stack">
+          <hgroup>
+            <h3>"Spilled, or run dry?"</h3>
+            <p>"Scratch your pot, and the tasting goes on without it."</p>
+          </hgroup>
+          <div><ScratchButton id={cookoff.id} round={progress.phase} number={number}/></div>
+        </div>
+      }
     </aside>
+  </div>
+}
+
+fn is_being_tasted(progress: Progress, number: Int) -> Bool {
+  progress.groups.any(
+    turnout => turnout.pots.any(pot => pot.number == number and not pot.is_scratched)
+  )
+}
+
+view OpenGroup(turnout: Turnout) {
+  scratched = turnout.pots.filter(pot => pot.is_scratched).map(pot => pot.number)
+
+  <div>
+    <TurnoutBar turnout={turnout}/>
+    if not scratched.is_empty() { <p class="muted scratches">{scratch_notice(scratched)}</p> }
   </div>
 }
 

@@ -16,7 +16,7 @@ pub view HostView(cookoff: Overview, progress: Progress) {
   <div class="with-side">
     <div>
       if cookoff.stage != :entries {
-        <RoundBoard id={cookoff.id} progress={progress}/>
+        <RoundBoard id={cookoff.id} progress={progress} may_scratch={cookoff.may_scratch_any}/>
       } else if @lineup is some(current) {
         <LineupBoard
           id={cookoff.id}
@@ -52,8 +52,7 @@ view Discretion(part: Part) {
 view Reopen(cookoff: Overview, draw: Int) {
   fn reopen() {
     asked_about = draw
-    var detail =
-      "The ballots so far won't count, and the pots will be numbered afresh when you start again."
+    var detail = "The ballots so far won't count, and the pots will be numbered afresh when you start again. Any scratched pots will be back in."
     if cookoff.may_only_even_tables {
       detail += " {why_moves_are_limited} If you withdraw, you can't enter again."
     }
@@ -71,7 +70,11 @@ view Reopen(cookoff: Overview, draw: Int) {
   <div class="card stack">
     <hgroup>
       <h3>"A latecomer, or a no-show?"</h3>
-      <p>"Until this round is counted, you can go back and change the field."</p>
+      <p>
+        "If a pot is spilled, runs dry or never arrives, scratching it will do, as long as its table keeps two. The ballots and the numbers stay. "
+        if not cookoff.may_scratch_any { "You have a dish in this, so ask its cook to scratch it." }
+      </p>
+      <p>"To add a cook, you can go back and change the field until this round is counted."</p>
     </hgroup>
     <div><button class="small" on.click={await reopen()}>"Reopen entries"</button></div>
   </div>

@@ -1,10 +1,12 @@
 // Where the host watches the ballots come in, and closes the round.
 import widgets/dialog
+import ../../share/terms { Phase }
 import ../../src/rounds { Progress, Turnout }
 import ./pot { PotPicture }
+import ./scratch_button { ScratchButton }
 import ./turnout { TurnoutBar }
 
-pub view RoundBoard(id: Str, progress: Progress) {
+pub view RoundBoard(id: Str, progress: Progress, may_scratch: Bool) {
   live is_final = progress.phase.stage == :final
 
   fn close() {
@@ -35,7 +37,9 @@ pub view RoundBoard(id: Str, progress: Progress) {
       }
     </hgroup>
     <div class="tables">
-      for turnout in progress.groups { <GroupCard turnout={turnout}/> }
+      for turnout in progress.groups {
+        <GroupCard id={id} round={progress.phase} turnout={turnout} may_scratch={may_scratch}/>
+      }
     </div>
     if progress.refusal is some(reason) { <p class="alert" role="status">{reason}</p> }
     <div class="row">
@@ -46,15 +50,20 @@ pub view RoundBoard(id: Str, progress: Progress) {
   </div>
 }
 
-view GroupCard(turnout: Turnout) {
+view GroupCard(id: Str, round: Phase, turnout: Turnout, may_scratch: Bool) {
   <div class="card cloth group-{turnout.group.name}">
     <TurnoutBar turnout={turnout}/>
     <ul class="pots">
       for pot in turnout.pots {
         <li>
-          <PotPicture number={pot.number} table={pot.table}/>
+          <PotPicture number={pot.number} table={pot.table} is_scratched={pot.is_scratched}/>
           <span class="sr-only">"Pot {pot.number}"</span>
           if pot.cook is some(name) { <span class="cook">{name}</span> }
+          if pot.is_scratched {
+            <span class="badge">"Scratched"</span>
+          } else if may_scratch {
+            <ScratchButton id={id} round={round} number={pot.number}/>
+          }
         </li>
       }
     </ul>

@@ -126,14 +126,20 @@ fn qualifies(tally: Tally, pot: Pot) -> Bool {
 
 pub fn Contest.pots_in(self, group: Group) -> List<Pot> { @pots.filter(pot => @is_in(pot, group)) }
 
-// The numbers that were scratched from the group, lowest first.
+pub fn Contest.scratches_in(self, group: Group) -> List<Scratch> {
+  claim is_permutation(result, @scratches.filter(scratch => scratch.group == group))
+  claim every i in 1..result.size { result[i - 1].pot <= result[i].pot }
+
+  @scratches.filter(scratch => scratch.group == group).sorted_by(scratch => scratch.pot)
+}
+
 pub fn Contest.scratched_from(self, group: Group) -> List<Int> {
   claim every number: Int {
     result.has(number)
       == any scratch in @scratches { scratch.pot == number and scratch.group == group }
   }
 
-  @scratches.filter(scratch => scratch.group == group).map(scratch => scratch.pot).sorted()
+  @scratches_in(group).map(scratch => scratch.pot)
 }
 
 pub fn Contest.scratcher_of(self, number: Int) -> Scratcher? {

@@ -1,18 +1,33 @@
 // The final results, which are where the names appear.
 import fields
 import server/backend { User }
-import ../share/terms { Group, Table }
+import ../share/terms { Group, Scratcher, Table }
 import ./access
 import ./account
-import ./contest { Contest }
+import ./contest { Contest, Scratch }
 import ./scoring { Tally }
 import ./state { State }
 
-pub data Placing { place: Int, key pot: Int, table: Table, cook: Text, dish: Text, is_yours: Bool }
+pub type Finish = placed(Int) | scratched(Scratcher)
+
+pub data Placing {
+  finish: Finish,
+  key pot: Int,
+  table: Table,
+  cook: Text,
+  dish: Text,
+  is_yours: Bool,
+}
 
 pub Placing is fields.Fields
 
-pub data Standings { group: Group, ballot_count: Int, placings: List<Placing> }
+pub data Standings {
+  group: Group,
+  ballot_count: Int,
+  placings: List<Placing>,
+  scratched: List<Placing>,
+}
+
 pub data Results { final: Standings, a: Standings, b: Standings }
 
 // This is none until the final has been counted.
@@ -23,6 +38,9 @@ export query get(user: User, db: State, id: Text) -> Results? {
         and reports(sent.a, :table_a, tables.a)
         and reports(sent.b, :table_b, tables.b)
         and reports(sent.final, :final, last)
+        and lists_scratches(sent.a, saved.scratches_in(:table_a))
+        and lists_scratches(sent.b, saved.scratches_in(:table_b))
+        and lists_scratches(sent.final, saved.scratches_in(:final))
         and credits(sent.a, db, id, saved)
         and credits(sent.b, db, id, saved)
         and credits(sent.final, db, id, saved)
@@ -49,12 +67,20 @@ spec fn reports(sent: Standings, group: Group, tally: Tally) -> Bool {
 
 spec fn reports_place(placing: Placing, tally: Tally, index: Int) -> Bool {
   score = tally.scores.get(index) else return false
-  placing.place == index + 1 and placing.pot == score.pot
+  placing.finish == :placed(index + 1) and placing.pot == score.pot
+}
+
+spec fn lists_scratches(sent: Standings, scratches: [Scratch]) -> Bool {
+  sent.scratched.size == scratches.size and every i in 0..scratches.size {
+    sent.scratched[i].pot == scratches[i].pot
+      and sent.scratched[i].finish == :scratched(scratches[i].by)
+  }
 }
 
 // Nobody gets the credit for another cook's pot.
 spec fn credits(sent: Standings, db: State, id: Str, finished: Contest) -> Bool {
   every placing in sent.placings { credits_place(placing, db, id, finished) }
+    and every placing in sent.scratched { credits_place(placing, db, id, finished) }
 }
 
 spec fn credits_place(placing: Placing, db: State, id: Str, finished: Contest) -> Bool {
@@ -75,19 +101,38 @@ fn standings(
   tally: Tally,
 ) -> Standings {
   claim reports(result, group, tally) and credits(result, db, id, finished)
+  claim lists_scratches(result, finished.scratches_in(group))
 
   var placings = List<Placing>()
   for index, score in tally.scores {
-    pot = finished.pots.first_where(it => it.number == score.pot) else panic("only pots are scored")
-    placings.push(Placing {
-      place: index + 1,
-      pot: pot.number,
-      table: pot.table,
-      cook: account.name_of(db, pot.cook_id),
-      dish: db.dish_in(id, pot).name,
-      is_yours: pot.cook_id == user.id,
-    })
+    placings.push(placing_of(db, user, id, finished, score.pot, :placed(index + 1)))
   }
 
-  Standings { group, ballot_count: tally.ballot_count, placings }
+  scratched = finished.scratches_in(group).map(scratch => {
+    placing_of(db, user, id, finished, scratch.pot, :scratched(scratch.by))
+  })
+
+  Standings { group, ballot_count: tally.ballot_count, placings, scratched }
+}
+
+fn placing_of(
+  db: State,
+  user: User,
+  id: Str,
+  finished: Contest,
+  number: Int,
+  finish: Finish,
+) -> Placing {
+  claim result.pot == number and result.finish == finish and credits_place(result, db, id, finished)
+
+  pot = finished.pots.first_where(it => it.number == number)
+    else panic("only pots are scored or scratched")
+  Placing {
+    finish,
+    pot: pot.number,
+    table: pot.table,
+    cook: account.name_of(db, pot.cook_id),
+    dish: db.dish_in(id, pot).name,
+    is_yours: pot.cook_id == user.id,
+  }
 }

@@ -3,11 +3,14 @@ import test_tabs { BrowserTab, css }
 import server/scenarios { kill, start, wait }
 import ../share/details { Details }
 import ../share/dish { Dish }
+import ../share/terms { Stage }
 import ./account { joined }
 import ./cookoffs
 import ./entries
 import ./fair { Fair, in_final }
 import ./main { play }
+import ./scratches
+import ./tasting
 
 with scenarios
 
@@ -91,5 +94,57 @@ test "a cookoff that's over can't be changed or canceled" {
       and e.message == over
     expect event.close(:final) fails e and e.message == "That round isn't open."
     expect event.close(:results) fails e and e.message == "That round isn't open."
+  })
+}
+
+test "scratched pots come last, with no place, under the group that they were scratched from"
+    with test_tabs {
+  play(() => {
+    event = fair.with_scratches()
+    event.open_final_after_scratches()
+    event.scratch_a_finalist()
+    event.close(:final)
+    tab = event.open_as(event.host)
+    expect tab.texts(css("h3")) == ["The final 3 ballots", "Table A 4 ballots", "Table B 4 ballots"]
+    expect tab.texts(css(".podium strong")) == ["Bo", "Di", "Cy"]
+    for group in Group.all { expect column(tab, group, "place") == "1st, 2nd, 3rd, " }
+    expect column(tab, :final, "cook") == "Bo, Di, Cy, Ed"
+    expect column(tab, :final, "badge") == "Scratched by its cook"
+    expect column(tab, :table_a, "cook") == "Ed, Cy, Ann, Gus"
+    expect column(tab, :table_a, "badge") == "Finalist, Finalist, Scratched by its cook"
+    expect column(tab, :table_b, "dish") == "Bo's Red, Di's Red, Flo's Red, Ida's Red"
+    expect column(tab, :table_b, "badge") == "Finalist, Finalist, Scratched by the host"
+  })
+}
+
+test "a final of two has a podium of two, and its scratched pots go by number" with test_tabs {
+  play(() => {
+    event = fair.started(6)
+    event.all_vote()
+    event.close(:first_round)
+    event.all_vote()
+    out = ["Ann", "Bo"].sorted_by(name => event.pots(name))
+    for name in out.reversed() { event.scratch(name) }
+    event.close(:final)
+    tab = event.open_as(event.cook("Ed"))
+    expect tab.texts(css(".podium strong")) == ["Cy", "Di"]
+    expect column(tab, :final, "cook") == "Cy, Di, {out.join(", ")}"
+    expect column(tab, :final, "place") == "1st, 2nd, , "
+  })
+}
+
+test "a host's own pot is listed as scratched by its cook" with test_tabs {
+  play(() => {
+    event = fair.with_cooking_host()
+    own = event.host.send(Server.tasting.sheet(event.id))?.own_pot.number else never
+    event.host.send(Server.scratches.add(event.id, event.phase(), own))
+    for round in [Stage.first_round, Stage.final] {
+      event.all_vote()
+      event.close(round)
+    }
+
+    tab = event.open_as(event.cook("Ann"))
+    expect column(tab, :table_b, "cook") == "Bo, Di, Hal"
+    expect column(tab, :table_b, "badge") == "Finalist, Finalist, Scratched by its cook"
   })
 }

@@ -30,14 +30,14 @@ view Podium(placings: [Placing]) {
       <h2>"{winner.cook} wins with {winner.dish}"</h2>
     </hgroup>
     <ol class="podium">
-      for placing in placings if placing.place <= 3 {
+      for placing in placings if placing.finish is :placed(place) and place <= 3 {
         <li>
           <PotPicture number={placing.pot} table={placing.table}/>
           <strong>{placing.cook}</strong>
           <span class="muted dish">{placing.dish}</span>
           <span class="step">
-            if placing.place == 1 { <Icon name={icons.trophy}/> }
-            {places.ordinal(placing.place)}
+            if place == 1 { <Icon name={icons.trophy}/> }
+            {places.ordinal(place)}
             <small>"Pot {placing.pot}"</small>
           </span>
         </li>

@@ -1,21 +1,22 @@
 // How the pots of one group placed.
 import extra/data_table
-import ../../share/terms { finalists_per_table }
+import ../../share/terms { Group, finalists_per_table }
 import ../../src/results { Placing, Standings }
 import ./places
 import ./pot { PotPicture }
 
 const columns: List<data_table.Column> = [
-  data_table.column("place", "Place", sortable: false, cell_class: "place"),
+  data_table.column("finish", "Place", sortable: false, cell_class: "place"),
   data_table.column("dish", "Dish", sortable: false),
 ]
 
 pub view StandingsTable(standings: Standings) {
+  live rows = standings.placings + standings.scratched
   live table = data_table.table(
-    standings.placings,
+    @rows,
     placing => "{placing.pot}",
     columns,
-    query: data_table.Query { page_size: standings.placings.size },
+    query: data_table.Query { page_size: @rows.size },
   )
 
   <div class="card cloth stack standings group-{standings.group.name}">
@@ -25,21 +26,26 @@ pub view StandingsTable(standings: Standings) {
     </h3>
     <data_table.Table table={@table} label={standings.group.label} cards={false}>
       view cell(placing, field) {
-        match field {
-          "place" => "{places.ordinal(placing.place)}"
-          else => <Entrant
-            placing={placing}
-            went_through={standings.group != :final and placing.place <= finalists_per_table}
-          />
+        if field != "finish" {
+          <Entrant placing={placing} group={standings.group}/>
+        } else if placing.finish is :placed(place) {
+          "{places.ordinal(place)}"
         }
       }
     </data_table.Table>
   </div>
 }
 
-view Entrant(placing: Placing, went_through: Bool) {
+view Entrant(placing: Placing, group: Group) {
+  went_through =
+    group != :final and placing.finish is :placed(place) and place <= finalists_per_table
+
   <div class="entrant">
-    <PotPicture number={placing.pot} table={placing.table}/>
+    <PotPicture
+      number={placing.pot}
+      table={placing.table}
+      is_scratched={placing.finish is :scratched(_)}
+    />
     <span class="sr-only">"Pot {placing.pot}"</span>
     <div>
       <strong class="dish">{placing.dish}</strong>
@@ -47,6 +53,7 @@ view Entrant(placing: Placing, went_through: Bool) {
         <span class="cook">{placing.cook}</span>
         if placing.is_yours { <span class="badge primary">"You"</span> }
         if went_through { <span class="badge warning">"Finalist"</span> }
+        if placing.finish is :scratched(by) { <span class="badge">{by.label}</span> }
       </div>
     </div>
   </div>

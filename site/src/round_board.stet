@@ -60,7 +60,7 @@ view GroupCard(id: Str, round: Phase, turnout: Turnout, may_scratch: Bool) {
           <span class="sr-only">"Pot {pot.number}"</span>
           if pot.cook is some(name) { <span class="cook">{name}</span> }
           if pot.is_scratched {
-            <span class="badge">"Scratched"</span>
+            <span class="badge danger">"Scratched"</span>
           } else if may_scratch {
             <ScratchButton id={id} round={round} number={pot.number}/>
           }

@@ -18,7 +18,7 @@ pub view ScratchButton(id: Str, round: Phase, number: Int) {
     if is_sure { await Server.scratches.add(id, asked_about, pot) }
   }
 
-  <button class="small ghost" aria-label="Scratch pot {number}" on.click={await scratch()}>
+  <button class="small" aria-label="Scratch pot {number}" on.click={await scratch()}>
     "Scratch"
   </button>
 }

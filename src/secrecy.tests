@@ -11,6 +11,7 @@ import ./entries
 import ./fair
 import ./lineup
 import ./loaded_dice { ChosenSeed, SeedChoice }
+import ./scratches
 import ./main { play, play_with_loaded_dice }
 
 with scenarios
@@ -146,7 +147,7 @@ test "a host who cooks can't tell whose pot is whose, or who reached the final"
       owner: event.cook("Ann"),
       outsiders: [event.host],
       () => start_with_seed(event, seats, 0),
-      () => start_with_seed(event, seats, lookalike_seed(seats, 0)),
+      () => start_with_seed(event, seats, lookalike_seed(seats, 0, ["Hal"])),
     )
 
     // Two names are left on each list of who has yet to vote, so that their order could tell.
@@ -162,6 +163,59 @@ test "a host who cooks can't tell whose pot is whose, or who reached the final"
   })
 }
 
+test "until the results, no other cook can tell who scratched a pot" {
+  set_time_limit(5m)
+  is_final = each(false, true)
+  two_worlds.run(play, worlds => {
+    event = if is_final { fair.in_final() } else { fair.started(7) }
+    (cy, scratch) = (event.cook("Cy"), event.scratching("Cy"))
+    outsiders = [event.cook("Ann"), event.cook("Bo"), event.cook("Di")]
+    _ = worlds.secretly_either(
+      cy,
+      outsiders,
+      () => cy.post_call(scratch),
+      () => event.host.post_call(scratch),
+    )
+    for outsider in outsiders { _ = outsider.post_call(scratch) }
+  })
+}
+
+// The same number is scratched in both worlds, by its cook. For Hal it's Ann's pot or another
+// cook's, and for Ann and Bo it's the host's or Di's.
+test "no cook can tell whose pot was scratched, even if one of them is the host"
+    with ChosenSeed = SeedChoice {} {
+  set_time_limit(5m)
+  is_hosts = each(false, true)
+  two_worlds.run(play_with_loaded_dice, worlds => {
+    event = fair.with_host_entered()
+    seats = event.seats()
+    var (kept, outsiders): (List<Text>, List<TestClient>) = (["Hal"], [event.host])
+    if is_hosts {
+      (kept, outsiders) = (["Ann", "Bo"], [event.cook("Ann"), event.cook("Bo")])
+    }
+
+    _ = worlds.secretly_either(
+      owner: event.cook("Di"),
+      outsiders: outsiders,
+      () => start_with_seed(event, seats, 0),
+      () => start_with_seed(event, seats, lookalike_seed(seats, 0, kept)),
+    )
+
+    first_draw = Contest {}.with_next_draw(seats.map(seat => (seat.name, seat.table)), 0)
+    number = first_draw.pot_of(if is_hosts { "Hal" } else { "Ann" })?.number else never
+    scratch = Server.scratches.add(event.id, event.phase(), number)
+
+    // Everyone tries before it's scratched or after, and only its cook succeeds.
+    expect event.cooks.count(cook => cook.post_call(scratch).status() == 200) == 1
+    for outsider in outsiders {
+      vote_by_number(event, outsider)
+      for group in Group.all {
+        _ = outsider.post_call(Server.tasting.hand_in(event.id, 1, group, [number]))
+      }
+    }
+  })
+}
+
 fn start_with_seed(event: fair.Fair, seats: List<lineup.Seat>, seed: u64) -> Reply {
   starting = Server.lineup.start(event.id, event.phase(), Seen.of(seats))
   ChosenSeed.set(seed)
@@ -170,8 +224,8 @@ fn start_with_seed(event: fair.Fair, seats: List<lineup.Seat>, seed: u64) -> Rep
   reply
 }
 
-// Finds a draw that leaves Hal his number and each table its numbers, but moves every other cook.
-fn lookalike_seed(seats: [lineup.Seat], seed: u64) -> u64 {
+// Finds a draw that leaves the `kept` cooks and each table their numbers, but moves everyone else.
+fn lookalike_seed(seats: [lineup.Seat], seed: u64, kept: [Text]) -> u64 {
   cooks = seats.map(seat => (seat.name, seat.table))
   original = Contest {}.with_next_draw(cooks, seed).pots
   var candidate = seed
@@ -179,7 +233,7 @@ fn lookalike_seed(seats: [lineup.Seat], seed: u64) -> u64 {
     candidate += 1
     is_alike = Contest {}.with_next_draw(cooks, candidate).pots.all(pot => {
       was = original[pot.number - 1]
-      pot.table == was.table and (pot.cook_id == was.cook_id) == (pot.cook_id == "Hal")
+      pot.table == was.table and (pot.cook_id == was.cook_id) == kept.has(pot.cook_id)
     })
 
     if is_alike { return candidate }

@@ -5,6 +5,7 @@ import server/scenarios { stored_rows, wait }
 import ./account { joined }
 import ./fair { Fair, started }
 import ./main { play }
+import ./older_data { change_as }
 import ./rounds
 import ./tasting
 
@@ -275,4 +276,16 @@ test "a question that was left open doesn't scratch a pot from the final" with t
 
     expect event.sheet_of("Ann").scratched_by is none
   })
+}
+
+test "a final that an earlier release saved can be scratched from" {
+  var db = older_data.saved()
+  current = db.cookoffs.get("hurried")?.contest else never
+  pot = current.pots_in(:final)[0]
+  change_as(
+    edit db,
+    pot.cook_id,
+    (cook, it, _) => add(cook, edit it, "hurried", current.phase(), pot.number),
+  )
+  expect db.cookoffs.get("hurried")?.contest.scratched_from(:final) == [pot.number]
 }

@@ -53,7 +53,11 @@ pub const max_cooks = 60
 // Takes the scratched pots out of a ranking, so that those below them move up.
 pub fn closed_up(ranking: [Int], scratched: [Int]) -> List<Int> {
   // The rules and the code both call this, so no other claim would notice a mistake in it.
-  claim result == ranking.filter(number => not scratched.has(number))
+  claim result.size == ranking.size - ranking.count(number => scratched.has(number))
+  claim every i in 0..ranking.size {
+    scratched.has(ranking[i])
+      or result.get(i - ranking[..i].count(above => scratched.has(above))) == ranking[i]
+  }
 
   ranking.filter(number => not scratched.has(number))
 }

@@ -110,6 +110,7 @@ pub fn own_ballot(db: State, user: User, id: Str, draw: Int, group: Group) -> Ba
 // Nothing else opens other people's ballots, and only their sums come out of it.
 pub fn count_ballots(db: State, id: Str, current: Contest, group: Group) -> Tally {
   claim result.ballot_count == db.ballots.count_under((id, current.draw, group.name))
+  claim every score in result.scores { not current.scratched_from(group).has(score.pot) }
 
   rankings = db.ballots_for(id, current.draw, group).map(((_, stored)) => {
     stored.read(private_rows.read_as(stored.owner))?.ranking else panic("its owner can read it")

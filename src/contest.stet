@@ -3,7 +3,7 @@
 // its group, so a scratch changes what's ranked, and never who ranks it.
 import random
 import ../share/terms {
-  Group, Phase, Scratcher, Stage, Table, finalists_per_table, min_cooks, scratch_notice,
+  Group, Phase, Scratcher, Stage, Table, closed_up, finalists_per_table, min_cooks, scratch_notice,
 }
 import ./scoring { Tally }
 
@@ -171,6 +171,28 @@ pub fn Contest.numbers_left_in(self, group: Group) -> List<Int> {
   claim result.size == @pots.count(pot => @is_left_in(pot, group))
 
   @pots_left_in(group).map(pot => pot.number)
+}
+
+// Nobody has to vote again: closed up, a ballot that was in still places each pot that's left once.
+pub proof fn ballot_outlasts_a_scratch(was: Contest, now: Contest, group: Group, ranking: [Int]) {
+  require now.pots == was.pots and now.first_round == was.first_round
+  require every scratch in was.scratches { now.scratches.has(scratch) }
+  require scoring.places_each_once(ranking, was.numbers_left_in(group))
+  claim scoring.places_each_once(
+    closed_up(ranking, now.scratched_from(group)),
+    now.numbers_left_in(group),
+  )
+
+  (scratched, earlier, left) =
+    (now.scratched_from(group), was.numbers_left_in(group), now.numbers_left_in(group))
+  struck = closed_up(ranking, scratched)
+  prove every number in left { earlier.has(number) and not scratched.has(number) }
+  prove every number in earlier { scratched.has(number) or left.has(number) }
+  prove every number in left {
+    struck.count(it => it == number) == ranking.count(it => it == number)
+  }
+
+  prove every number in struck { ranking.has(number) and not scratched.has(number) }
 }
 
 pub fn Contest.judges_of(self, group: Group) -> List<Text> {

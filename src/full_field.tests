@@ -5,7 +5,6 @@ import test_tabs { css }
 import server/scenarios { kill, start }
 import ./fair { Fair }
 import ./main { play }
-import ./results
 import ./scratches
 import ./tasting
 

@@ -33,6 +33,12 @@ export query progress(user: User, db: State, id: Text) -> Progress {
     }
   }
 
+  claim if succeeds {
+    db.cookoffs.row(id)?.contest is some(saved) and every shown in result.groups {
+      shown.pots.all(pot => pot.is_scratched == saved.scratched_from(shown.group).has(pot.number))
+    }
+  }
+
   (current, part) = (access.cookoff(db, user, id).contest, access.part(db, user, id))
   Progress {
     phase: current.phase(),

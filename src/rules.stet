@@ -51,7 +51,8 @@ pub fn is_the_count(before: State, id: Str, group: Group, tally: Tally) -> Bool 
     stored.read(private_rows.read_as(stored.owner))?.ranking else panic("its owner can read it")
   })
 
-  struck = rankings.map(ranking => closed_up(ranking, current.scratched_from(group)))
+  scratched = current.scratched_from(group)
+  struck = rankings.map(it => closed_up(it, scratched))
   current.stage() == group.stage and tally == scoring.tally(current.numbers_left_in(group), struck)
 }
 

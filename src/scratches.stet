@@ -16,6 +16,11 @@ export mutation add(user: User, edit db: State, id: Text, round: Phase, number: 
     }
   }
 
+  claim if db.cookoffs.row(id)?.contest is some(saved)
+      and (old db).cookoffs.row(id)?.contest is some(was) {
+    every scratch in saved.scratches { scratch.pot == number or was.scratches.has(scratch) }
+  }
+
   var cookoff = access.cookoff(db, user, id)
   current = copy cookoff.contest
   if round != current.phase() {

@@ -8,10 +8,10 @@ import ./contest { Contest, Scratch }
 import ./scoring { Tally }
 import ./state { State }
 
-pub type Finish = placed(Int) | scratched(Scratcher)
-
+// A pot has a `place`, or else it was scratched.
 pub data Placing {
-  finish: Finish,
+  place: Int?,
+  scratched_by: Scratcher?,
   key pot: Int,
   table: Table,
   cook: Text,
@@ -67,13 +67,14 @@ spec fn reports(sent: Standings, group: Group, tally: Tally) -> Bool {
 
 spec fn reports_place(placing: Placing, tally: Tally, index: Int) -> Bool {
   score = tally.scores.get(index) else return false
-  placing.finish == :placed(index + 1) and placing.pot == score.pot
+  placing.place == index + 1 and placing.scratched_by is none and placing.pot == score.pot
 }
 
 spec fn lists_scratches(sent: Standings, scratches: [Scratch]) -> Bool {
   sent.scratched.size == scratches.size and every i in 0..scratches.size {
     sent.scratched[i].pot == scratches[i].pot
-      and sent.scratched[i].finish == :scratched(scratches[i].by)
+      and sent.scratched[i].place is none
+      and sent.scratched[i].scratched_by == scratches[i].by
   }
 }
 
@@ -105,11 +106,11 @@ fn standings(
 
   var placings = List<Placing>()
   for index, score in tally.scores {
-    placings.push(placing_of(db, user, id, finished, score.pot, :placed(index + 1)))
+    placings.push(placing_of(db, user, id, finished, score.pot, place: index + 1))
   }
 
   scratched = finished.scratches_in(group).map(scratch => {
-    placing_of(db, user, id, finished, scratch.pot, :scratched(scratch.by))
+    placing_of(db, user, id, finished, scratch.pot, scratched_by: scratch.by)
   })
 
   Standings { group, ballot_count: tally.ballot_count, placings, scratched }
@@ -121,14 +122,17 @@ fn placing_of(
   id: Str,
   finished: Contest,
   number: Int,
-  finish: Finish,
+  place: Int? = none,
+  scratched_by: Scratcher? = none,
 ) -> Placing {
-  claim result.pot == number and result.finish == finish and credits_place(result, db, id, finished)
+  claim result.pot == number and result.place == place and result.scratched_by == scratched_by
+  claim credits_place(result, db, id, finished)
 
   pot = finished.pots.first_where(it => it.number == number)
     else panic("only pots are scored or scratched")
   Placing {
-    finish,
+    place,
+    scratched_by,
     pot: pot.number,
     table: pot.table,
     cook: account.name_of(db, pot.cook_id),

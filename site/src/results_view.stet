@@ -30,7 +30,7 @@ view Podium(placings: [Placing]) {
       <h2>"{winner.cook} wins with {winner.dish}"</h2>
     </hgroup>
     <ol class="podium">
-      for placing in placings if placing.finish is :placed(place) and place <= 3 {
+      for placing in placings if placing.place is some(place) and place <= 3 {
         <li>
           <PotPicture number={placing.pot} table={placing.table}/>
           <strong>{placing.cook}</strong>

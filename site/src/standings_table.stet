@@ -1,12 +1,12 @@
 // How the pots of one group placed.
 import extra/data_table
-import ../../share/terms { Group, finalists_per_table }
+import ../../share/terms { finalists_per_table }
 import ../../src/results { Placing, Standings }
 import ./places
 import ./pot { PotPicture }
 
 const columns: List<data_table.Column> = [
-  data_table.column("finish", "Place", sortable: false, cell_class: "place"),
+  data_table.column("place", "Place", sortable: false, cell_class: "place"),
   data_table.column("dish", "Dish", sortable: false),
 ]
 
@@ -26,25 +26,28 @@ pub view StandingsTable(standings: Standings) {
     </h3>
     <data_table.Table table={@table} label={standings.group.label} cards={false}>
       view cell(placing, field) {
-        if field != "finish" {
-          <Entrant placing={placing} group={standings.group}/>
-        } else if placing.finish is :placed(place) {
-          "{places.ordinal(place)}"
+        match field {
+          "place" => if placing.place is some(place) { "{places.ordinal(place)}" }
+          else => <Entrant
+            placing={placing}
+            went_through={
+              standings.group != :final
+                and placing.place is some(place)
+                and place <= finalists_per_table
+            }
+          />
         }
       }
     </data_table.Table>
   </div>
 }
 
-view Entrant(placing: Placing, group: Group) {
-  went_through =
-    group != :final and placing.finish is :placed(place) and place <= finalists_per_table
-
+view Entrant(placing: Placing, went_through: Bool) {
   <div class="entrant">
     <PotPicture
       number={placing.pot}
       table={placing.table}
-      is_scratched={placing.finish is :scratched(_)}
+      is_scratched={placing.scratched_by is not none}
     />
     <span class="sr-only">"Pot {placing.pot}"</span>
     <div>
@@ -53,7 +56,7 @@ view Entrant(placing: Placing, group: Group) {
         <span class="cook">{placing.cook}</span>
         if placing.is_yours { <span class="badge primary">"You"</span> }
         if went_through { <span class="badge warning">"Finalist"</span> }
-        if placing.finish is :scratched(by) { <span class="badge">{by.label}</span> }
+        if placing.scratched_by is some(by) { <span class="badge">{by.label}</span> }
       </div>
     </div>
   </div>

@@ -74,6 +74,20 @@ pub fn Contest.with_next_draw(self, cooks: [(Text, Table)], seed: u64) -> Contes
 
 pub fn Contest.without_pots(self) -> Contest { Contest { draw: @draw, scratches: [] } }
 
+pub fn Contest.with_scratch(self, scratch: Scratch) -> Contest {
+  // It costs its group one pot at most.
+  claim result.numbers_left_in(scratch.group).size >= Int(@numbers_left_in(scratch.group).size) - 1
+
+  scratched = Contest { ..self, scratches: @scratches + [scratch] }
+  prove @pots.count(pot => pot.number == scratch.pot) <= 1
+  prove every pot in @pots {
+    scratched.is_left_in(pot, scratch.group)
+      == (@is_left_in(pot, scratch.group) and pot.number != scratch.pot)
+  }
+
+  scratched
+}
+
 // This stays true through a reopen.
 pub fn Contest.was_ever_numbered(self) -> Bool { @draw > 0 }
 

@@ -4,7 +4,7 @@ import server/backend { User }
 import ../share/terms { Group, Phase, min_pots }
 import ./access
 import ./contest { Scratch }
-import ./state { State }
+import ./state { Cookoff, State }
 
 // `round` is the one that the user is looking at, so a late press can't scratch from another.
 export mutation add(user: User, edit db: State, id: Text, round: Phase, number: Int) {
@@ -21,8 +21,8 @@ export mutation add(user: User, edit db: State, id: Text, round: Phase, number: 
     every scratch in saved.scratches { scratch.pot == number or was.scratches.has(scratch) }
   }
 
-  var cookoff = access.cookoff(db, user, id)
-  current = copy cookoff.contest
+  cookoff = access.cookoff(db, user, id)
+  current = cookoff.contest
   if round != current.phase() {
     fail calls.invalid("The cookoff has moved on, so the pot wasn't scratched.")
   }
@@ -38,8 +38,8 @@ export mutation add(user: User, edit db: State, id: Text, round: Phase, number: 
     )
   }
 
-  cookoff.contest.scratches.push(Scratch { pot: number, group, by })
-  db.cookoffs.put(id, cookoff)
+  scratched = current.with_scratch(Scratch { pot: number, group, by })
+  db.cookoffs.put(id, Cookoff { ..cookoff, contest: scratched })
 }
 
 spec fn can_scratch(db: State, user_id: Str, id: Str, round: Phase, number: Int) -> Bool {

@@ -45,7 +45,7 @@ test "only staff can tell what a member's email address is" with scenarios {
   })
 }
 
-// Each seed takes about twenty seconds, which is too long for all 128.
+// Each seed takes a minute or two, which is too long for all 128.
 type SearchSeed = u8 where it < 16
 
 test "no run of requests breaks a rule or makes the server panic" (seed: SearchSeed)

@@ -6,12 +6,12 @@ import ./contest { Contest, Pot, Scratch }
 import ./scoring { Tally }
 import ./state { Ballot, Cookoff, Entry, State }
 
-// Whose pot may be scratched is left to `is_theirs_to_scratch`.
+// Whose pot may be scratched or put back is left to `is_theirs_to_scratch`.
 pub fn is_host_or_only_scratches(user_id: Str, was: Cookoff?, now: Cookoff?) -> Bool {
   earlier = was else return true
   if earlier.host_id == user_id { return true }
   later = now else return false
-  new_scratch(was, now) is not none
+  later.contest.scratches != earlier.contest.scratches
     and later == Cookoff {
       ..earlier,
       contest: Contest { ..earlier.contest, scratches: later.contest.scratches },
@@ -104,20 +104,24 @@ pub fn draws_two_halves(was: Cookoff?, now: Cookoff?) -> Bool {
   at_a >= 3 and at_b >= 3 and -1 <= Int(at_a) - at_b <= 1
 }
 
-// Scratches are added one at a time, and last for as long as the pots keep their numbers.
+// Scratches are added and undone one at a time, and none outlasts the pots' numbers.
 pub fn keeps_scratches(was: Cookoff?, now: Cookoff?) -> Bool {
   earlier = was?.contest else Contest {}
   later = now?.contest else return true
   if later.draw != earlier.draw or later.pots != earlier.pots { return later.scratches.is_empty() }
-  added = new_scratch(was, now) else return later.scratches == earlier.scratches
-  later.scratches == earlier.scratches + [added]
-    and not earlier.scratched_from(added.group).has(added.pot)
+  if new_scratch(was, now) is some(added) {
+    return later.scratches == earlier.scratches + [added]
+      and not earlier.scratched_from(added.group).has(added.pot)
+  }
+
+  later.scratches == earlier.scratches
+    or earlier.scratches.any(undone => later.scratches == earlier.scratches.filter(it => it != undone))
 }
 
 // Given the rule above, this is the only scratch that a change can have added.
 fn new_scratch(was: Cookoff?, now: Cookoff?) -> Scratch? {
   scratches = try now?.contest.scratches
-  if was?.contest.scratches == scratches { none } else { scratches.last() }
+  if scratches.size > (was?.contest.scratches.size else 0) { scratches.last() } else { none }
 }
 
 // Returns whether any scratch that a change adds passes `test`, with the cookoff that now has it.
@@ -126,7 +130,14 @@ pub fn all_new_scratches(was: Cookoff?, now: Cookoff?, test: fn(Cookoff, Scratch
   test(later, added)
 }
 
-// What's saved of who scratched it has to be true as well.
+// The same for each scratch that a change undoes. A reopen takes the pots away, and puts none back.
+pub fn all_put_backs(was: Cookoff?, now: Cookoff?, test: fn(Cookoff, Scratch) -> Bool) -> Bool {
+  (some(earlier), some(later)) = (was, now) else return true
+  later.contest.pots != earlier.contest.pots
+    or earlier.contest.scratches.all(it => later.contest.scratches.has(it) or test(later, it))
+}
+
+// What's saved of who scratched it has to be true as well, so this also says who may put it back.
 pub fn is_theirs_to_scratch(
   before: State,
   user_id: Str,
@@ -143,6 +154,12 @@ pub fn is_theirs_to_scratch(
 pub fn is_being_ranked(current: Contest, scratch: Scratch) -> Bool {
   scratch.group.stage == current.stage()
     and current.pots.any(pot => pot.number == scratch.pot and current.is_in(pot, scratch.group))
+}
+
+pub fn every_ballot_places(db: State, id: Str, draw: Int, scratch: Scratch) -> Bool {
+  db.ballots_for(id, draw, scratch.group).all(((_, stored)) => {
+    stored.read(private_rows.read_as(stored.owner)) is some(ballot) and ballot.ranking.has(scratch.pot)
+  })
 }
 
 pub fn places_no_scratched_pot(was: Cookoff?, now: Cookoff?) -> Bool {

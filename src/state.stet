@@ -221,8 +221,10 @@ pub State is saved_state.Stored {
 
     scratches_stand =
       cookoffs.all_changes(before.cookoffs, (_, was, now) => rules.keeps_scratches(was, now))
-    kept_scratches_stand =
-      tx.keeps_rule("a pot is scratched once, until entries are reopened", scratches_stand)
+    kept_scratches_stand = tx.keeps_rule(
+      "a pot is scratched once, until it's put back or entries are reopened",
+      scratches_stand,
+    )
     proved require kept_scratches_stand
 
     theirs_to_scratch = cookoffs.all_changes(before.cookoffs, (id, was, now) => {
@@ -254,6 +256,37 @@ pub State is saved_state.Stored {
 
     kept_two_pots_stay = tx.keeps_rule("a scratch leaves its group two pots", two_pots_stay)
     proved require kept_two_pots_stay
+
+    theirs_to_put_back = cookoffs.all_changes(before.cookoffs, (id, was, now) => {
+      rules.all_put_backs(was, now, (cookoff, scratch) => {
+        rules.is_theirs_to_scratch(before, tx.user_id, id, cookoff, scratch)
+      })
+    })
+
+    kept_theirs_to_put_back =
+      tx.keeps_rule("only whoever scratched a pot puts it back", theirs_to_put_back)
+    proved require kept_theirs_to_put_back
+
+    put_back_in_time = cookoffs.all_changes(before.cookoffs, (_, was, now) => {
+      rules.all_put_backs(was, now, (cookoff, scratch) => {
+        was?.contest.stage() == scratch.group.stage
+          and rules.is_being_ranked(cookoff.contest, scratch)
+      })
+    })
+
+    kept_put_back_in_time =
+      tx.keeps_rule("a pot is only put back while its group is being ranked", put_back_in_time)
+    proved require kept_put_back_in_time
+
+    ballots_stay_whole = cookoffs.all_changes(before.cookoffs, (id, was, now) => {
+      rules.all_put_backs(was, now, (cookoff, scratch) => {
+        rules.every_ballot_places(after, id, cookoff.contest.draw, scratch)
+      })
+    })
+
+    kept_ballots_stay_whole =
+      tx.keeps_rule("a pot is only put back if every ballot places it", ballots_stay_whole)
+    proved require kept_ballots_stay_whole
 
     scratched_are_unplaced = cookoffs.all_changes(
       before.cookoffs,

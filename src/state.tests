@@ -415,12 +415,12 @@ test "a scratch leaves its group two pots" {
   expect scratching(fair_with(without(in_final(), :final, [2, 4])), "flo", last) == rule
 }
 
-test "a pot is scratched once, until entries are reopened" {
-  rule = "a pot is scratched once, until entries are reopened"
+test "a pot is scratched once, until it's put back or entries are reopened" {
+  rule = "a pot is scratched once, until it's put back or entries are reopened"
   scratched = without(in_first_round(), :table_a, [1])
   (again, other) =
     (Scratch { pot: 1, group: :table_a, by: :host }, Scratch { pot: 2, group: :table_b, by: :host })
-  wrong: List<List<Scratch>> = [[], [again], [other], scratched.scratches + [again]]
+  wrong: List<List<Scratch>> = [[again], [other], scratched.scratches + [again]]
   for scratches in wrong {
     expect replacing(scratched, Contest { ..scratched, scratches }) == rule
   }
@@ -428,6 +428,56 @@ test "a pot is scratched once, until entries are reopened" {
   expect replacing(scratched, scratched.without_pots()) is none
   expect replacing(scratched, Contest { ..scratched, pots: [] }) == rule
   expect replacing(in_final(), without(in_final(), :final, [2, 4])) == rule
+  expect replacing(without(in_final(), :final, [2, 4]), in_final()) == rule
+}
+
+fn putting_back(before: State, user_id: Str) -> Text? {
+  broken_rule(before, user_id, it => {
+    _ = it.cookoffs.update("fair", cookoff => cookoff.contest.scratches.remove_range(0, 1))
+  })
+}
+
+test "only whoever scratched a pot puts it back" {
+  (user_id, by) = (each("hal", "ann", "bo", "zed"), each(Scratcher.all))
+  scratches: List<Scratch> = [
+    Scratch { pot: 1, group: :table_a, by },  // Pot 1 is Ann's.
+    Scratch { pot: 2, group: :table_b, by: :cook },
+  ]
+
+  broken = putting_back(fair_with(Contest { ..in_first_round(), scratches }), user_id)
+  if (user_id, by) is ("ann", :cook) | ("hal", :host) {
+    expect broken is none
+  } else {
+    expect broken == "only whoever scratched a pot puts it back"
+  }
+}
+
+test "a cook who puts their pot back can change nothing else" {
+  db = fair_with(without(in_first_round(), :table_a, [1]))
+  for wrong in [
+    Cookoff { ..hosted_by("hal", "MINE"), contest: in_first_round() },
+    Cookoff { ..hosted_by("hal"), contest: in_first_round().without_pots() },
+  ] {
+    expect broken_rule(db, "ann", it => it.cookoffs.put("fair", wrong))
+      == "only its host can run a cookoff"
+  }
+}
+
+test "a pot is only put back while its group is being ranked" {
+  expect putting_back(fair_with(without(in_final(), :final, [5])), "ed") is none
+  expect putting_back(fair_with(without(in_final(), :table_a, [1])), "ann")
+    == "a pot is only put back while its group is being ranked"
+}
+
+test "a pot is only put back if every ballot places it" {
+  var db = fair_with(without(in_first_round(), :table_b, [3]))  // Cy's ballot has Di's pot 3.
+  vote(edit db, "bo", :table_a, [5, 4, 1])
+  stray = Private("ed", Ballot { group: :table_b, ranking: [2, 6] })
+  db.ballots.put(("fair", 1, "table_b", "ed"), stray)
+  expect putting_back(db, "di") is none
+
+  vote(edit db, each("ann", "cy", "ed"), :table_b, [6, 2])
+  expect putting_back(db, "di") == "a pot is only put back if every ballot places it"
 }
 
 // An earlier rule refuses this too, so the test asks this one directly.

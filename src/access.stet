@@ -5,7 +5,7 @@ import server/backend { User }
 import server/private_rows
 import ../share/terms { Group, Part, Scratcher, closed_up }
 import ./codes
-import ./contest { Contest }
+import ./contest { Contest, Scratch }
 import ./scoring { Tally }
 import ./state { Ballot, Cookoff, Entry, State }
 
@@ -73,14 +73,15 @@ pub fn may_only_even_tables(mover: Part, current: Contest) -> Bool {
 // A host who cooks could otherwise remove their rivals.
 pub fn may_scratch_any(asker: Part) -> Bool { asker == :host }
 
-// Says as whom the user may scratch this pot.
-pub fn scratcher(db: State, user: User, id: Str, current: Contest, number: Int) -> Scratcher {
-  if may_scratch_any(part(db, user, id)) { return :host }
-  if current.pot_of(user.id)?.number != number {
-    fail calls.forbidden("You can only scratch your own pot.")
-  }
+// Says as whom the user may scratch this pot, if they may.
+pub fn scratcher(user: User, asker: Part, current: Contest, number: Int) -> Scratcher? {
+  if may_scratch_any(asker) { return :host }
+  if current.pot_of(user.id)?.number == number { :cook } else { none }
+}
 
-  :cook
+// Whether it was someone else who scratched this pot from the group, so that it's theirs to undo.
+pub fn is_anothers_scratch(current: Contest, own: Scratch) -> Bool {
+  current.scratches.any(it => it.pot == own.pot and it.group == own.group and it.by != own.by)
 }
 
 // ## Names
@@ -107,7 +108,15 @@ pub fn own_ballot(db: State, user: User, id: Str, draw: Int, group: Group) -> Ba
   stored.read(private_rows.read_as(user.id))
 }
 
-// Nothing else opens other people's ballots, and only their sums come out of it.
+// This opens other people's ballots, but tells nothing of their order. A ballot only leaves out the
+// pots that were scratched when it was handed in.
+pub fn is_on_every_ballot(db: State, id: Str, draw: Int, group: Group, number: Int) -> Bool {
+  db.ballots_for(id, draw, group).all(((_, stored)) => {
+    stored.read(private_rows.read_as(stored.owner))?.ranking.has(number) else panic("its owner can read it")
+  })
+}
+
+// Nothing else reads the order of other people's ballots, and only their sums come out of it.
 pub fn count_ballots(db: State, id: Str, current: Contest, group: Group) -> Tally {
   claim result.ballot_count == db.ballots.count_under((id, current.draw, group.name))
   claim every score in result.scores { not current.scratched_from(group).has(score.pot) }

@@ -88,6 +88,11 @@ pub fn Contest.with_scratch(self, scratch: Scratch) -> Contest {
   scratched
 }
 
+// Ballots are saved as they were handed in, so this gives the pot its old place on each.
+pub fn Contest.without_scratch(self, scratch: Scratch) -> Contest {
+  Contest { ..self, scratches: @scratches.filter(it => it != scratch) }
+}
+
 // This stays true through a reopen.
 pub fn Contest.was_ever_numbered(self) -> Bool { @draw > 0 }
 

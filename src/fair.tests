@@ -140,6 +140,13 @@ pub fn Fair.scratching(self, cook: Str) -> ExportCall<()> {
 // The cook scratches their own pot.
 pub fn Fair.scratch(self, cook: Str) { @cook(cook).send(@scratching(cook)) }
 
+pub fn Fair.putting_back(self, cook: Str) -> ExportCall<()> {
+  Server.scratches.put_back(@id, @phase(), @pots(cook)[0])
+}
+
+// The cook puts their own pot back.
+pub fn Fair.put_back(self, cook: Str) { @cook(cook).send(@putting_back(cook)) }
+
 data SavedScore { pot: Int, total: Int, firsts: Int }
 data SavedTally { scores: List<SavedScore> }
 data SavedRound { a: SavedTally, b: SavedTally }

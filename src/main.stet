@@ -16,6 +16,7 @@ import ./access
 import ./people
 import ./rounds
 import ./routes
+import ./scratches
 import ./secrecy
 import ./state { database }
 import ./tasting
@@ -23,11 +24,13 @@ import ./tasting
 // No other code can look inside a saved ballot.
 claim never uses private_rows.read_as except [
   access.own_ballot,
+  access.is_on_every_ballot,
   access.count_ballots,
   state.State.rules,
 ]
 
 claim never uses access.own_ballot except [tasting.sheet]
+claim never uses access.is_on_every_ballot except [scratches.put_back]
 
 // A running total would show each ballot as it came in.
 claim never uses access.count_ballots except [rounds.close]

@@ -1,4 +1,4 @@
-// Taking a pot out of the tasting, while the rest goes on.
+// Taking a pot out of the tasting while the rest goes on, and putting it back.
 import calls
 import server/backend { User }
 import ../share/terms { Group, Phase, min_pots }
@@ -28,7 +28,8 @@ export mutation add(user: User, edit db: State, id: Text, round: Phase, number: 
   }
 
   // This comes before any other test of the pot, so that a refusal tells a cook nothing about it.
-  by = access.scratcher(db, user, id, current, number)
+  by = access.scratcher(user, access.part(db, user, id), current, number)
+    else fail calls.forbidden("You can only scratch your own pot.")
   group = current.open_group_of(number)
     else fail calls.invalid("Pot {number} isn't being ranked now, so it can't be scratched.")
   if current.scratched_from(group).has(number) { return }
@@ -56,4 +57,33 @@ spec fn can_scratch(db: State, user_id: Str, id: Str, round: Phase, number: Int)
       and any pot in current.pots { pot.number == number and current.is_in(pot, group) }
       and (current.scratched_from(group).has(number) or current.numbers_left_in(group).size > 2)
   }
+}
+
+// `round` is the one that the user is looking at, so a late press can't undo a scratch in another.
+export mutation put_back(user: User, edit db: State, id: Text, round: Phase, number: Int) {
+  cookoff = access.cookoff(db, user, id)
+  current = cookoff.contest
+  if round != current.phase() {
+    fail calls.invalid("The cookoff has moved on, so the pot wasn't put back.")
+  }
+
+  // This comes before any other test of the pot, so that a refusal tells a cook nothing about it.
+  by = access.scratcher(user, access.part(db, user, id), current, number)
+    else fail calls.forbidden("You can only put back your own pot.")
+  group = current.open_group_of(number)
+    else fail calls.invalid("Pot {number} isn't being ranked now, so it can't be put back.")
+  if not current.scratched_from(group).has(number) { return }
+
+  scratch = Scratch { pot: number, group, by }
+  if access.is_anothers_scratch(current, scratch) {
+    other = if by == :cook { "The host" } else { "Its cook" }
+    fail calls.forbidden("{other} scratched pot {number}, so only they can put it back.")
+  }
+
+  // Such a ballot has to be counted, and only its judge could say where the pot belongs on it.
+  if not access.is_on_every_ballot(db, id, current.draw, group, number) {
+    fail calls.invalid("A ballot has been handed in without pot {number}, so it can't be put back.")
+  }
+
+  db.cookoffs.put(id, Cookoff { ..cookoff, contest: current.without_scratch(scratch) })
 }

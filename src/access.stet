@@ -79,6 +79,12 @@ pub fn scratcher(user: User, asker: Part, current: Contest, number: Int) -> Scra
   if current.pot_of(user.id)?.number == number { :cook } else { none }
 }
 
+// Whether it was the user who scratched this pot from the group.
+pub fn is_own_scratch(user: User, asker: Part, current: Contest, group: Group, number: Int) -> Bool {
+  scratcher(user, asker, current, number) is some(by)
+    and current.scratches.has(Scratch { pot: number, group, by })
+}
+
 // Whether it was someone else who scratched this pot from the group, so that it's theirs to undo.
 pub fn is_anothers_scratch(current: Contest, own: Scratch) -> Bool {
   current.scratches.any(it => it.pot == own.pot and it.group == own.group and it.by != own.by)

@@ -9,7 +9,7 @@ import ./contest { Contest, FirstRound }
 import ./state { Cookoff, State }
 
 // `cook` is none for anyone who judges.
-pub data PotLabel { key number: Int, table: Table, cook: Text?, is_scratched: Bool }
+pub data PotLabel { key number: Int, table: Table, cook: Text?, is_scratched: Bool, is_your_scratch: Bool }
 
 // `awaited` names the judges who have yet to vote. It's empty for anyone who may not know that.
 pub data Turnout {
@@ -42,12 +42,12 @@ export query progress(user: User, db: State, id: Text) -> Progress {
   (current, part) = (access.cookoff(db, user, id).contest, access.part(db, user, id))
   Progress {
     phase: current.phase(),
-    groups: current.open_groups().map(group => turnout(db, id, current, group, part)),
+    groups: current.open_groups().map(group => turnout(db, user, id, current, group, part)),
     refusal: close_refusal(db, id, current, part),
   }
 }
 
-fn turnout(db: State, id: Str, current: Contest, group: Group, part: Part) -> Turnout {
+fn turnout(db: State, user: User, id: Str, current: Contest, group: Group, part: Part) -> Turnout {
   pots = current.pots_in(group).map(pot => {
     cook = if access.may_name_pots(part) { some(account.name_of(db, pot.cook_id)) } else { none }
     PotLabel {
@@ -55,6 +55,7 @@ fn turnout(db: State, id: Str, current: Contest, group: Group, part: Part) -> Tu
       table: pot.table,
       cook,
       is_scratched: not current.is_left_in(pot, group),
+      is_your_scratch: access.is_own_scratch(user, part, current, group, pot.number),
     }
   })
 

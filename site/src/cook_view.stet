@@ -2,15 +2,15 @@
 import router
 import widgets/dialog
 import ../../share/dish { Dish }
-import ../../share/terms { Scratcher, min_cooks, scratch_notice }
+import ../../share/terms { Phase, Scratcher, min_cooks, scratch_notice }
 import ../../src/cookoffs { Overview }
 import ../../src/entries
-import ../../src/rounds { Progress, Turnout }
+import ../../src/rounds { PotLabel, Progress, Turnout }
 import ../../src/tasting { Sample, Sheet }
 import ./ballot_paper { BallotPaper }
 import ./dish_forms { DishEditor }
 import ./pot { PotPicture, Warnings }
-import ./scratch_button { ScratchButton }
+import ./scratch_button { PutBackButton, ScratchButton }
 import ./turnout { TurnoutBar }
 import ./welcome { HowItWorks }
 
@@ -32,23 +32,36 @@ pub view CookView(cookoff: Overview, sheet: Sheet?, progress: Progress) {
         </div>
       }
       <OwnDish cookoff={cookoff} dish={dish}/>
-      if sheet?.own_pot.number is some(number) and is_being_tasted(progress, number) {
-        <div class="card stack">
-          <hgroup>
-            <h3>"Spilled, or run dry?"</h3>
-            <p>"Scratch your pot, and the tasting goes on without it."</p>
-          </hgroup>
-          <div><ScratchButton id={cookoff.id} round={progress.phase} number={number}/></div>
-        </div>
+      if sheet?.own_pot.number is some(number) and open_pot(progress, number) is some(pot) {
+        <ScratchCard id={cookoff.id} round={progress.phase} pot={pot}/>
       }
     </aside>
   </div>
 }
 
-fn is_being_tasted(progress: Progress, number: Int) -> Bool {
-  progress.groups.any(
-    turnout => turnout.pots.any(pot => pot.number == number and not pot.is_scratched)
-  )
+// This is none unless the pot's group is being ranked.
+fn open_pot(progress: Progress, number: Int) -> PotLabel? {
+  progress.groups.flat_map(turnout => turnout.pots).first_where(pot => pot.number == number)
+}
+
+view ScratchCard(id: Str, round: Phase, pot: PotLabel) {
+  if not pot.is_scratched {
+    <div class="card stack">
+      <hgroup>
+        <h3>"Spilled, or run dry?"</h3>
+        <p>"Scratch your pot, and the tasting goes on without it."</p>
+      </hgroup>
+      <div><ScratchButton id={id} round={round} number={pot.number}/></div>
+    </div>
+  } else if pot.is_your_scratch {
+    <div class="card stack">
+      <hgroup>
+        <h3>"Scratched too soon?"</h3>
+        <p>"You can put your pot back, unless a judge has handed in a ballot without it."</p>
+      </hgroup>
+      <div><PutBackButton id={id} round={round} number={pot.number}/></div>
+    </div>
+  }
 }
 
 view OpenGroup(turnout: Turnout) {

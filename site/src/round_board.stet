@@ -3,7 +3,7 @@ import widgets/dialog
 import ../../share/terms { Phase }
 import ../../src/rounds { Progress, Turnout }
 import ./pot { PotPicture }
-import ./scratch_button { ScratchButton }
+import ./scratch_button { PutBackButton, ScratchButton }
 import ./turnout { TurnoutBar }
 
 pub view RoundBoard(id: Str, progress: Progress, may_scratch: Bool) {
@@ -61,6 +61,9 @@ view GroupCard(id: Str, round: Phase, turnout: Turnout, may_scratch: Bool) {
           if pot.cook is some(name) { <span class="cook">{name}</span> }
           if pot.is_scratched {
             <span class="badge danger">"Scratched"</span>
+            if may_scratch and pot.is_your_scratch {
+              <PutBackButton id={id} round={round} number={pot.number}/>
+            }
           } else if may_scratch {
             <ScratchButton id={id} round={round} number={pot.number}/>
           }

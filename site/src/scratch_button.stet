@@ -1,4 +1,4 @@
-// Scratches a pot, after asking.
+// The buttons that scratch a pot, after asking, and put it back.
 import widgets/dialog
 import ../../share/terms { Phase }
 import ../../src/scratches
@@ -9,7 +9,7 @@ pub view ScratchButton(id: Str, round: Phase, number: Int) {
     (asked_about, pot) = (round, number)
     is_sure = await dialog.confirm(
       "Scratch pot {pot}?",
-      detail: "It will be struck from every ballot in this round, and get no place. This can't be undone.",
+      detail: "It will be struck from every ballot in this round, and get no place. You can put it back until the round closes, or until a judge hands in a ballot without it.",
       accept: "Scratch it",
       decline: "Keep it",
       is_destructive: true,
@@ -20,5 +20,15 @@ pub view ScratchButton(id: Str, round: Phase, number: Int) {
 
   <button class="small" aria-label="Scratch pot {number}" on.click={await scratch()}>
     "Scratch"
+  </button>
+}
+
+pub view PutBackButton(id: Str, round: Phase, number: Int) {
+  <button
+    class="small"
+    aria-label="Put back pot {number}"
+    on.click={await Server.scratches.put_back(id, round, number)}
+  >
+    "Put back"
   </button>
 }

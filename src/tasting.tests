@@ -6,6 +6,7 @@ import ./entries
 import ./account { joined, sign_in_by_form }
 import ./fair { started }
 import ./main { play }
+import ./scratches
 
 with scenarios
 
@@ -318,5 +319,75 @@ test "in the final, a scratched cook is told so, and only ranks it if they were 
     expect ed.texts(css("h2")) == ["You scratched your pot, number {event.pots("Ed")[0]}"]
     expect gus.is_visible(notice_of(event.pots("Ed")[0]))
     expect ballot_on(gus) == event.pots("Bo Di Cy")
+  })
+}
+
+test "a pot that's put back has its old place on a ballot that's in, which stays in"
+    with test_tabs {
+  is_nudged = each(false, true)
+  play(() => {
+    event = started(8)
+    event.vote("Ida", "Ann Gus Ed Cy")
+    (judge, ed) = (event.open_as(event.cook("Ida")), event.pots("Ed")[0])
+    event.host.send(event.scratching("Gus"))
+    wait(2s)
+    if is_nudged {
+      for way in ["up", "down"] { judge.click("Move pot {ed} {way}") }
+    }
+
+    expect ballot_on(judge) == event.pots("Ann Ed Cy") and judge.is_visible(is_in)
+    event.host.send(event.putting_back("Gus"))
+    wait(2s)
+    expect ballot_on(judge) == event.pots("Ann Gus Ed Cy") and judge.is_visible(is_in)
+    expect not judge.screen().contains("was scratched")
+  })
+}
+
+test "a pot that's put back has its old place and its note on an unfinished ballot" with test_tabs {
+  meanwhile = each("nothing", "place", "rearrange")
+  play(() => {
+    event = fair.with_host_among(8)
+    event.start()
+    pots = [0, 2, 4, 6].map(i => event.cooks[i].send(Server.tasting.sheet(event.id)) else never)
+    [hal, bo, di, flo] = pots.map(sheet => sheet.own_pot.number) else never
+    phone = event.open_as(event.cooks[1])
+    for number in [bo, hal, di] { phone.click("Place pot {number}") }
+    phone.type("Your notes on pot {hal}", "Smoky")
+
+    event.host.send(Server.scratches.add(event.id, event.phase(), hal))
+    wait(2s)
+    expect ballot_on(phone) == [bo, di]
+    if meanwhile == "place" { phone.click("Place pot {flo}") }
+    if meanwhile == "rearrange" { phone.click("Move pot {di} up") }
+    event.host.send(Server.scratches.put_back(event.id, event.phase(), hal))
+    wait(2s)
+
+    (order, left): (List<Int>, List<Int>) = match meanwhile {
+      "nothing" => ([bo, hal, di], [flo])
+      "place" => ([bo, hal, di, flo], [])
+      else => ([di, bo], [hal, flo].sorted())
+    }
+
+    expect ballot_on(phone) == order and phone.value("Your notes on pot {hal}") == "Smoky"
+    expect phone.texts(css(".unplaced strong")) == left.map(number => Text("Pot {number}"))
+    expect not phone.screen().contains("was scratched")
+  })
+}
+
+test "a ballot that crosses a put-back is refused, and its order is kept" with test_tabs {
+  play(() => {
+    event = started(6)
+    event.scratch("Di")
+    tab = event.open_as(event.cook("Ann"))
+    for number in event.pots("Flo Bo") { tab.click("Place pot {number}") }
+    tab.set_network(:late_request(5s))
+    tab.click("Hand in my ballot")
+    tab.set_network(:ok)
+    event.put_back("Di")
+    wait(7s)
+    expect tab.screen().contains("Place every pot on your tasting list exactly once.")
+    tab.click("Place pot {event.pots("Di")[0]}")
+    tab.click("Hand in my ballot")
+    expect event.sheet_of("Ann").list?.ballot == event.pots("Flo Bo Di")
   })
 }

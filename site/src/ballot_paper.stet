@@ -16,10 +16,18 @@ Draft is Json
 pub view BallotPaper(id: Str, list: TastingList) {
   live draw_id = Text("{id}/{list.draw}")
   live draft = storage.slot("draft/{@draw_id}/{list.group.name}", Draft {})
-  live order = closed_up(@draft.value.order else list.ballot else [], list.scratched)
+
+  // A draft keeps the pots that were scratched from it, so one that's put back has its old place.
+  live unstruck = @draft.value.order else list.ballot else []
+  live order = closed_up(@unstruck, list.scratched)
   live placed = @order.filter_map(number => list.samples.first_where(it => it.number == number))
   live unplaced = list.samples.filter(sample => not @order.has(sample.number))
   live is_handed_in = list.ballot == @order
+
+  // The saved ballot has a place for a pot that may be put back, so a copy of it mustn't hide it.
+  fn reorder(moved: List<Int>) {
+    @draft.set(if list.ballot == moved { Draft {} } else { Draft { order: moved } })
+  }
 
   fn hand_in() {
     ranking = copy @order
@@ -47,11 +55,11 @@ pub view BallotPaper(id: Str, list: TastingList) {
       <Unplaced
         draw_id={@draw_id}
         samples={@unplaced}
-        on.place={@draft.set(Draft { order: @order + [value] })}
+        on.place={@draft.set(Draft { order: @unstruck + [value] })}
       />
     }
     <h3>"Your ballot, best first"</h3>
-    <Ranking draw_id={@draw_id} placed={@placed} on.reorder={@draft.set(Draft { order: value })}/>
+    <Ranking draw_id={@draw_id} placed={@placed} on.reorder={reorder(value)}/>
     <div class="row">
       <button
         class="primary"

@@ -80,7 +80,13 @@ pub fn scratcher(user: User, asker: Part, current: Contest, number: Int) -> Scra
 }
 
 // Whether it was the user who scratched this pot from the group.
-pub fn is_own_scratch(user: User, asker: Part, current: Contest, group: Group, number: Int) -> Bool {
+pub fn is_own_scratch(
+  user: User,
+  asker: Part,
+  current: Contest,
+  group: Group,
+  number: Int,
+) -> Bool {
   scratcher(user, asker, current, number) is some(by)
     and current.scratches.has(Scratch { pot: number, group, by })
 }
@@ -118,7 +124,8 @@ pub fn own_ballot(db: State, user: User, id: Str, draw: Int, group: Group) -> Ba
 // pots that were scratched when it was handed in.
 pub fn is_on_every_ballot(db: State, id: Str, draw: Int, group: Group, number: Int) -> Bool {
   db.ballots_for(id, draw, group).all(((_, stored)) => {
-    stored.read(private_rows.read_as(stored.owner))?.ranking.has(number) else panic("its owner can read it")
+    stored.read(private_rows.read_as(stored.owner))?.ranking.has(number)
+      else panic("its owner can read it")
   })
 }
 

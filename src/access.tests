@@ -113,10 +113,17 @@ fn scratch_in_each_round(host: TestClient, cooks: [TestClient], name: Str) {
   event = with_entries(host, cooks, name)
   event.start()
   event.all_vote()
-  host.send(Server.scratches.add(event.id, event.phase(), 1))
+  scratch_twice(event, 1)
   event.close(:first_round)
   last = host.send(Server.rounds.progress(event.id))
-  host.send(Server.scratches.add(event.id, last.phase, last.groups[0].pots[0].number))
+  scratch_twice(event, last.groups[0].pots[0].number)
+}
+
+fn scratch_twice(event: Fair, number: Int) {
+  round = event.phase()
+  event.host.send(Server.scratches.add(event.id, round, number))
+  event.host.send(Server.scratches.put_back(event.id, round, number))
+  event.host.send(Server.scratches.add(event.id, round, number))
 }
 
 fn with_entries(host: TestClient, cooks: [TestClient], name: Str) -> Fair {

@@ -180,12 +180,50 @@ test "until the results, no other cook can tell who scratched a pot" {
   })
 }
 
+test "no other cook can tell who scratched a pot by putting it back, or once it's back" {
+  set_time_limit(5m)
+  is_final = each(false, true)
+  two_worlds.run(play, worlds => {
+    event = if is_final { fair.in_final() } else { fair.started(7) }
+    (cy, scratch, put_back) = (event.cook("Cy"), event.scratching("Cy"), event.putting_back("Cy"))
+    outsiders = [event.cook("Ann"), event.cook("Bo"), event.cook("Di")]
+    _ = worlds.secretly_either(
+      cy,
+      outsiders,
+      () => cy.post_call(scratch),
+      () => event.host.post_call(scratch),
+    )
+
+    // The owner has to see a difference, and can't once it's back.
+    scratcher = if event.sheet_of("Cy").scratched_by == :cook { cy } else { event.host }
+    for outsider in outsiders { _ = outsider.post_call(put_back) }
+    scratcher.send(put_back)
+    for outsider in outsiders { _ = outsider.post_call(put_back) }
+  })
+}
+
+// A put-back opens the ballots, to see that each has the pot.
+test "a put-back tells nobody how a judge voted, whether or not it's refused" {
+  set_time_limit(5m)
+  two_worlds.run(play, except: ["POST /_calls/rounds/close"], worlds => {
+    event = fair.started(8)
+    event.scratch("Ida")
+    (ann, one, other) =
+      (event.cook("Ann"), event.ballot(:table_b, "Di Flo Bo"), event.ballot(:table_b, "Flo Bo Di"))
+    outsiders = [event.host, event.cook("Di"), event.cook("Ida")]
+    _ = worlds.secretly_either(ann, outsiders, () => ann.post_call(one), () => ann.post_call(other))
+    event.scratch("Di")
+    expect event.put_back("Ida") fails e and e.kind is :invalid
+    event.put_back("Di")
+  })
+}
+
 // The same number is scratched in both worlds, by its cook. For Hal it's Ann's pot or another
 // cook's, and for Ann and Bo it's the host's or Di's.
-test "no cook can tell whose pot was scratched, even if one of them is the host"
+test "no cook can tell whose pot was scratched or put back, even if one of them is the host"
     with ChosenSeed = SeedChoice {} {
   set_time_limit(5m)
-  is_hosts = each(false, true)
+  (is_hosts, is_put_back) = (each(false, true), each(false, true))
   two_worlds.run(play_with_loaded_dice, worlds => {
     event = fair.with_host_entered()
     seats = event.seats()
@@ -204,10 +242,16 @@ test "no cook can tell whose pot was scratched, even if one of them is the host"
     first_draw = Contest {}.with_next_draw(seats.map(seat => (seat.name, seat.table)), 0)
     number = first_draw.pot_of(if is_hosts { "Hal" } else { "Ann" })?.number else never
     scratch = Server.scratches.add(event.id, event.phase(), number)
+    put_back = Server.scratches.put_back(event.id, event.phase(), number)
 
     // Everyone tries before it's scratched or after, and only its cook succeeds.
     expect event.cooks.count(cook => cook.post_call(scratch).status() == 200) == 1
+    if is_put_back {
+      expect event.cooks.count(cook => cook.post_call(put_back).status() == 200) == 1
+    }
+
     for outsider in outsiders {
+      _ = outsider.post_call(put_back)
       vote_by_number(event, outsider)
       for group in Group.all {
         _ = outsider.post_call(Server.tasting.hand_in(event.id, 1, group, [number]))

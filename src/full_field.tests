@@ -5,6 +5,7 @@ import test_tabs { css }
 import server/scenarios { kill, start }
 import ./fair { Fair }
 import ./main { play }
+import ./results
 import ./scratches
 import ./tasting
 
@@ -98,5 +99,37 @@ test "sixty ballots still count after 28 pots are scratched from a table, and a 
     expect tab.texts(css(".entrant .sr-only")) == listed.map(number => Text("Pot {number}"))
     expect tab.texts(css("h3"))
       == ["The final 56 ballots", "Table A 30 ballots", "Table B 30 ballots"]
+  })
+}
+
+test "sixty ballots give the order that they would have, once 28 scratches are undone"
+    with scenarios {
+  set_time_limit(2m)
+  play(() => {
+    event = fair.started(60)
+    (pairs, round) = (vote_at_random(event), event.phase())
+    out = pairs[1][..28]
+    for number in out {
+      event.host.send(Server.scratches.add(event.id, round, number))
+    }
+
+    kill()
+    start([])
+    for number in out.sorted() {
+      event.host.send(Server.scratches.put_back(event.id, round, number))
+    }
+
+    kill()
+    start([])
+    event.close(:first_round)
+
+    b = count_by_hand(List.filled_by(30, i => pairs[2 * i]))
+    a = count_by_hand(List.filled_by(30, i => pairs[2 * i + 1]))
+    last = count_by_hand(vote_at_random(event))
+    event.close(:final)
+    expect fair.saved_figures() == (last + a + b).map(row => (row.0, -row.1))
+    sent = event.host.send(Server.results.get(event.id)) else never
+    expect sent.a.placings.map(it => it.pot) == a.map(row => row.2) and sent.a.scratched.is_empty()
+    expect (sent.a.ballot_count, sent.b.ballot_count) == (30, 30)
   })
 }

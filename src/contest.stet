@@ -93,6 +93,12 @@ pub fn Contest.without_scratch(self, scratch: Scratch) -> Contest {
   Contest { ..self, scratches: @scratches.filter(it => it != scratch) }
 }
 
+// No trace is left, so nothing that's sent later can tell of the scratch, or of who made it.
+pub proof fn put_back_undoes_a_scratch(current: Contest, scratch: Scratch) {
+  require not current.scratches.has(scratch)
+  claim current.with_scratch(scratch).without_scratch(scratch) == current
+}
+
 // This stays true through a reopen.
 pub fn Contest.was_ever_numbered(self) -> Bool { @draw > 0 }
 
@@ -193,9 +199,13 @@ pub fn Contest.numbers_left_in(self, group: Group) -> List<Int> {
 }
 
 // Nobody has to vote again: closed up, a ballot that was in still places each pot that's left once.
+// That holds through any scratches, and put-backs of pots that it places.
 pub proof fn ballot_outlasts_a_scratch(was: Contest, now: Contest, group: Group, ranking: [Int]) {
   require now.pots == was.pots and now.first_round == was.first_round
-  require every scratch in was.scratches { now.scratches.has(scratch) }
+  require every scratch in was.scratches {
+    now.scratches.has(scratch) or scratch.group != group or ranking.has(scratch.pot)
+  }
+
   require scoring.places_each_once(ranking, was.numbers_left_in(group))
   claim scoring.places_each_once(
     closed_up(ranking, now.scratched_from(group)),

@@ -5,11 +5,17 @@ import server/backend { User }
 import ../share/terms { Group, Part, Phase, Table, min_ballots }
 import ./access
 import ./account
-import ./contest { Contest, FirstRound }
+import ./contest { Contest, FirstRound, Scratch }
 import ./state { Cookoff, State }
 
 // `cook` is none for anyone who judges.
-pub data PotLabel { key number: Int, table: Table, cook: Text?, is_scratched: Bool, is_your_scratch: Bool }
+pub data PotLabel {
+  key number: Int,
+  table: Table,
+  cook: Text?,
+  is_scratched: Bool,
+  is_your_scratch: Bool,
+}
 
 // `awaited` names the judges who have yet to vote. It's empty for anyone who may not know that.
 pub data Turnout {
@@ -36,6 +42,21 @@ export query progress(user: User, db: State, id: Text) -> Progress {
   claim if succeeds {
     db.cookoffs.row(id)?.contest is some(saved) and every shown in result.groups {
       shown.pots.all(pot => pot.is_scratched == saved.scratched_from(shown.group).has(pot.number))
+    }
+  }
+
+  // A pot is marked as theirs to put back for whoever scratched it, and for nobody else.
+  claim if succeeds {
+    db.cookoffs.row(id)?.contest is some(saved) and every shown in result.groups {
+      shown.pots.all(pot => {
+        pot.is_your_scratch
+          == if db.entries.row((id, user.id)) is none {
+            saved.scratches.has(Scratch { pot: pot.number, group: shown.group, by: :host })
+          } else {
+            saved.pot_of(user.id)?.number == pot.number
+              and saved.scratches.has(Scratch { pot: pot.number, group: shown.group, by: :cook })
+          }
+      })
     }
   }
 

@@ -115,7 +115,9 @@ pub fn keeps_scratches(was: Cookoff?, now: Cookoff?) -> Bool {
   }
 
   later.scratches == earlier.scratches
-    or earlier.scratches.any(undone => later.scratches == earlier.scratches.filter(it => it != undone))
+    or earlier.scratches.any(
+      undone => later.scratches == earlier.scratches.filter(it => it != undone)
+    )
 }
 
 // Given the rule above, this is the only scratch that a change can have added.
@@ -158,7 +160,8 @@ pub fn is_being_ranked(current: Contest, scratch: Scratch) -> Bool {
 
 pub fn every_ballot_places(db: State, id: Str, draw: Int, scratch: Scratch) -> Bool {
   db.ballots_for(id, draw, scratch.group).all(((_, stored)) => {
-    stored.read(private_rows.read_as(stored.owner)) is some(ballot) and ballot.ranking.has(scratch.pot)
+    stored.read(private_rows.read_as(stored.owner)) is some(ballot)
+      and ballot.ranking.has(scratch.pot)
   })
 }
 

@@ -1,7 +1,6 @@
 // Scratches, put-backs and ballots in any order, against a model of Table A that's written from
 // NOTES.md and shares no code with the app's. Hal hosts, and has no dish.
 import random
-import server/saved_state
 import ../share/details { Details }
 import ../share/dish { Dish }
 import ../share/terms { Group, Table }

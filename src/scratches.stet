@@ -3,7 +3,8 @@ import calls
 import server/backend { User }
 import ../share/terms { Group, Phase, min_pots }
 import ./access
-import ./contest { Scratch }
+import ./contest { Contest, Scratch }
+import ./rules
 import ./state { Cookoff, State }
 
 // `round` is the one that the user is looking at, so a late press can't scratch from another.
@@ -61,6 +62,20 @@ spec fn can_scratch(db: State, user_id: Str, id: Str, round: Phase, number: Int)
 
 // `round` is the one that the user is looking at, so a late press can't undo a scratch in another.
 export mutation put_back(user: User, edit db: State, id: Text, round: Phase, number: Int) {
+  // The rules would let this refuse everything, or put back another pot or none.
+  claim succeeds == can_put_back(old db, user.id, id, round, number)
+  claim identical(db.ballots, (old db).ballots)
+  claim if succeeds {
+    db.cookoffs.row(id)?.contest is some(saved)
+      and (old db).cookoffs.row(id)?.contest is some(was)
+      and was.open_group_of(number) is some(group)
+      and saved == Contest { ..was, scratches: saved.scratches }
+      and every scratch: Scratch {
+        saved.scratches.has(scratch)
+          == (was.scratches.has(scratch) and (scratch.pot != number or scratch.group != group))
+      }
+  }
+
   cookoff = access.cookoff(db, user, id)
   current = cookoff.contest
   if round != current.phase() {
@@ -86,4 +101,25 @@ export mutation put_back(user: User, edit db: State, id: Text, round: Phase, num
   }
 
   db.cookoffs.put(id, Cookoff { ..cookoff, contest: current.without_scratch(scratch) })
+}
+
+spec fn can_put_back(db: State, user_id: Str, id: Str, round: Phase, number: Int) -> Bool {
+  cookoff = db.cookoffs.row(id) else return false
+  (current, has_dish) = (cookoff.contest, db.entries.row((id, user_id)) is not none)
+  is_theirs = if has_dish {
+    current.pot_of(user_id)?.number == number
+  } else {
+    cookoff.host_id == user_id
+  }
+
+  is_theirs and round == current.phase() and any group: Group {
+    group.stage == round.stage
+      and any pot in current.pots { pot.number == number and current.is_in(pot, group) }
+      and every scratch in current.scratches {
+        if scratch.pot == number and scratch.group == group {
+          (scratch.by == :cook) == has_dish
+            and rules.every_ballot_places(db, id, current.draw, scratch)
+        }
+      }
+  }
 }

@@ -3,11 +3,13 @@
 import server/backend { User }
 import server/private_rows { Private }
 import ../share/dish { DishName }
-import ./contest { Contest }
+import ../share/terms { Phase }
+import ./contest { Contest, Scratch }
 import ./cookoffs
 import ./lineup
 import ./results
 import ./rounds
+import ./scratches
 import ./state { Ballot, State }
 import ./tasting
 
@@ -67,5 +69,28 @@ pub fn sheet_hides_dish_names(
   entry.dish.name = name
   db.entries.put((id, cook_id), entry)
   after = outcome(() => tasting.sheet(user, db, id))
+  proof_only(identical(before, after))
+}
+
+// A cook who tries to put back another's pot gets the same answer, whoever has scratched what.
+pub fn put_back_hides_scratches(
+  edit db: State,
+  user: User,
+  id: Text,
+  round: Phase,
+  number: Int,
+  others: List<Scratch>,
+) -> ProofOnly<Bool> fails nothing {
+  claim result
+
+  var cookoff = db.cookoffs.get(id) else return proof_only(true)
+  if not db.entries.has((id, user.id)) or cookoff.contest.pot_of(user.id)?.number == number {
+    return proof_only(true)
+  }
+
+  before = outcome(() => scratches.put_back(user, edit db, id, round, number))
+  cookoff.contest.scratches = others
+  db.cookoffs.put(id, cookoff)
+  after = outcome(() => scratches.put_back(user, edit db, id, round, number))
   proof_only(identical(before, after))
 }

@@ -28,3 +28,33 @@ README.md or NOTES.md names each of these. I tried them, and each could hurt som
 4. **Such a host can also compete, under a second address.** The board names every pot's cook, while their other account has a pot and a ballot.
 5. **A host who cooks can know a latecomer's pot.** After a reopen, the latecomer's was the only pot on the host's list with "peanuts".
 6. **A canceled cookoff isn't gone from the disk at once.** Its dish's name was still there in plain text 20 seconds later, and gone after a restart. Stet's store may keep removed rows for a day, though the host is told that every dish and ballot "will be deleted".
+
+## 2027-01-08, a second look, at d4ad80a
+I found two more bugs, both on the page and both about a judge's notes. I saw no wrong count, no leak of a ballot and no panic. The code hasn't changed since the review above, so its two bugs are still open.
+
+### What I tried
+- **Upgrades:** cookoffs of 7 to 60 cooks, at every stage, saved by builds of 6abbae7 and dd515cd. I killed each server and finished them on today's, with 28 scratches and 27 put-backs in one. Every result matched a separate count. Going back to 6abbae7 was refused, as README.md says, and lost nothing.
+- **The data folder:** a log that's cut short, a missing folder, and a second server on the same one. Each refused to start, waited, or logged what it had dropped.
+- **Accounts:** sixty sign-ups at once, joining with an address that's invited or taken, old and repeated codes, staff who invite over a member or an admin, password resets, and a session that runs out during the tasting.
+- **The page:** a scratch, put-back or close in the middle of moving a pot, thirty pots on a touch screen, full storage, notes in two tabs, Back after a reopen or a sign-out, two edits of the details at once, the host's actions on a slow connection, time zones, and random steps.
+- **Not tried:** `stet deploy docker` and out/backup, since this copy of the toolchain lacks their tool. `stet release` passed, but couldn't verify its build for the same kind of reason.
+
+### Bugs
+**1. Resetting a forgotten password erases a judge's notes and their unfinished ballot.**
+- **Input:** Zed signed in on his phone 30 days ago. At the tasting he writes a note on each pot and places them all, and then his session runs out. He presses "Forgot your password?", opens the mailed link on that phone, sets a password, presses the screen's only button, "Sign in with it", and signs in.
+- **Right answer:** his notes and his order are still there. NOTES.md says that they "stay on the cook's device until they sign out", and he never chose to. They are there if he goes to the home page's address in place of pressing that button.
+- **What it did:** every note was blank, and the list said "4 pots left to place", with no question before and no notice after. They were only on that phone, so he has to taste again or rank from memory. It also happens if he was still signed in when he opened the link: he's asked to sign in again, and is then shown the same button.
+
+**2. A judge is told that their notes "may not have been saved", when they were.**
+- **Input:** Ed types notes on the pots of his tasting list, and leaves the page open. The host closes the first round, or one of those pots is scratched. It makes no difference that his ballot is in, or that he typed them ten minutes ago. Only a note that he typed before pressing its pot's "Place" is spared.
+- **Right answer:** no warning, since nothing was lost. The notes are on the device, and show again when their pot reaches the final or is put back.
+- **What it did:** it said "This page has changed, and your text may not have been saved. You had typed: …", and quoted all those notes. That stays until he dismisses it or reloads, through a put-back, the final and the results. With sixty cooks and a short note on each pot, it covers half of a 390 by 664 screen as the final starts, and he has to scroll inside it to find "Dismiss".
+
+### For the owner to decide
+I tried each of these. README.md names the first three as limits, and the rules allow the rest.
+1. **A host who cooks can get into the final by when they close.** Of eight cooks, three of the four judges of the host's table had voted, and the host's screen named the fourth. Closing then put the host's pot through. With the fourth ballot, it was out.
+2. **Such a host can pick out the pot of a cook who came on time.** I reopened, removed two cooks from the other table, and moved the chosen cook there to even it out. Theirs was the only pot on the host's list with a new allergen.
+3. **A cook who is coming last can change who reaches the final.** With the ballots of the ticket's case 1, P and R go through. If S's cook scratches S just before the close, Q and R do, and the host can't undo that.
+4. **Nobody is told that the pots have new numbers.** Ann labeled her pot 5 and handed in her ballot. While her phone was locked, the host reopened and started again. It then said "Yours is pot 2" over an empty ballot, with no word that anything had changed. If she doesn't notice, her pot is tasted under a number that's now someone else's, and a host who cooks can't check the labels.
+5. **A host who cooks can cancel on learning that they're out.** I did so with every ballot of the final in. No result is ever shown.
+6. **Two cooks with the same name look alike to the host.** The board showed "Pot 1 Sam" and "Pot 4 Sam", and nobody can change their name. A host who scratches the absent Sam's pot has only the table to go by, and one ballot makes a mistake final.

@@ -106,9 +106,12 @@ pub fn Fair.vote(self, judge: Str, cooks: Str) {
 }
 
 // Everyone who has a tasting list ranks its pots in the order that their cooks entered.
-pub fn Fair.all_vote(self) {
+pub fn Fair.all_vote(self) { @first_vote(@cooks.size) }
+
+// The same for only the first `count` cooks, so the pots of those who stay away come last.
+pub fn Fair.first_vote(self, count: Int) {
   sheets = @cooks.map(cook => cook.send(Server.tasting.sheet(@id)) else panic("they have no pot"))
-  for index, sheet in sheets {
+  for index, sheet in sheets[..count] {
     list = sheet.list else continue
     ranking = sheets.filter(it => list.samples.has(it.own_pot)).map(it => it.own_pot.number)
     @cooks[index].send(Server.tasting.hand_in(@id, list.draw, list.group, ranking))

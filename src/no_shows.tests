@@ -6,6 +6,7 @@ import ./lineup
 import ./main { play }
 import ./tasting
 import ./account
+import ./rounds
 
 with scenarios, test_tabs
 
@@ -19,15 +20,6 @@ fn is_warned_by(tab: BrowserTab, button: Str) -> Bool {
   tab.click(button)
   expect tab.is_visible("Count them")
   tab.has_text(css("dialog"), "The final may never be finished, and it can't be reopened.")
-}
-
-// Each of these who has a tasting list ranks it by number.
-fn Fair.vote_by_number(self, cooks: [scenarios.TestClient]) {
-  for cook in cooks {
-    list = cook.send(Server.tasting.sheet(@id))?.list else continue
-    ranking = list.samples.map(sample => sample.number)
-    cook.send(Server.tasting.hand_in(@id, list.draw, list.group, ranking))
-  }
 }
 
 fn Fair.remove(edit self, name: Str) {
@@ -73,5 +65,24 @@ test "with one of six cooks away, the host is warned while entries can still be 
     event.cooks.push(event.entered("Gus"))
     event.start()
     expect_results_with_no_warning(event, tab)
+  })
+}
+
+// The worst case, in which every pot that reaches the final takes away a judge who is there.
+test "a host is warned in just the fields where those who came may not finish the final" {
+  set_time_limit(3m)
+  (cook_count, host_cooks, away_count) = (each(6..=10), each(false, true), each(0..=3))
+  play(() => {
+    event = if host_cooks { fair.with_host_among(cook_count) } else { fair.with_cooks(cook_count) }
+    event.start()
+    present = cook_count - away_count
+    event.first_vote(present)
+    tab = event.open_as(event.host)
+    if tab.is_disabled("Close the first round") { return }
+    is_warned = is_warned_by(tab, "Close the first round")
+    tab.click("Count them")
+    event.first_vote(present)
+    is_finished = event.host.post_call(Server.rounds.close(event.id, event.phase())).status() == 200
+    expect is_warned != is_finished
   })
 }

@@ -29,6 +29,7 @@
 23. A scratch stands until its pot is put back or entries are reopened, and scratching the pot again meanwhile changes nothing. A reopen clears all the scratches, and their cooks are still entered.
 24. Only whoever scratched a pot puts it back, and only while its group is being ranked. It keeps its number and table, and returns to its old place on each ballot that it was struck from. Other scratches stand, and nothing is kept of the one that was undone.
 25. A pot is put back only if every ballot that's in for its group places it.
+26. If the host wasn't warned before closing the first round, the final can be closed once those of its judges who voted in the first round vote in it. Only the host is told, and the warning depends on nobody's ranking.
 
 ### Who may see and do what
 | Person | Sees | Does |
@@ -36,7 +37,7 @@
 | A visitor | How a cookoff works | Creates an account, or signs in |
 | Anyone signed in | Their own cookoffs, and the invitation of any whose code they have | Hosts a cookoff, or enters one by its code |
 | A cook | Their own dish, pot number and ballot, their tasting list, which pot numbers are in each open group and which of those are scratched, who scratched their own pot, how many have entered and voted, and the final results | Changes their dish, withdraws, ranks, scratches their own pot, and undoes their own scratch |
-| The host | The code, who is at which table, which numbers are scratched in the open round, who has yet to vote in the first round, and the final results | Edits or cancels the cookoff, removes a cook, splits the tables, has the pots numbered, reopens entries, and closes each round |
+| The host | The code, who is at which table, which numbers are scratched in the open round, who has yet to vote in the first round, how many of its ballots make the final sure, and the final results | Edits or cancels the cookoff, removes a cook, splits the tables, has the pots numbered, reopens entries, and closes each round |
 | A host who cooks | What a cook and the host see | What both do, within rules 17 and 19 |
 | A host who isn't cooking | Also whose pot is whose, which pots they scratched, and who has yet to vote in the final | Scratches any pot, undoes their own scratches, and never ranks |
 | Staff and admins | Accounts, and no more of a cookoff than anyone else | Invite and disable accounts. Admins give out those two roles |
@@ -67,5 +68,6 @@
 - A pot that's put back returns to an open tasting list by itself, with its notes. It has its old place in an order that hasn't been handed in, unless the cook rearranged that order while it was out. Then it's left to place.
 - A ballot that names scratched pots is refused with their numbers.
 - The results list a scratched pot under the group that it was scratched from, after the placed pots and by number, with its cook, its dish and who scratched it. A scratched finalist keeps its place at its table. The podium has only placed pots.
-- The host's card for a latecomer or a no-show says when a scratch will do in place of a reopen.
+- The host's card for a latecomer or a no-show says when a scratch will do in place of a reopen, and that a scratched pot's cook still has to judge.
+- The final is sure of its ballots if the first round, over both tables, has at least four more than the final will need. That card gives the number. With fewer in, the question before closing the first round warns that the final may never be finished and can't be reopened, and that the host can wait or reopen entries. They may still close.
 - The host may replace a cookoff's code, and the old one stops working.

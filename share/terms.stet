@@ -37,6 +37,7 @@ pub table Scratcher | label: Str {
 }
 
 pub const finalists_per_table = 2
+pub const finalist_count = 2 * finalists_per_table
 
 // The result of a single ballot would be that ballot, for everyone to see.
 pub const min_ballots = 2
@@ -45,7 +46,7 @@ pub const min_ballots = 2
 pub const min_pots = 2
 
 // This leaves the final enough judges.
-pub const min_cooks = 2 * finalists_per_table + min_ballots
+pub const min_cooks = finalist_count + min_ballots
 
 // Each cook then has thirty pots to taste.
 pub const max_cooks = 60

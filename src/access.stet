@@ -111,6 +111,9 @@ pub fn may_name_judges(viewer: Part, group: Group) -> Bool {
 // A host who cooks could otherwise close a round as soon as their friends had voted.
 pub fn must_wait_for_most(closer: Part) -> Bool { closer == :cooking_host }
 
+// The number of ballots that a final will need would tell a cook whether the host has a dish.
+pub fn may_see_outlook(viewer: Part) -> Bool { viewer.is_host }
+
 pub fn own_ballot(db: State, user: User, id: Str, draw: Int, group: Group) -> Ballot? {
   claim if result is not none {
     db.ballots.row((id, draw, group.name, user.id))?.owner == user.id

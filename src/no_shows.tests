@@ -7,6 +7,7 @@ import ./main { play }
 import ./tasting
 import ./account
 import ./rounds
+import ./scratches
 
 with scenarios, test_tabs
 
@@ -84,5 +85,82 @@ test "a host is warned in just the fields where those who came may not finish th
     event.first_vote(present)
     is_finished = event.host.post_call(Server.rounds.close(event.id, event.phase())).status() == 200
     expect is_warned != is_finished
+  })
+}
+
+test "seven cooks can spare one, but not one from each table, scratched or not" {
+  (present, is_scratched) = (each(6, 5), each(false, true))
+  play(() => {
+    event = started(7)
+    if is_scratched {
+      for name in fair.names[present..7] { event.host.send(event.scratching(name)) }
+    }
+
+    event.first_vote(present)
+    tab = event.open_as(event.host)
+    expect card_gives(tab, 6) and is_warned_by(tab, "Close the first round") == (present == 5)
+    if present == 5 { return }
+
+    tab.click("Count them")
+    event.first_vote(present)
+    expect not is_warned_by(tab, "Reveal the results")
+    expect tab.texts(css(".turnout")) == ["The final 2 of 3 ballots"]
+    tab.click("Count them")
+    expect tab.texts(css("[aria-current=step]")) == ["Results"]
+  })
+}
+
+test "a host who cooks is warned with six of eight ballots, and not once the two are removed" {
+  is_reversed = each(false, true)
+  play(() => {
+    var event = fair.with_host_among(8)
+    event.start()
+    tab = event.open_as(event.host)
+    for cook in event.cooks[6..] {
+      own = cook.send(Server.tasting.sheet(event.id))?.own_pot.number else never
+      cook.send(Server.scratches.add(event.id, event.phase(), own))
+    }
+
+    if is_reversed { event.cooks[..6].reverse() }
+    event.first_vote(6)
+    expect card_gives(tab, 7) and is_warned_by(tab, "Close the first round")
+    tab.click("Cancel")
+
+    event.reopen()
+    for name in ["Flo", "Gus"] { event.remove(name) }
+    event.start()
+    wait(2s)
+    expect card_gives(tab, 6)
+    expect_results_with_no_warning(event, tab)
+  })
+}
+
+test "among sixty cooks, the card gives 33 to a host who cooks, and 6 to one with no dish" {
+  set_time_limit(2m)
+  (host_cooks, sure_at) = each((true, 33), (false, 6))
+  play(() => {
+    event = if host_cooks { fair.with_host_among(60) } else { fair.with_cooks(60) }
+    event.start()
+    event.first_vote(sure_at - 1)
+    tab = event.open_as(event.host)
+    expect card_gives(tab, sure_at) and is_warned_by(tab, "Close the first round")
+    tab.click("Cancel")
+
+    event.first_vote(sure_at)
+    expect not is_warned_by(tab, "Close the first round")
+    tab.click("Count them")
+    event.first_vote(sure_at)
+    expect not is_warned_by(tab, "Reveal the results")
+    tab.click("Count them")
+    expect tab.texts(css("[aria-current=step]")) == ["Results"]
+  })
+}
+
+test "no cook but the host is told how many ballots make the final sure" {
+  play(() => {
+    event = fair.with_cooking_host()
+    asking = Server.rounds.progress(event.id)
+    expect event.host.send(asking).outlook == rounds.Outlook { sure_at: 6, is_sure: false }
+    expect event.cook("Ann").send(asking).outlook is none
   })
 }

@@ -2,10 +2,10 @@
 import calls
 import unicode
 import server/backend { User }
-import ../share/terms { Group, Part, Phase, Table, min_ballots }
+import ../share/terms { Group, Part, Phase, Table, finalist_count, min_ballots }
 import ./access
 import ./account
-import ./contest { Contest, FirstRound, Scratch }
+import ./contest { Contest, FirstRound, Pot, Scratch }
 import ./state { Cookoff, State }
 
 // `cook` is none for anyone who judges.
@@ -26,9 +26,12 @@ pub data Turnout {
   awaited: List<Text>,
 }
 
+// The final is sure of its ballots once the first round has `sure_at`, over both tables.
+pub data Outlook { sure_at: Int, is_sure: Bool }
+
 // `refusal` tells the host why they can't close the round yet. A cook's doesn't show whether the
-// host has a dish.
-pub data Progress { phase: Phase, groups: List<Turnout>, refusal: Text? }
+// host has a dish. Only the host gets an `outlook`, and only in the first round.
+pub data Progress { phase: Phase, groups: List<Turnout>, refusal: Text?, outlook: Outlook? }
 
 export query progress(user: User, db: State, id: Text) -> Progress {
   // Nobody who has a dish in it, even the host, is told a pot's cook or who was knocked out.
@@ -65,7 +68,24 @@ export query progress(user: User, db: State, id: Text) -> Progress {
     phase: current.phase(),
     groups: current.open_groups().map(group => turnout(db, user, id, current, group, part)),
     refusal: close_refusal(db, id, current, part),
+    outlook: if access.may_see_outlook(part) and current.stage() == :first_round {
+      some(outlook(db, id, current, part))
+    } else {
+      none
+    },
   }
+}
+
+// Nobody knows yet whose pots go through, so this allows for every finalist being one who voted.
+fn outlook(db: State, id: Str, current: Contest, part: Part) -> Outlook {
+  sure_at = ballots_needed(Int(current.pots.size) - finalist_count, part) + finalist_count
+  voted = current.pots.count(pot => has_ranked_a_table(db, id, current.draw, pot))
+  Outlook { sure_at, is_sure: voted >= sure_at }
+}
+
+fn has_ranked_a_table(db: State, id: Str, draw: Int, pot: Pot) -> Bool {
+  other = if pot.table == :a { Group.table_b } else { Group.table_a }
+  db.ballots.has((id, draw, other.name, pot.cook_id))
 }
 
 fn turnout(db: State, user: User, id: Str, current: Contest, group: Group, part: Part) -> Turnout {
@@ -110,9 +130,11 @@ fn ballot_count(db: State, id: Str, current: Contest, group: Group) -> Int {
 fn shortfall(db: State, id: Str, current: Contest, group: Group, part: Part) -> Int {
   claim (result <= 0) == is_ready(db, id, current, group, part == :cooking_host)
 
-  most = Int(current.judges_of(group).size) / 2 + 1
-  needed = if access.must_wait_for_most(part) { max(most, min_ballots) } else { min_ballots }
-  needed - ballot_count(db, id, current, group)
+  ballots_needed(current.judges_of(group).size, part) - ballot_count(db, id, current, group)
+}
+
+fn ballots_needed(judge_count: Int, part: Part) -> Int {
+  if access.must_wait_for_most(part) { max(judge_count / 2 + 1, min_ballots) } else { min_ballots }
 }
 
 fn close_refusal(db: State, id: Str, current: Contest, part: Part) -> Text? {

@@ -31,7 +31,9 @@ pub view HostView(cookoff: Overview, progress: Progress) {
         <InviteCard cookoff={cookoff} code={current.code}/>
       }
       if cookoff.stage != :entries { <Discretion part={cookoff.part}/> }
-      if cookoff.stage == :first_round { <Reopen cookoff={cookoff} draw={progress.phase.draw}/> }
+      if progress.outlook is some(outlook) {
+        <Reopen cookoff={cookoff} draw={progress.phase.draw} sure_at={outlook.sure_at}/>
+      }
       <Settings cookoff={cookoff} phase={progress.phase}/>
     </aside>
   </div>
@@ -49,7 +51,7 @@ view Discretion(part: Part) {
   </hgroup>
 }
 
-view Reopen(cookoff: Overview, draw: Int) {
+view Reopen(cookoff: Overview, draw: Int, sure_at: Int) {
   fn reopen() {
     asked_about = draw
     var detail = "The ballots so far won't count, and the pots will be numbered afresh when you start again. Any scratched pots will be back in."
@@ -71,10 +73,16 @@ view Reopen(cookoff: Overview, draw: Int) {
     <hgroup>
       <h3>"A latecomer, or a no-show?"</h3>
       <p>
-        "If a pot is spilled, runs dry or never arrives, scratching it will do, as long as its table keeps two. The ballots and the numbers stay. "
+        "If a pot is spilled or runs dry, scratching it will do, as long as its table keeps two. The ballots and the numbers stay. "
         if not cookoff.may_scratch_any { "You have a dish in this, so ask its cook to scratch it." }
       </p>
-      <p>"To add a cook, you can go back and change the field until this round is counted."</p>
+      <p>
+        "A no-show's pot can be scratched too, but a scratched pot's cook still has to judge. "
+        <strong>"The final is sure of its ballots once this round has {sure_at}, over both tables."</strong>
+      </p>
+      <p>
+        "To add a cook, or remove one who isn't coming, you can go back and change the field until this round is counted."
+      </p>
     </hgroup>
     <div><button class="small" on.click={await reopen()}>"Reopen entries"</button></div>
   </div>

@@ -13,13 +13,19 @@ pub view RoundBoard(id: Str, progress: Progress, may_scratch: Bool) {
     // The cookoff may be moved on from another device while the question is open.
     asked_about = progress.phase
     missing = progress.groups.sum(turnout => turnout.judge_count - turnout.ballot_count)
+    var detail = "Nobody can vote in this round afterwards, and its result can't be changed."
+    if progress.outlook is some(outlook) and not outlook.is_sure {
+      handed_in = progress.groups.sum(turnout => turnout.ballot_count)
+      detail = "The final may never be finished, and it can't be reopened. It's only sure of its ballots if this round has {outlook.sure_at}, and {handed_in} are in. You can wait for more, or reopen entries. {detail}"
+    }
+
     is_sure = await dialog.confirm(
       if missing == 0 {
         "Count the ballots?"
       } else {
         "Count with {missing.with_noun("ballot", "ballots")} missing?"
       },
-      detail: "Nobody can vote in this round afterwards, and its result can't be changed.",
+      detail: detail,
       accept: "Count them",
     )
 

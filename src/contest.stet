@@ -149,6 +149,20 @@ fn qualifies(tally: Tally, pot: Pot) -> Bool {
     and place < finalists_per_table
 }
 
+pub proof fn final_has_four_pots_at_most(current: Contest) {
+  claim current.pots.count(pot => current.is_in(pot, :final)) <= 4
+
+  round = current.first_round else return
+  places = [
+    round.a.scores.get(0), round.a.scores.get(1), round.b.scores.get(0), round.b.scores.get(1),
+  ]
+  proof pigeonhole(
+    current.pots.filter(pot => current.is_in(pot, :final)),
+    pot => some(pot.number),
+    places.map(score => score?.pot),
+  )
+}
+
 pub fn Contest.pots_in(self, group: Group) -> List<Pot> { @pots.filter(pot => @is_in(pot, group)) }
 
 pub fn Contest.scratches_in(self, group: Group) -> List<Scratch> {

@@ -63,6 +63,12 @@ export query progress(user: User, db: State, id: Text) -> Progress {
     }
   }
 
+  claim if succeeds and db.cookoffs.row(id) is some(saved) {
+    is_told = saved.host_id == user.id and saved.contest.stage() == :first_round
+    host = if db.entries.row((id, user.id)) is none { Part.host } else { Part.cooking_host }
+    result.outlook == if is_told { some(outlook(db, id, saved.contest, host)) } else { none }
+  }
+
   (current, part) = (access.cookoff(db, user, id).contest, access.part(db, user, id))
   Progress {
     phase: current.phase(),
@@ -78,6 +84,14 @@ export query progress(user: User, db: State, id: Text) -> Progress {
 
 // Nobody knows yet whose pots go through, so this allows for every finalist being one who voted.
 fn outlook(db: State, id: Str, current: Contest, part: Part) -> Outlook {
+  // It's four more than the fewest ballots that the final could close on.
+  claim every voted: Int {
+    (voted + 4 >= result.sure_at) == are_enough(voted, current.pots.size - 4, part == :cooking_host)
+  }
+
+  claim result.is_sure
+    == (current.pots.count(pot => has_ranked_a_table(db, id, current.draw, pot)) >= result.sure_at)
+
   sure_at = ballots_needed(Int(current.pots.size) - finalist_count, part) + finalist_count
   voted = current.pots.count(pot => has_ranked_a_table(db, id, current.draw, pot))
   Outlook { sure_at, is_sure: voted >= sure_at }
@@ -200,5 +214,49 @@ spec fn has_enough_ballots(db: State, id: Str, current: Contest, host_cooks: Boo
 spec fn is_ready(db: State, id: Str, current: Contest, group: Group, host_cooks: Bool) -> Bool {
   voted = db.ballots.count_under((id, current.draw, group.name))
   judges = current.pots.count(pot => not current.is_in(pot, group))
+  are_enough(voted, judges, host_cooks)
+}
+
+spec fn are_enough(voted: Int, judges: Int, host_cooks: Bool) -> Bool {
   voted >= 2 and (not host_cooks or 2 * voted > judges)
+}
+
+// If the host wasn't warned in `was`, they can close the final once those of its judges who had
+// voted by then have voted in it, whichever pots went through. Nothing calls this.
+pub fn unwarned_host_can_close_the_final(
+  was: State,
+  now: State,
+  id: Text,
+  first: Contest,
+  last: Contest,
+  part: Part,
+) -> ProofOnly<Bool> {
+  claim result
+
+  came = last.pots.filter(
+    pot => has_ranked_a_table(was, id, first.draw, pot) and not last.is_in(pot, :final)
+  )
+  is_the_case = outlook(was, id, first, part).is_sure
+    and last.pots == first.pots
+    and last.stage() == :final
+    and came.all(pot => now.ballots.has((id, last.draw, Group.final.name, pot.cook_id)))
+  if not is_the_case { return proof_only(true) }
+
+  proof contest.final_has_four_pots_at_most(last)
+  prove came.size + last.pots.count(pot => last.is_in(pot, :final))
+    >= last.pots.count(pot => has_ranked_a_table(was, id, first.draw, pot))
+  voters = voters_in(now, id, last, :final)
+  proof pigeonhole(came, pot => pot.cook_id, voters)
+  refusal = close_refusal(now, id, last, part)
+  proof_only(refusal is none)
+}
+
+// Only the proof above calls this.
+fn voters_in(db: State, id: Str, current: Contest, group: Group) -> List<Text> {
+  claim result.size == db.ballots.count_under((id, current.draw, group.name))
+  claim every cook_id: Text {
+    db.ballots.row((id, current.draw, group.name, cook_id)) is none or result.has(cook_id)
+  }
+
+  db.ballots.all().under((id, current.draw, group.name)).keys().map(key => key.3)
 }

@@ -78,7 +78,9 @@ view Reopen(cookoff: Overview, draw: Int, sure_at: Int) {
       </p>
       <p>
         "A no-show's pot can be scratched too, but a scratched pot's cook still has to judge. "
-        <strong>"The final is sure of its ballots once this round has {sure_at}, over both tables."</strong>
+        <strong>
+          "The final is sure of its ballots once this round has {sure_at}, over both tables."
+        </strong>
       </p>
       <p>
         "To add a cook, or remove one who isn't coming, you can go back and change the field until this round is counted."

@@ -391,3 +391,33 @@ test "a ballot that crosses a put-back is refused, and its order is kept" with t
     expect event.sheet_of("Ann").list?.ballot == event.pots("Flo Bo Di")
   })
 }
+
+const wont_count = "This order won't count until you hand it in."
+
+test "a correction that's made while a ballot is on its way stays on the screen" with test_tabs {
+  meanwhile = each("move back", "undo", "nothing")
+  play(() => {
+    event = started(8)
+    event.vote("Ann", "Bo Di Flo Ida")
+    tab = event.open_as(event.cook("Ann"))
+    (first, second) = (event.pots("Bo Di Flo Ida"), event.pots("Di Bo Flo Ida"))
+    tab.click("Move pot {first[1]} up")
+    tab.set_network(:late_request(3s))
+    tab.click("Hand in my ballot")
+    if meanwhile == "nothing" {
+      wait(10s)
+      expect ballot_on(tab) == second and tab.is_visible(is_in)
+      return
+    }
+
+    tab.click(if meanwhile == "undo" { "Undo my changes" } else { "Move pot {first[1]} down" })
+    expect ballot_on(tab) == first and tab.is_visible(wont_count)
+    expect event.sheet_of("Ann").list?.ballot == first
+    wait(10s)
+    expect ballot_on(tab) == first and tab.is_visible(wont_count)
+    expect event.sheet_of("Ann").list?.ballot == second
+
+    tab.click("Hand in my ballot")
+    expect event.sheet_of("Ann").list?.ballot == first and tab.is_visible(is_in)
+  })
+}

@@ -49,7 +49,7 @@ test "a group's judges are warned before they vote, if there are fewer than four
   })
 }
 
-fn ballot_on(tab: BrowserTab) -> List<Int> {
+pub fn ballot_on(tab: BrowserTab) -> List<Int> {
   tab.texts(css(".placed strong")).filter_map(label => label.strip_prefix("Pot ")?.to_int())
 }
 
@@ -239,7 +239,7 @@ test "a ballot that was accepted survives a crash, and one that wasn't leaves th
   })
 }
 
-const is_in = "Your ballot is in. You can change it until the host closes the round."
+pub const is_in = "Your ballot is in. You can change it until the host closes the round."
 
 fn notice_of(pot: Int) -> Text {
   "Pot {pot} was scratched. Your order for the others stays as it was."
@@ -392,7 +392,7 @@ test "a ballot that crosses a put-back is refused, and its order is kept" with t
   })
 }
 
-const wont_count = "This order won't count until you hand it in."
+pub const wont_count = "This order won't count until you hand it in."
 
 test "a correction that's made while a ballot is on its way stays on the screen" with test_tabs {
   meanwhile = each("move back", "undo", "nothing")

@@ -1,0 +1,64 @@
+// What a judge's screen says while their ballot is on its way, whatever they do meanwhile.
+import test_tabs { BrowserTab, css }
+import server/scenarios { wait }
+import ./fair
+import ./main { play }
+import ./tasting { ballot_on, is_in, wont_count }
+
+with scenarios, test_tabs
+
+type Trouble = late_request | lost_request | late_reply | lost_reply | late_sheet
+type Step = swap_top | swap_bottom | undo | look_away
+
+fn start_trouble(tab: BrowserTab, trouble: Trouble) {
+  match trouble {
+    :late_request => tab.set_network(:late_request(3s))
+    :lost_request => tab.set_network(:lost_request(2))
+    :late_reply => tab.set_network(:late_reply(3s))
+    :lost_reply => tab.set_network(:lost_reply(2))
+    :late_sheet => tab.set_network(:late_reply(3s), only: "tasting/sheet")
+  }
+}
+
+// Hal hosts too, so he can leave his ballot for his other tab, and have it drawn afresh.
+test "a judge's screen keeps their last order, and says that it's in only if it's the one sent" {
+  set_time_limit(5m)
+  (trouble, steps) = (each(Trouble.all), [each(Step.all), each(Step.all)])
+  play(() => {
+    event = fair.with_cooking_host()
+    event.all_vote()
+    tab = event.open_as(event.host)
+    tab.click(css("[role=tab]:last-of-type"))
+    was_in = ballot_on(tab)
+    tab.click("Move pot {was_in[1]} up")
+    sent = ballot_on(tab)
+    start_trouble(tab, trouble)
+    tab.click("Hand in my ballot")
+
+    var wanted = copy sent
+    for step in steps {
+      match step {
+        :swap_top | :swap_bottom => {
+          place = if step == :swap_top { 1 } else { 2 }
+          tab.click("Move pot {wanted[place]} up")
+          wanted.swap(place, place - 1)
+        }
+        :undo => if wanted != was_in {
+          tab.click("Undo my changes")
+          wanted = copy was_in
+        }
+        :look_away => for job in ["first", "last"] { tab.click(css("[role=tab]:{job}-of-type")) }
+      }
+
+      expect ballot_on(tab) == wanted and (wanted == sent or not tab.is_visible(is_in))
+    }
+
+    for _ in 0..10 {
+      wait(1s)
+      expect ballot_on(tab) == wanted and (wanted == sent or not tab.is_visible(is_in))
+    }
+
+    expect event.host.send(Server.tasting.sheet(event.id))?.list?.ballot == sent
+    expect tab.is_visible(if wanted == sent { is_in } else { wont_count })
+  })
+}

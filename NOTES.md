@@ -30,6 +30,7 @@
 24. Only whoever scratched a pot puts it back, and only while its group is being ranked. It keeps its number and table, and returns to its old place on each ballot that it was struck from. Other scratches stand, and nothing is kept of the one that was undone.
 25. A pot is put back only if every ballot that's in for its group places it.
 26. If the host wasn't warned before closing the first round, the final can be closed once those of its judges who voted in the first round vote in it. Only the host is told, and the warning depends on nobody's ranking.
+27. A screen never says that an order is in while it's sending a different one.
 
 ### Who may see and do what
 | Person | Sees | Does |
@@ -56,6 +57,7 @@
 - A cookoff's date is only for information. Nothing opens or closes by the clock.
 - Canceling a cookoff deletes all of it. One that has finished can't be canceled or changed.
 - A cook may hand in a ballot again until its round closes, and the last to arrive counts.
+- A change that's made while a ballot is on its way stays on the screen, and won't count until it's handed in. That goes for a return to the earlier ballot too, by a move or by "Undo my changes".
 - Tasting notes, and an order that hasn't been handed in, stay on the cook's device until they sign out.
 - Until the first round is counted, the host may reopen entries. The pots are then numbered afresh, and the earlier ballots don't count.
 - A host who entered before the first numbering keeps that dish through a reopen, and can change or withdraw it. One who can't enter is told why, and is offered no form.

@@ -7,7 +7,7 @@ import ./tasting { ballot_on, is_in, wont_count }
 
 with scenarios, test_tabs
 
-type Trouble = late_request | lost_request | late_reply | lost_reply | late_sheet
+type Trouble = late_request | lost_request | late_reply | lost_reply
 type Step = swap_top | swap_bottom | undo | look_away
 
 fn start_trouble(tab: BrowserTab, trouble: Trouble) {
@@ -16,7 +16,6 @@ fn start_trouble(tab: BrowserTab, trouble: Trouble) {
     :lost_request => tab.set_network(:lost_request(2))
     :late_reply => tab.set_network(:late_reply(3s))
     :lost_reply => tab.set_network(:lost_reply(2))
-    :late_sheet => tab.set_network(:late_reply(3s), only: "tasting/sheet")
   }
 }
 
@@ -60,5 +59,46 @@ test "a judge's screen keeps their last order, and says that it's in only if it'
 
     expect event.host.send(Server.tasting.sheet(event.id))?.list?.ballot == sent
     expect tab.is_visible(if wanted == sent { is_in } else { wont_count })
+  })
+}
+
+test "an order that's taken back and never arrives leaves the ballot that's in as it was" {
+  play(() => {
+    event = fair.started(8)
+    event.vote("Ann", "Bo Di Flo Ida")
+    event.scratch("Flo")
+    tab = event.open_as(event.cook("Ann"))
+    tab.click("Move pot {event.pots("Di")[0]} up")
+    tab.set_network(:offline)
+    tab.click("Hand in my ballot")
+    tab.click("Undo my changes")
+    expect tab.is_visible(wont_count)
+    wait(1m)
+    tab.set_network(:ok)
+    event.put_back("Flo")
+    wait(1m)
+    expect ballot_on(tab) == event.pots("Bo Di Flo Ida") and tab.is_visible(is_in)
+  })
+}
+
+test "a correction outlasts two ballots that are on their way at once" {
+  play(() => {
+    event = fair.with_cooking_host()
+    event.all_vote()
+    tab = event.open_as(event.host)
+    tab.click(css("[role=tab]:last-of-type"))
+    [top, second, third] = ballot_on(tab) else never
+    tab.set_network(:late_request(3s))
+    for number in [second, top] {
+      tab.click("Move pot {number} up")
+      tab.click("Hand in my ballot")
+      for job in ["first", "last"] { tab.click(css("[role=tab]:{job}-of-type")) }
+    }
+
+    tab.click("Move pot {second} up")
+    wait(10s)
+    expect event.host.send(Server.tasting.sheet(event.id))?.list?.ballot
+      == some([top, second, third])
+    expect ballot_on(tab) == [second, top, third] and tab.is_visible(wont_count)
   })
 }

@@ -22,17 +22,31 @@ pub view BallotPaper(id: Str, list: TastingList) {
   live order = closed_up(@unstruck, list.scratched)
   live placed = @order.filter_map(number => list.samples.first_where(it => it.number == number))
   live unplaced = list.samples.filter(sample => not @order.has(sample.number))
-  live is_handed_in = list.ballot == @order
+
+  // While a ballot is on its way, the saved one is about to be replaced.
+  live settled = if Server.tasting.hand_in.pending.is_empty() { list.ballot } else { none }
+  live is_handed_in = @settled == @order
 
   // The saved ballot has a place for a pot that may be put back, so a copy of it mustn't hide it.
   fn reorder(moved: List<Int>) {
-    @draft.set(if list.ballot == moved { Draft {} } else { Draft { order: moved } })
+    @draft.set(if @settled == moved { Draft {} } else { Draft { order: moved } })
   }
 
   fn hand_in() {
-    ranking = copy @order
-    await Server.tasting.hand_in(id, list.draw, list.group, ranking)
-    if @order == closed_up(ranking, list.scratched) { @draft.set(Draft {}) }
+    (ranking, was_in) = (copy @order, copy list.ballot)
+    await Server.tasting.hand_in(id, list.draw, list.group, ranking) catch error {
+      if error.kind is not :uncertain and was_in is some(saved) { drop_copy_of(saved) }
+      fail error
+    }
+
+    drop_copy_of(ranking)
+  }
+
+  fn drop_copy_of(saved: [Int]) {
+    // This view may have gone by now, and its successor may have changed the draft or sent it.
+    if not Server.tasting.hand_in.pending.is_empty() { return }
+    @draft.read_again()
+    if @order == closed_up(saved, list.scratched) { @draft.set(Draft {}) }
   }
 
   <div class="card cloth stack group-{list.group.name}">
@@ -68,8 +82,8 @@ pub view BallotPaper(id: Str, list: TastingList) {
       >
         "Hand in my ballot"
       </button>
-      if list.ballot is not none and not @is_handed_in {
-        <button class="ghost" on.click={@draft.set(Draft {})}>"Undo my changes"</button>
+      if list.ballot is some(saved) and saved != @order {
+        <button class="ghost" on.click={reorder(saved)}>"Undo my changes"</button>
       }
     </div>
     <Standing left={@unplaced.size} has_voted={list.ballot is not none} is_current={@is_handed_in}/>

@@ -2,9 +2,11 @@
 import test_tabs { BrowserTab }
 import server/scenarios { wait }
 import ./fair
-import ./main { play }
+import ./loaded_dice { ChosenSeed, SeedChoice }
+import ./main { play, play_with_loaded_dice }
 import ./account
 import ./tasting
+import ./scratches
 
 with scenarios, test_tabs
 
@@ -42,5 +44,57 @@ test "a cook who missed a reopen is told of the new numbers on any phone, until 
     wait(2s)
     expect not has_notice(phone) and not has_notice(other)
     expect has_notice(joy) and has_notice(host)
+  })
+}
+
+type Cook = Int where 0 <= it < 6
+type Step = vote(Cook) | scratch(Cook) | renumber(is_same_draw: Bool)
+type Steps = List<Step> where it.size <= 8
+
+fn start_with(event: fair.Fair, seed: u64) {
+  ChosenSeed.set(seed)
+  event.start()
+  ChosenSeed.set(none)
+}
+
+// Each run ends with two reopens, the first of which gives every cook the same number again.
+test "a cook has the notice just when they haven't voted since a reopen, and never in the final" (
+  steps: Steps,
+) with ChosenSeed = SeedChoice {} {
+  set_time_limit(5m)
+  play_with_loaded_dice(() => {
+    event = fair.with_host_entered()
+    var seed: u64 = 0, is_behind = [false; 6]
+    start_with(event, seed)
+    tabs = event.cooks.map(cook => event.open_as(cook))
+    for step in steps + [Step.renumber(true), Step.vote(0), Step.renumber(false)] {
+      match step {
+        :vote(index) => {
+          list = event.cooks[index].send(Server.tasting.sheet(event.id))?.list else never
+          ranking = list.samples.map(sample => sample.number)
+          event.cooks[index].send(Server.tasting.hand_in(event.id, list.draw, list.group, ranking))
+          is_behind[index] = false
+        }
+        :scratch(index) => {
+          own = event.cooks[index].send(Server.tasting.sheet(event.id))?.own_pot.number else never
+          _ = event.cooks[index].post_call(Server.scratches.add(event.id, event.phase(), own))
+        }
+        :renumber(is_same_draw) => {
+          event.reopen()
+          if not is_same_draw { seed += 1 }
+          start_with(event, seed)
+          is_behind.fill(true)
+        }
+      }
+
+      wait(2s)
+      expect tabs.map(has_notice) == is_behind
+    }
+
+    // Ed is knocked out, and reaches the final without ever having voted under these numbers.
+    event.first_vote(4)
+    event.close(:first_round)
+    wait(2s)
+    expect not tabs.any(has_notice)
   })
 }

@@ -60,6 +60,7 @@
 - A change that's made while a ballot is on its way stays on the screen, and won't count until it's handed in. That goes for a return to the earlier ballot too, by a move or by "Undo my changes".
 - Tasting notes, and an order that hasn't been handed in, stay on the cook's device until they sign out.
 - Until the first round is counted, the host may reopen entries. The pots are then numbered afresh, and the earlier ballots don't count.
+- In a first round that follows a reopen, every cook's screen says that the pots have new numbers, that any old label must be replaced, and that earlier ballots don't count. It shows on any device, until they hand in a ballot under the new numbers. A host who cooks has it over both their tabs.
 - A host who entered before the first numbering keeps that dish through a reopen, and can change or withdraw it. One who can't enter is told why, and is offered no form.
 - A host who cooks is told of rule 19 before confirming a reopen, and that they can't withdraw and enter again. Their screen then offers only the moves that it allows, with no dragging. They can still remove a cook.
 - The screen asks before a scratch, and says for how long it can be undone. It doesn't ask before a put-back. Either is given the reason if it's refused.

@@ -1,5 +1,5 @@
 // After a reopen, every cook has to learn that the pots have new numbers.
-import test_tabs { BrowserTab }
+import test_tabs { BrowserTab, css }
 import server/scenarios { wait }
 import ./fair
 import ./loaded_dice { ChosenSeed, SeedChoice }
@@ -11,7 +11,7 @@ import ./scratches
 with scenarios, test_tabs
 
 fn has_notice(tab: BrowserTab) -> Bool {
-  tab.is_visible(
+  tab.texts(css("[role=status]")).has(
     "The pots have new numbers. Replace any old label on your pot with its new number. Earlier ballots don't count, so hand one in under the new numbers."
   )
 }

@@ -4,7 +4,7 @@ import ../../share/terms { Stage }
 import ../../src/cookoffs { Overview }
 import ../../src/results
 import ../../src/rounds { Progress }
-import ../../src/tasting { Sheet }
+import ../../src/tasting { Sheet, TastingList }
 import ./cook_view { CookView }
 import ./facts { Facts }
 import ./host_view { HostView }
@@ -24,6 +24,7 @@ view CookoffScreen(id: Text) at "/cookoffs/{id}" in Shell {
       <Facts details={@cookoff.details} host={@cookoff.host}/>
     </div>
     <Stages current={@cookoff.stage}/>
+    if @sheet?.list is some(list) { <NewNumbers list={list}/> }
     if @results is some(results) {
       <ResultsView results={results}/>
     } else {
@@ -34,6 +35,16 @@ view CookoffScreen(id: Text) at "/cookoffs/{id}" in Shell {
       }
     }
   </main>
+}
+
+// Only a reopen leads to a second draw. This is above a cooking host's tabs, so that both show it.
+view NewNumbers(list: TastingList) {
+  if list.draw > 1 and list.group.stage == :first_round and list.ballot is none {
+    <p class="alert warning" role="status">
+      <strong>"The pots have new numbers."</strong>
+      " Replace any old label on your pot with its new number. Earlier ballots don't count, so hand one in under the new numbers."
+    </p>
+  }
 }
 
 table Job | label: Str {

@@ -103,7 +103,7 @@ test "an unfinished ballot and its notes outlast a reload" with test_tabs {
 }
 
 // Ann leaves a note on Di's pot, and places it first, but hands nothing in.
-fn phone_with_draft(event: fair.Fair) -> BrowserTab {
+pub fn phone_with_draft(event: fair.Fair) -> BrowserTab {
   (phone, di) = (event.open_as(event.cook("Ann")), event.pots("Di")[0])
   phone.click("Place pot {di}")
   phone.type("Your notes on pot {di}", "Smoky")
@@ -112,13 +112,13 @@ fn phone_with_draft(event: fair.Fair) -> BrowserTab {
 }
 
 // Looks in all the storage that the page can reach, whether or not a screen shows it.
-fn is_stored_on(phone: BrowserTab, text: Str) -> Bool {
+pub fn is_stored_on(phone: BrowserTab, text: Str) -> Bool {
   test_tabs.TabStorageArea.all.any(area => {
     phone.stored_keys(area).any(key => phone.stored(area, key)?.contains(text) == true)
   })
 }
 
-fn expect_no_draft(phone: BrowserTab, pot: Int) {
+pub fn expect_no_draft(phone: BrowserTab, pot: Int) {
   expect phone.is_visible("3 pots left to place.") and ballot_on(phone).is_empty()
   expect phone.value("Your notes on pot {pot}") == "" and not phone.screen().contains("Smoky")
   expect not is_stored_on(phone, "Smoky") and not is_stored_on(phone, "\"order\"")

@@ -12,6 +12,9 @@ import ./people_screen
 import ./reset_screens
 import ./welcome { Welcome }
 
+// A sign-out erases a cook's notes and their unfinished ballot, so only they may ask for one.
+claim never uses Server.sign_out except [layout.SignOutButton]
+
 // The page's settings, which an ordinary app leaves as they are.
 const config = site.Config {}
 

@@ -32,13 +32,17 @@ pub view Shell(children: view()) in Layout {
           <Avatar name={@name}/>
           <span class="wide-only">{@name}</span>
         </a>
-        <button class="ghost small" on.click={Server.sign_out("/")}>"Sign out"</button>
+        <SignOutButton/>
       </div>
     </header>
     children()
   </div>
   <dialog.ConfirmDialog/>
   <toasts.ToastList/>
+}
+
+pub view SignOutButton() {
+  <button class="ghost small" on.click={Server.sign_out("/")}>"Sign out"</button>
 }
 
 // Goes around a signed-in screen that's mostly one form.

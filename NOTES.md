@@ -31,6 +31,7 @@
 25. A pot is put back only if every ballot that's in for its group places it.
 26. If the host wasn't warned before closing the first round, the final can be closed once those of its judges who voted in the first round vote in it. Only the host is told, and the warning depends on nobody's ranking.
 27. A screen never says that an order is in while it's sending a different one.
+28. A cook's tasting notes, and an order that they haven't handed in, stay on their device until they sign out or someone else signs in. No other account gets them.
 
 ### Who may see and do what
 | Person | Sees | Does |
@@ -58,7 +59,7 @@
 - Canceling a cookoff deletes all of it. One that has finished can't be canceled or changed.
 - A cook may hand in a ballot again until its round closes, and the last to arrive counts.
 - A change that's made while a ballot is on its way stays on the screen, and won't count until it's handed in. That goes for a return to the earlier ballot too, by a move or by "Undo my changes".
-- Tasting notes, and an order that hasn't been handed in, stay on the cook's device until they sign out.
+- After a password is reset, "Sign in with it" leads to a form for signing in, whoever is signed in on that device. It signs nobody out.
 - Until the first round is counted, the host may reopen entries. The pots are then numbered afresh, and the earlier ballots don't count.
 - In a first round that follows a reopen, every cook's screen says that the pots have new numbers, that any old label must be replaced, and that earlier ballots don't count. It shows on any device, until they hand in a ballot under the new numbers. A host who cooks has it over both their tabs.
 - A host who entered before the first numbering keeps that dish through a reopen, and can change or withdraw it. One who can't enter is told why, and is offered no form.

@@ -1,5 +1,5 @@
 // A cook's notes and unfinished order stay on their phone until they sign out or another signs in.
-import test_tabs { BrowserTab }
+import test_tabs { BrowserTab, css }
 import server/scenarios { becomes_true, checkpoint, wait }
 import ./account { code_sent_to, sign_in_by_form }
 import ./fair { Fair, started }
@@ -17,7 +17,12 @@ fn end_session(phone: BrowserTab) {
 // This ends at the form for signing in.
 fn reset_password(phone: BrowserTab, name: Str) {
   since = checkpoint()
-  phone.visit("/forgot-password")
+  if phone.is_visible("Forgot your password?") {
+    phone.click("Forgot your password?")
+  } else {
+    phone.visit("/forgot-password")
+  }
+
   phone.type("Email", "{name}@example.com")
   phone.click("Send a link")
   phone.visit("/reset#{code_sent_to(name, since)}")
@@ -41,5 +46,48 @@ test "a cook who resets their password still has their notes and their unfinishe
     sign_in_by_form(phone, "Ann", "another-password")
     phone.click("County Fair")
     expect_draft(phone, di)
+  })
+}
+
+test "if another cook signs in after the reset, nothing of the first is shown or left" {
+  is_signed_in = each(false, true)
+  play(() => {
+    event = started(6)
+    (phone, di) = (phone_with_draft(event), event.pots("Di")[0])
+    if not is_signed_in { end_session(phone) }
+    reset_password(phone, "Ann")
+    sign_in_by_form(phone, "Cy", "a-password")  // Cy has the same tasting list as Ann.
+    phone.click("County Fair")
+    expect_no_draft(phone, di)
+  })
+}
+
+test "a reset on another cook's phone takes their notes off it only with the sign-in" {
+  signs_in = each(false, true)
+  play(() => {
+    event = started(6)
+    (phone, di) = (phone_with_draft(event), event.pots("Di")[0])
+    reset_password(phone, "Cy")
+    if signs_in { sign_in_by_form(phone, "Cy", "another-password") } else { phone.visit("/") }
+    phone.click("County Fair")
+    expect phone.texts(css(".own-dish h3")) == [if signs_in { "Cy's Red" } else { "Ann's Red" }]
+    if signs_in { expect_no_draft(phone, di) } else { expect_draft(phone, di) }
+  })
+}
+
+test "a link that opens beside the tasting list keeps the draft for its cook, and for no other" {
+  (next_cook, password) = each(("Ann", "another-password"), ("Cy", "a-password"))
+  play(() => {
+    event = started(6)
+    (list, di) = (phone_with_draft(event), event.pots("Di")[0])
+    link = event.open_as(event.cook("Ann"))
+    reset_password(link, "Ann")
+    expect becomes_true(2m, () => list.is_visible("Your session has ended."))
+    sign_in_by_form(link, next_cook, password)
+    link.click("County Fair")
+    wait(5s)
+    for tab in [link, list] {
+      if next_cook == "Ann" { expect_draft(tab, di) } else { expect_no_draft(tab, di) }
+    }
   })
 }

@@ -6,7 +6,7 @@ import widgets/toasts
 import ../../src/account
 import ./sign_in { SignInAgain }
 
-// Goes around every screen.
+// Goes around every screen but those for resetting a password.
 pub view Layout(children: view()) {
   <title>"Cooks Judge the Cookoff"</title>
   if Server.session_ended { <SignInAgain/> }
@@ -48,8 +48,9 @@ pub view SignOutButton() {
 // Goes around a signed-in screen that's mostly one form.
 pub view FormShell(children: view()) in Shell { <main class="flow narrow">children()</main> }
 
-// The same, for a screen that a visitor can use.
-pub view FormLayout(children: view()) in Layout { <main class="flow narrow">children()</main> }
+// The same, for a screen that a visitor can use. It has nothing to hide when a session ends, as a
+// password reset makes one do, so it's outside Layout.
+pub view FormLayout(children: view()) { <main class="flow narrow">children()</main> }
 
 // An input and its label. If what's typed is refused, Stet puts the reason after the label, inside
 // the div.

@@ -2,6 +2,7 @@
 import router
 import ../../src/reset
 import ./layout { Field, FormLayout }
+import ./sign_in { PasswordForm }
 
 view ForgotPassword() at "/forgot-password" in FormLayout {
   var is_sent = false
@@ -35,8 +36,7 @@ view ChoosePassword() at "/reset" in FormLayout {
   <h1>"Choose a password"</h1>
   if @is_set and router.fragment().is_empty() {
     <p role="status">"Your password has been set."</p>
-    // Someone else may be signed in on this browser.
-    <button class="primary" autofocus on.click={Server.sign_out("/")}>"Sign in with it"</button>
+    <button class="primary" autofocus on.click={router.push("/sign-in")}>"Sign in with it"</button>
   } else {
     <form
       class="card"
@@ -51,4 +51,12 @@ view ChoosePassword() at "/reset" in FormLayout {
       <a href="/forgot-password">"Get a new link"</a>
     </form>
   }
+}
+
+// Someone else may be signed in on this browser. They stay so, with their notes, until this is
+// sent.
+view SignInScreen() at "/sign-in" in FormLayout {
+  <title>"Sign in"</title>
+  <h1>"Sign in"</h1>
+  <div class="card"><PasswordForm on.signed_in={router.replace("/")}/></div>
 }

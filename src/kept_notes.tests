@@ -91,3 +91,28 @@ test "a link that opens beside the tasting list keeps the draft for its cook, an
     }
   })
 }
+
+fn has_alarm(tab: BrowserTab) -> Bool {
+  wait(2s)
+  tab.screen().contains("may not have been saved") or tab.screen().contains("You had typed")
+}
+
+test "a judge isn't told that their notes may be lost, when a pot is scratched or a round closes" {
+  play(() => {
+    event = started(6)
+    event.all_vote()
+    tab = event.open_as(event.cook("Ed"))
+    [bo, flo] = event.pots("Bo Flo") else never
+    tab.type("Your notes on pot {bo}", "Smoky")
+    tab.type("Your notes on pot {flo}", "Thin")
+    event.scratch("Flo")
+    expect not has_alarm(tab)
+    event.put_back("Flo")
+    expect not has_alarm(tab) and tab.value("Your notes on pot {flo}") == "Thin"
+    event.close(:first_round)
+    expect not has_alarm(tab) and tab.value("Your notes on pot {bo}") == "Smoky"
+    event.all_vote()
+    event.close(:final)
+    expect not has_alarm(tab) and tab.texts(css("[aria-current=step]")) == ["Results"]
+  })
+}

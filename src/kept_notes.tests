@@ -1,10 +1,12 @@
 // A cook's notes and unfinished order stay on their phone until they sign out or another signs in.
+import calls
 import test_tabs { BrowserTab, css }
 import server/scenarios { becomes_true, checkpoint, wait }
 import ./account { code_sent_to, sign_in_by_form }
 import ./fair { Fair, started }
 import ./main { play }
 import ./tasting { ballot_on, expect_no_draft, is_stored_on, phone_with_draft }
+import ./cookoffs
 
 with scenarios, test_tabs
 
@@ -114,5 +116,31 @@ test "a judge isn't told that their notes may be lost, when a pot is scratched o
     event.all_vote()
     event.close(:final)
     expect not has_alarm(tab) and tab.texts(css("[aria-current=step]")) == ["Results"]
+  })
+}
+
+type Change = scratch | close | reopen | cancel | vote_elsewhere | end_session | reload
+
+test "whatever takes a saved note off the screen, it's still on the phone, and there's no alarm" {
+  set_time_limit(2m)
+  (change, is_placed) = (each(Change.all), each(false, true))
+  play(() => {
+    event = started(6)
+    for judge in ["Bo", "Di"] { event.vote(judge, "Cy Ed Ann") }
+    for judge in ["Cy", "Ed"] { event.vote(judge, "Bo Flo Di") }
+    (phone, di) = (event.open_as(event.cook("Ann")), event.pots("Di")[0])
+    if is_placed { phone.click("Place pot {di}") }
+    phone.type("Your notes on pot {di}", "Smoky")
+    match change {
+      :scratch => event.scratch("Di")
+      :close => event.close(:first_round)
+      :reopen => event.reopen()
+      :cancel => event.host.send(Server.cookoffs.cancel(event.id, calls.Seen.of(event.phase())))
+      :vote_elsewhere => event.vote("Ann", "Bo Di Flo")
+      :end_session => end_session(phone)
+      :reload => phone.reload()
+    }
+
+    expect not has_alarm(phone) and is_stored_on(phone, "Smoky")
   })
 }

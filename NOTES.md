@@ -59,6 +59,7 @@
 - Canceling a cookoff deletes all of it. One that has finished can't be canceled or changed.
 - A cook may hand in a ballot again until its round closes, and the last to arrive counts.
 - A change that's made while a ballot is on its way stays on the screen, and won't count until it's handed in. That goes for a return to the earlier ballot too, by a move or by "Undo my changes".
+- A note is stored as it's typed, so there's no warning when its pot leaves the screen. There is one if the device has refused to store that note.
 - After a password is reset, "Sign in with it" leads to a form for signing in, whoever is signed in on that device. It signs nobody out.
 - Until the first round is counted, the host may reopen entries. The pots are then numbered afresh, and the earlier ballots don't count.
 - In a first round that follows a reopen, every cook's screen says that the pots have new numbers, that any old label must be replaced, and that earlier ballots don't count. It shows on any device, until they hand in a ballot under the new numbers. A host who cooks has it over both their tabs.

@@ -144,3 +144,61 @@ test "whatever takes a saved note off the screen, it's still on the phone, and t
     expect not has_alarm(phone) and is_stored_on(phone, "Smoky")
   })
 }
+
+test "a judge with notes on thirty pots has no alarm, up to the results" {
+  set_time_limit(2m)
+  play(() => {
+    event = started(60)
+    event.all_vote()
+    tab = event.open_as(event.cook("Ed"))
+    list = event.sheet_of("Ed").list else never
+    for pot in list.samples {
+      tab.type("Your notes on pot {pot.number}", "No. {pot.number}")
+    }
+
+    event.scratch("Ida")
+    expect not has_alarm(tab) and list.samples.size == 30
+    event.put_back("Ida")
+    expect not has_alarm(tab)
+    expect list.samples.all(it => tab.value("Your notes on pot {it.number}") == "No. {it.number}")
+    event.close(:first_round)
+    expect not has_alarm(tab)
+    expect event.pots("Bo Di").all(it => tab.value("Your notes on pot {it}") == "No. {it}")
+    event.all_vote()
+    event.close(:final)
+    expect not has_alarm(tab) and tab.texts(css("[aria-current=step]")) == ["Results"]
+  })
+}
+
+test "a note can be corrected in its middle, and shows in another tab" {
+  play(() => {
+    event = started(6)
+    (one, other) = (event.open_as(event.cook("Ann")), event.open_as(event.cook("Ann")))
+    field = "Your notes on pot {event.pots("Di")[0]}"
+    one.type(field, "Sky")
+    for key in ["left", "left", "m", "o"] { one.press(key) }
+    wait(1s)
+    expect one.value(field) == "Smoky" and other.value(field) == "Smoky"
+  })
+}
+
+test "a note that a full phone can't store raises the alarm, and is stored once there's room" {
+  has_room_later = each(false, true)
+  play(() => {
+    event = started(6)
+    (phone, field) = (event.open_as(event.cook("Ann")), "Your notes on pot {event.pots("Di")[0]}")
+    phone.set_storage_full(true)
+    phone.type(field, "Smoky")
+    expect phone.value(field) == "Smoky"
+    expect phone.screen().contains("Your changes couldn't be saved on this device.")
+    if has_room_later {
+      phone.set_storage_full(false)
+      for _ in 0..2 { phone.press("!") }
+      expect phone.value(field) == "Smoky!!" and is_stored_on(phone, "Smoky!!")
+      expect not phone.screen().contains("couldn't be saved")
+    } else {
+      event.scratch("Di")
+      expect has_alarm(phone)
+    }
+  })
+}

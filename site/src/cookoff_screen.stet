@@ -40,10 +40,12 @@ view CookoffScreen(id: Text) at "/cookoffs/{id}" in Shell {
 // Only a reopen leads to a second draw. This is above a cooking host's tabs, so that both show it.
 view NewNumbers(list: TastingList) {
   if list.draw > 1 and list.group.stage == :first_round and list.ballot is none {
-    <p class="alert warning" role="status">
-      <strong>"The pots have new numbers."</strong>
-      " Replace any old label on your pot with its new number. Earlier ballots don't count, so hand one in under the new numbers."
-    </p>
+    <div class="alert warning" role="status">
+      <p>
+        <strong>"The pots have new numbers."</strong>
+        " Replace any old label on your pot with its new number. Earlier ballots don't count, so hand one in under the new numbers."
+      </p>
+    </div>
   }
 }
 

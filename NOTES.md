@@ -1,7 +1,7 @@
 # Notes
 
 ## Open questions
-**Should a pot come back once a ballot has been handed in without it?** The ticket for put-backs covers only the ballots that a pot was struck from. One that's handed in while the pot is scratched has no place for it. Counting that ballot as it is would break the brief's "every pot exactly once", choosing a place for the cook would break rule 4, and leaving it out would break rule 14. So for now that put-back is refused, with the reason (rule 25), and a no-show who walks in after someone has voted on their table stays out. To let them in, one of those rules has to give, or the round has to wait until each such judge votes again.
+None.
 
 ## Rules that always hold
 1. No cook ever ranks a group that has their own dish in it, or had it until it was scratched.
@@ -28,7 +28,7 @@
 22. A scratch never leaves its group fewer than two pots, and changes no pot's number or table.
 23. A scratch stands until its pot is put back or entries are reopened, and scratching the pot again meanwhile changes nothing. A reopen clears all the scratches, and their cooks are still entered.
 24. Only whoever scratched a pot puts it back, and only while its group is being ranked. It keeps its number and table, and returns to its old place on each ballot that it was struck from. Other scratches stand, and nothing is kept of the one that was undone.
-25. A pot is put back only if every ballot that's in for its group places it.
+25. A pot is put back only if every ballot that's in for its group places it. So it stays out once a ballot is handed in without it.
 26. If the host wasn't warned before closing the first round, the final can be closed once those of its judges who voted in the first round vote in it. Only the host is told, and the warning depends on nobody's ranking.
 27. A screen never says that an order is in while it's sending a different one.
 28. A cook's tasting notes, and an order that they haven't handed in, stay on their device until they sign out or someone else signs in. No other account gets them.

@@ -90,16 +90,23 @@ fn outlook(db: State, id: Str, current: Contest, part: Part) -> Outlook {
   }
 
   claim result.is_sure
-    == (current.pots.count(pot => has_ranked_a_table(db, id, current.draw, pot)) >= result.sure_at)
+    == (current.pots.count(pot => has_ranked_a_table(db, id, current, pot)) >= result.sure_at)
 
   sure_at = ballots_needed(Int(current.pots.size) - finalist_count, part) + finalist_count
-  voted = current.pots.count(pot => has_ranked_a_table(db, id, current.draw, pot))
+  voted = current.pots.count(pot => has_ranked_a_table(db, id, current, pot))
   Outlook { sure_at, is_sure: voted >= sure_at }
 }
 
-fn has_ranked_a_table(db: State, id: Str, draw: Int, pot: Pot) -> Bool {
+fn has_ranked_a_table(db: State, id: Str, current: Contest, pot: Pot) -> Bool {
+  // The claims and the code both call this, so no other claim would notice a mistake in it.
+  claim every group: Group {
+    if group.stage == :first_round and not current.is_in(pot, group) {
+      result == (db.ballots.row((id, current.draw, group.name, pot.cook_id)) is not none)
+    }
+  }
+
   other = if pot.table == :a { Group.table_b } else { Group.table_a }
-  db.ballots.has((id, draw, other.name, pot.cook_id))
+  db.ballots.has((id, current.draw, other.name, pot.cook_id))
 }
 
 fn turnout(db: State, user: User, id: Str, current: Contest, group: Group, part: Part) -> Turnout {
@@ -233,9 +240,8 @@ pub fn unwarned_host_can_close_the_final(
 ) -> ProofOnly<Bool> {
   claim result
 
-  came = last.pots.filter(
-    pot => has_ranked_a_table(was, id, first.draw, pot) and not last.is_in(pot, :final)
-  )
+  came =
+    last.pots.filter(pot => has_ranked_a_table(was, id, first, pot) and not last.is_in(pot, :final))
   is_the_case = outlook(was, id, first, part).is_sure
     and last.pots == first.pots
     and last.stage() == :final
@@ -244,7 +250,7 @@ pub fn unwarned_host_can_close_the_final(
 
   proof contest.final_has_four_pots_at_most(last)
   prove came.size + last.pots.count(pot => last.is_in(pot, :final))
-    >= last.pots.count(pot => has_ranked_a_table(was, id, first.draw, pot))
+    >= last.pots.count(pot => has_ranked_a_table(was, id, first, pot))
   voters = voters_in(now, id, last, :final)
   proof pigeonhole(came, pot => pot.cook_id, voters)
   refusal = close_refusal(now, id, last, part)

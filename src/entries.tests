@@ -1,7 +1,7 @@
 import tasks
 import test_tabs { css, open_tab }
 import time
-import server/scenarios { anonymous }
+import server/scenarios { anonymous, wait }
 import ./account { join_by_form, joined }
 import ./fair { with_cooks }
 import ./main { play }
@@ -149,6 +149,27 @@ test "a newcomer follows the host's link, joins, and enters a dish" with test_ta
     expect tab.is_visible("Your dish is entered.")
     tab.visit("/")
     expect tab.texts(css(".standing span")) == ["Entries", "Cooking", "2 cooks"]
+  })
+}
+
+test "a cook who is removed is told so, and can enter again by the same link" with test_tabs {
+  play(() => {
+    event = with_cooks(6)
+    tab = event.open_as(event.cook("Ed"))
+    ed = event.seats().first_where(seat => seat.name == "Ed") else never
+    event.host.send(Server.lineup.remove(ed.cook_id, event.id))
+    wait(2s)
+    expect tab.is_visible("That cookoff has been canceled, or you aren't part of it.")
+
+    tab.visit("/join/{event.code}")
+    tab.type("Dish name", "x".repeat(61))
+    tab.click("Enter my dish")
+    expect tab.is_visible("Name your dish, in up to 60 characters.")
+    tab.type("Dish name", "x".repeat(60))
+    tab.click("Enter my dish")
+    expect tab.texts(css(".own-dish h3")) == ["x".repeat(60)]
+    expect event.seats().filter(seat => seat.table == :a).map(seat => seat.name)
+      == ["Ann", "Cy", "Ed"]
   })
 }
 

@@ -5,7 +5,7 @@ import server/scenarios { becomes_true, checkpoint, wait }
 import ./account { code_sent_to, sign_in_by_form }
 import ./fair { Fair, started }
 import ./main { play }
-import ./tasting { ballot_on, expect_no_draft, is_stored_on, phone_with_draft }
+import ./tasting { ballot_on, expect_no_draft, is_in, is_stored_on, phone_with_draft, wont_count }
 import ./cookoffs
 
 with scenarios, test_tabs
@@ -36,6 +36,50 @@ fn reset_password(phone: BrowserTab, name: Str) {
 
 fn expect_draft(phone: BrowserTab, pot: Int) {
   expect ballot_on(phone) == [pot] and phone.value("Your notes on pot {pot}") == "Smoky"
+}
+
+test "an order that wasn't handed in outlasts a ballot from another device, until it's undone" {
+  play(() => {
+    event = started(6)
+    event.vote("Ann", "Bo Di Flo")
+    phone = event.open_as(event.cook("Ann"))
+    phone.click("Move pot {event.pots("Di")[0]} up")
+    event.vote("Ann", "Flo Di Bo")
+    wait(2s)
+    expect ballot_on(phone) == event.pots("Di Bo Flo") and phone.is_visible(wont_count)
+    phone.reload()
+    expect ballot_on(phone) == event.pots("Di Bo Flo") and phone.is_visible(wont_count)
+    phone.click("Undo my changes")
+    expect ballot_on(phone) == event.pots("Flo Di Bo") and phone.is_visible(is_in)
+  })
+}
+
+test "a note comes back exactly as it was typed, and one that was deleted stays blank" {
+  play(() => {
+    event = started(6)
+    phone = event.open_as(event.cook("Ann"))
+    [bo, di] = event.pots("Bo Di") else never
+    note = `"Mom's" 50\50 🌶`
+    phone.type("Your notes on pot {di}", note)
+    for text in ["Thin", ""] { phone.type("Your notes on pot {bo}", text) }
+    phone.click("Place pot {di}")
+    phone.reload()
+    expect phone.value("Your notes on pot {di}") == note
+    expect phone.value("Your notes on pot {bo}") == ""
+  })
+}
+
+test "another cook's wrong password leaves the first signed in, with their notes and their order" {
+  play(() => {
+    event = started(6)
+    (phone, di) = (phone_with_draft(event), event.pots("Di")[0])
+    phone.visit("/sign-in")
+    sign_in_by_form(phone, "Cy", "a-wrong-one")
+    expect phone.is_visible("Those details don't match an account.")
+    phone.visit("/cookoffs/{event.id}")
+    expect phone.texts(css(".own-dish h3")) == ["Ann's Red"]
+    expect_draft(phone, di)
+  })
 }
 
 test "a cook who resets their password still has their notes and their unfinished ballot" {

@@ -135,6 +135,30 @@ test "a host who cooks is warned with six of eight ballots, and not once the two
   })
 }
 
+test "the warning counts only the last draw's ballots, and the card goes with the first round" {
+  play(() => {
+    event = fair.with_host_among(10)
+    event.start()
+    event.all_vote()
+    event.reopen()
+    event.start()
+    tab = event.open_as(event.host)
+    expect card_gives(tab, 8) and tab.is_visible("Reopen entries")
+
+    event.some_vote(:table_a, 4)
+    event.some_vote(:table_b, 3)
+    expect is_warned_by(tab, "Close the first round")
+    expect tab.has_text(css("dialog"), "if this round has 8, and 7 are in.")
+    tab.click("Cancel")
+
+    event.some_vote(:table_b, 4)
+    expect not is_warned_by(tab, "Close the first round")
+    tab.click("Count them")
+    expect tab.texts(css("[aria-current=step]")) == ["Final"]
+    expect not tab.is_visible("A latecomer, or a no-show?") and not tab.is_visible("Reopen entries")
+  })
+}
+
 test "among sixty cooks, the card gives 33 to a host who cooks, and 6 to one with no dish" {
   set_time_limit(2m)
   (host_cooks, sure_at) = each((true, 33), (false, 6))

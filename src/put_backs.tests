@@ -159,6 +159,19 @@ test "a pot stays out once a ballot is handed in without it, and that ballot cou
   })
 }
 
+test "only whoever scratched a pot is told that a ballot has been handed in without it" {
+  play(() => {
+    event = started(8)
+    ida = event.pots("Ida")[0]
+    event.host.send(event.scratching("Ida"))
+    event.vote("Ann", "Bo Di Flo")
+    expect event.put_back("Ida") fails e
+      and e.message == "The host scratched pot {ida}, so only they can put it back."
+    expect event.host.send(event.putting_back("Ida")) fails e
+      and e.message == "A ballot has been handed in without pot {ida}, so it can't be put back."
+  })
+}
+
 test "of a put-back and a ballot without that pot, sent at once, just one is accepted" {
   play(() => {
     event = started(6)

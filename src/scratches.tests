@@ -73,6 +73,32 @@ test "in the final only a finalist is scratched, and nobody takes their place or
   })
 }
 
+test "a scratch or a put-back is refused for its round, then its owner, and then its group" {
+  is_put_back = each(false, true)
+  play(() => {
+    event = started(6)
+    first_round = event.phase()
+    event.all_vote()
+    event.close(:first_round)
+    (final, eds) = (event.phase(), event.pots("Ed")[0])  // Ed is out.
+    [late, in_time] = [first_round, final].map(round => {
+      if is_put_back {
+        Server.scratches.put_back(event.id, round, eds)
+      } else {
+        Server.scratches.add(event.id, round, eds)
+      }
+    }) else never
+
+    (to_do, done) = if is_put_back { ("put back", "put back") } else { ("scratch", "scratched") }
+    expect event.cook("Ann").send(late) fails e
+      and e.message == "The cookoff has moved on, so the pot wasn't {done}."
+    expect event.cook("Ann").send(in_time) fails e
+      and e.message == "You can only {to_do} your own pot."
+    expect event.cook("Ed").send(in_time) fails e
+      and e.message == "Pot {eds} isn't being ranked now, so it can't be {done}."
+  })
+}
+
 test "of two cooks who scratch at once, one is refused if their table would keep just one pot" {
   play(() => {
     event = started(6)

@@ -132,5 +132,5 @@ fn with_entries(host: TestClient, cooks: [TestClient], name: Str) -> Fair {
   dish = Dish { name: "{name}'s chili", allergens: "{name}'s peanuts" }
   for cook in cooks { _ = cook.send(Server.entries.enter(code, dish)) }
   _ = cooks[0].send(Server.entries.change_dish(id, calls.Edit.of(dish, dish)))
-  Fair { id, code, host, cooks }
+  Fair { id, code, host, cooks: Map.of(cooks, cook => (cook.name, cook)) }
 }

@@ -145,7 +145,7 @@ test "the host copies the link, and replacing the code ends the old one" with te
 test "a cook's screen follows the host's edit, and then the cancellation" with test_tabs {
   play(() => {
     event = with_cooks(1)
-    (hal, ann) = (event.open_as(event.host), event.open_as(event.cooks[0]))
+    (hal, ann) = (event.open_as(event.host), event.open_as(event.cook("Ann")))
     expect not ann.is_visible("Edit details") and not ann.is_visible(event.code)
     hal.click("Edit details")
     hal.type("Name of the cookoff", "State Fair")
@@ -159,7 +159,7 @@ test "a cook's screen follows the host's edit, and then the cancellation" with t
       5s,
       () => ann.is_visible("That cookoff has been canceled, or you aren't part of it."),
     )
-    expect event.cooks[0].send(Server.cookoffs.mine()).is_empty()
+    expect event.cook("Ann").send(Server.cookoffs.mine()).is_empty()
   })
 }
 
@@ -195,7 +195,7 @@ test "a host who enters a dish has both views" with test_tabs {
 test "a cook can't edit or cancel the cookoff, and an admin can't even see it" {
   play(() => {
     event = with_cooks(1)
-    (ann, id) = (event.cooks[0], event.id)
+    (ann, id) = (event.cook("Ann"), event.id)
     renaming = Edit.of(Details { title: "County Fair" }, Details { title: "Mine" })
     expect ann.send(Server.cookoffs.change_details(id, renaming)) fails e and e.kind is :forbidden
     expect ann.send(Server.cookoffs.replace_code(id)) fails e and e.kind is :forbidden

@@ -12,13 +12,13 @@ with scenarios
 
 test "each new cook joins the smaller table" {
   play(() => {
-    event = with_cooks(4)
-    event.cooks[1].send(Server.entries.withdraw(event.id))
-    _ = event.entered("Ed")
+    var event = with_cooks(4)
+    event.cook("Bo").send(Server.entries.withdraw(event.id))
+    event.enter("Ed")
     seats = event.seats()
     expect seats.map(seat => Text("{seat.name} {seat.table.name}"))
       == ["Ann a", "Cy a", "Di b", "Ed b"]
-    expect event.cooks[1].send(Server.cookoffs.mine()).is_empty()
+    expect event.cook("Bo").send(Server.cookoffs.mine()).is_empty()
   })
 }
 
@@ -75,10 +75,10 @@ const too_late_for_host = "You can't enter a dish, since the pots have been numb
 
 test "after a reopen, a latecomer can enter, but not a host who has seen whose pot is whose" {
   play(() => {
-    event = fair.started(6)
+    var event = fair.started(6)
     event.reopen()
-    expect event.enter_host() fails e and e.message == too_late_for_host
-    _ = event.entered("Gus")
+    expect event.enter("Hal") fails e and e.message == too_late_for_host
+    event.enter("Gus")
     event.host.send(Server.lineup.shuffle(event.id))
     expect event.seats().map(seat => seat.name) == fair.names[..7]
   })
@@ -87,7 +87,7 @@ test "after a reopen, a latecomer can enter, but not a host who has seen whose p
 test "a host keeps their dish through a reopen, but can't enter again once it's gone" {
   is_withdrawn = each(true, false)
   play(() => {
-    event = fair.with_cooking_host()
+    var event = fair.started(6, host_cooks: true)
     event.reopen()
     correction = Edit.of(Dish { name: "Hal's Red" }, Dish { name: "Verde" })
     _ = event.host.send(Server.entries.change_dish(event.id, correction))
@@ -101,15 +101,15 @@ test "a host keeps their dish through a reopen, but can't enter again once it's 
       }
     )
 
-    expect event.enter_host() fails e and e.message == too_late_for_host
+    expect event.enter("Hal") fails e and e.message == too_late_for_host
   })
 }
 
 test "before any numbering, a host may withdraw and enter again" {
   play(() => {
-    event = fair.with_host_entered()
+    var event = with_cooks(6, host_cooks: true)
     event.host.send(Server.entries.withdraw(event.id))
-    event.enter_host()
+    event.enter("Hal")
     expect event.host.send(Server.cookoffs.overview(event.id)).part == :cooking_host
   })
 }
@@ -215,7 +215,7 @@ test "whatever is typed as a wrong code, the person is told to check it" with te
 
 test "a cook renames their dish, and then withdraws it" with test_tabs {
   play(() => {
-    tab = with_cooks(1).cooks[0].open_tab("/")
+    tab = with_cooks(1).cook("Ann").open_tab("/")
     tab.click("County Fair")
     tab.click("Edit dish")
     tab.type("Dish name", "Verde")

@@ -16,26 +16,38 @@ import ./tasting
 
 pub const names: List<Text> = ["Ann", "Bo", "Cy", "Di", "Ed", "Flo", "Gus", "Ida"]
 
-pub data Fair { id: Text, code: Text, host: TestClient, cooks: List<TestClient> = [] }
+// `cooks` goes by name, in the order that they entered.
+pub data Fair { id: Text, code: Text, host: TestClient, cooks: Map<Text, TestClient> = Map() }
 
-// The cooks enter in the order of `names`, so Ann, Cy and Ed are at Table A.
-pub fn with_cooks(count: Int) -> Fair {
+// The cooks enter in the order of `names`, so Ann, Cy, Ed and Gus are at Table A, and Bo, Di, Flo
+// and Ida at Table B. If Hal cooks, he takes the place of the last.
+pub fn with_cooks(count: Int, host_cooks: Bool = false) -> Fair {
   host = joined("Hal")
   id = host.send(Server.cookoffs.create(Details { title: "County Fair" }))
   var made = Fair { id, code: host.send(Server.lineup.get(id)).code, host }
-  made.add_cooks(count)
+  for index in 0..count {
+    is_hals_turn = host_cooks and index == count - 1
+    made.enter(if is_hals_turn { "Hal" } else { names.get(index) else "cook{index}" })
+  }
+
   made
 }
 
-fn Fair.add_cooks(edit self, count: Int) {
-  for index in 0..count { @cooks.push(@entered(names.get(index) else "cook{index}")) }
+// The same, once the first round has started.
+pub fn started(count: Int, host_cooks: Bool = false) -> Fair {
+  made = with_cooks(count, host_cooks: host_cooks)
+  made.start()
+  made
 }
 
-pub fn Fair.entered(self, name: Str) -> TestClient {
-  cook = joined(name)
+// Anyone but the host creates an account first.
+pub fn Fair.enter(edit self, name: Str) {
+  cook = if name == @host.name { copy @host } else { joined(name) }
   _ = cook.send(Server.entries.enter(@code, Dish { name: "{name}'s Red" }))
-  cook
+  @cooks[name] = cook
 }
+
+pub fn Fair.cook(self, name: Str) -> TestClient { @cooks.get(name) else panic("no such cook") }
 
 pub fn Fair.open_as(self, person: TestClient) -> BrowserTab { person.open_tab("/cookoffs/{@id}") }
 
@@ -49,52 +61,15 @@ pub fn Fair.start(self) {
 
 pub fn Fair.reopen(self) { @host.send(Server.lineup.reopen(@id, @phase().draw)) }
 
-pub fn started(cook_count: Int) -> Fair {
-  made = with_cooks(cook_count)
-  made.start()
-  made
-}
-
-// Hal is the sixth cook, at Table B.
-pub fn with_host_entered() -> Fair {
-  var made = with_cooks(5)
-  made.enter_host()
-  made.cooks.push(copy made.host)
-  made
-}
-
-// The same, once the first round has started.
-pub fn with_cooking_host() -> Fair {
-  made = with_host_entered()
-  made.start()
-  made
-}
-
-// `count` cooks in all. Hal enters first, so he's at Table A with Bo, Di and Flo.
-pub fn with_host_among(count: Int) -> Fair {
-  var made = with_cooks(0)
-  made.enter_host()
-  made.cooks.push(copy made.host)
-  made.add_cooks(count - 1)
-  made
-}
-
-pub fn Fair.enter_host(self) {
-  _ = @host.send(Server.entries.enter(@code, Dish { name: "Hal's Red" }))
-}
-
-pub fn Fair.cook(self, name: Str) -> TestClient {
-  @cooks[names.find(name) else panic("no such cook")]
-}
-
 pub fn Fair.sheet_of(self, name: Str) -> tasting.Sheet {
   @cook(name).send(Server.tasting.sheet(@id)) else panic("the pots have no numbers")
 }
 
-// The draw is random, so the scenes name pots by their cooks, as in "Bo Flo Di".
-pub fn Fair.pots(self, cooks: Str) -> List<Int> {
-  cooks.split(' ').list().map(name => @sheet_of(name).own_pot.number)
-}
+// The draw is random, so the scenes name a pot by its cook.
+pub fn Fair.pot(self, cook: Str) -> Int { @sheet_of(cook).own_pot.number }
+
+// The same for several, as in "Bo Flo Di".
+pub fn Fair.pots(self, cooks: Str) -> List<Int> { cooks.split(' ').list().map(cook => @pot(cook)) }
 
 pub fn Fair.ballot(self, group: Group, cooks: Str, draw: Int = 1) -> ExportCall<()> {
   Server.tasting.hand_in(@id, draw, group, @pots(cooks))
@@ -105,23 +80,25 @@ pub fn Fair.vote(self, judge: Str, cooks: Str) {
   @cook(judge).send(@ballot(list.group, cooks, list.draw))
 }
 
-// Everyone who has a tasting list ranks its pots in the order that their cooks entered.
-pub fn Fair.all_vote(self) { @first_vote(@cooks.size) }
-
-// The same for only the first `count` cooks, so the pots of those who stay away come last.
-pub fn Fair.first_vote(self, count: Int) {
-  sheets = @cooks.map(cook => cook.send(Server.tasting.sheet(@id)) else panic("they have no pot"))
-  for index, sheet in sheets[..count] {
-    list = sheet.list else continue
+// Each of these cooks who has a tasting list ranks its pots in the order that their cooks are named
+// here. The pots of those who stay away come last.
+pub fn Fair.these_vote(self, present: [Text]) {
+  absent = @cooks.keys().filter(name => not present.has(name))
+  sheets = (present.list() + absent).map(name => @sheet_of(name))
+  for index, judge in present {
+    list = sheets[index].list else continue
     ranking = sheets.filter(it => list.samples.has(it.own_pot)).map(it => it.own_pot.number)
-    @cooks[index].send(Server.tasting.hand_in(@id, list.draw, list.group, ranking))
+    @cook(judge).send(Server.tasting.hand_in(@id, list.draw, list.group, ranking))
   }
 }
+
+// The same for everyone, in the order that they entered.
+pub fn Fair.all_vote(self) { @these_vote(@cooks.keys()) }
 
 // The group's first `count` judges hand in a ballot, or hand theirs in again.
 pub fn Fair.some_vote(self, group: Group, count: Int) {
   var left = count
-  for cook in @cooks {
+  for _, cook in @cooks {
     list = cook.send(Server.tasting.sheet(@id))?.list else continue
     if list.group != group { continue }
     cook.send(Server.tasting.hand_in(@id, list.draw, group, list.samples.map(it => it.number)))
@@ -137,14 +114,14 @@ pub fn Fair.close(self, round: Stage) {
 }
 
 pub fn Fair.scratching(self, cook: Str) -> ExportCall<()> {
-  Server.scratches.add(@id, @phase(), @pots(cook)[0])
+  Server.scratches.add(@id, @phase(), @pot(cook))
 }
 
 // The cook scratches their own pot.
 pub fn Fair.scratch(self, cook: Str) { @cook(cook).send(@scratching(cook)) }
 
 pub fn Fair.putting_back(self, cook: Str) -> ExportCall<()> {
-  Server.scratches.put_back(@id, @phase(), @pots(cook)[0])
+  Server.scratches.put_back(@id, @phase(), @pot(cook))
 }
 
 // The cook puts their own pot back.

@@ -12,7 +12,7 @@ import ./tasting
 // Has every judge vote at random, and returns their ballots.
 fn vote_at_random(event: Fair) -> List<List<Int>> {
   var rng = random.new(7), ballots = List<List<Int>>()
-  for cook in event.cooks {
+  for _, cook in event.cooks {
     list = cook.send(Server.tasting.sheet(event.id))?.list else continue
     ranking = rng.sample(list.samples.map(sample => sample.number), list.samples.size)
     cook.send(Server.tasting.hand_in(event.id, list.draw, list.group, ranking))
@@ -42,9 +42,7 @@ fn count_by_hand(ballots: [List<Int>], scratched: [Int] = []) -> List<(Int, Int,
 test "sixty cooks get the results that a count by hand gives" with scenarios, test_tabs {
   set_time_limit(2m)
   play(() => {
-    var event = fair.with_cooks(0)
-    for number in 0..60 { event.cooks.push(event.entered("cook{number}")) }
-    event.start()
+    event = fair.started(60)
 
     // The cooks alternate between the tables, so each pair has a ballot for B and one for A.
     pairs = vote_at_random(event)
@@ -56,7 +54,7 @@ test "sixty cooks get the results that a count by hand gives" with scenarios, te
     expect final_ballots[0].sorted() == [a[0].2, a[1].2, b[0].2, b[1].2].sorted()
     event.close(:final)
 
-    (tab, rows) = (event.open_as(event.cooks[59]), count_by_hand(final_ballots) + a + b)
+    (tab, rows) = (event.open_as(event.cook("cook59")), count_by_hand(final_ballots) + a + b)
     expect tab.texts(css(".entrant .sr-only")) == rows.map(row => Text("Pot {row.2}"))
     expect fair.saved_figures() == rows.map(row => (row.0, -row.1))
   })
@@ -95,7 +93,7 @@ test "sixty ballots still count after 28 pots are scratched from a table, and a 
       + out_of_a.sorted()
       + b.map(row => row.2)
       + out_of_b.sorted()
-    tab = event.open_as(event.cooks[59])
+    tab = event.open_as(event.cook("cook59"))
     expect tab.texts(css(".entrant .sr-only")) == listed.map(number => Text("Pot {number}"))
     expect tab.texts(css("h3"))
       == ["The final 56 ballots", "Table A 30 ballots", "Table B 30 ballots"]

@@ -43,7 +43,7 @@ test "an order that wasn't handed in outlasts a ballot from another device, unti
     event = started(6)
     event.vote("Ann", "Bo Di Flo")
     phone = event.open_as(event.cook("Ann"))
-    phone.click("Move pot {event.pots("Di")[0]} up")
+    phone.click("Move pot {event.pot("Di")} up")
     event.vote("Ann", "Flo Di Bo")
     wait(2s)
     expect ballot_on(phone) == event.pots("Di Bo Flo") and phone.is_visible(wont_count)
@@ -72,7 +72,7 @@ test "a note comes back exactly as it was typed, and one that was deleted stays 
 test "another cook's wrong password leaves the first signed in, with their notes and their order" {
   play(() => {
     event = started(6)
-    (phone, di) = (phone_with_draft(event), event.pots("Di")[0])
+    (phone, di) = (phone_with_draft(event), event.pot("Di"))
     phone.visit("/sign-in")
     sign_in_by_form(phone, "Cy", "a-wrong-one")
     expect phone.is_visible("Those details don't match an account.")
@@ -86,7 +86,7 @@ test "a cook who resets their password still has their notes and their unfinishe
   is_signed_in = each(false, true)
   play(() => {
     event = started(6)
-    (phone, di) = (phone_with_draft(event), event.pots("Di")[0])
+    (phone, di) = (phone_with_draft(event), event.pot("Di"))
     if not is_signed_in { end_session(phone) }
     reset_password(phone, "Ann")
     sign_in_by_form(phone, "Ann", "another-password")
@@ -99,7 +99,7 @@ test "if another cook signs in after the reset, nothing of the first is shown or
   is_signed_in = each(false, true)
   play(() => {
     event = started(6)
-    (phone, di) = (phone_with_draft(event), event.pots("Di")[0])
+    (phone, di) = (phone_with_draft(event), event.pot("Di"))
     if not is_signed_in { end_session(phone) }
     reset_password(phone, "Ann")
     sign_in_by_form(phone, "Cy", "a-password")  // Cy has the same tasting list as Ann.
@@ -112,7 +112,7 @@ test "a reset on another cook's phone takes their notes off it only with the sig
   signs_in = each(false, true)
   play(() => {
     event = started(6)
-    (phone, di) = (phone_with_draft(event), event.pots("Di")[0])
+    (phone, di) = (phone_with_draft(event), event.pot("Di"))
     reset_password(phone, "Cy")
     if signs_in { sign_in_by_form(phone, "Cy", "another-password") } else { phone.visit("/") }
     phone.click("County Fair")
@@ -125,7 +125,7 @@ test "a link that opens beside the tasting list keeps the draft for its cook, an
   (next_cook, password) = each(("Ann", "another-password"), ("Cy", "a-password"))
   play(() => {
     event = started(6)
-    (list, di) = (phone_with_draft(event), event.pots("Di")[0])
+    (list, di) = (phone_with_draft(event), event.pot("Di"))
     link = event.open_as(event.cook("Ann"))
     reset_password(link, "Ann")
     expect becomes_true(2m, () => list.is_visible("Your session has ended."))
@@ -172,7 +172,7 @@ test "whatever takes a saved note off the screen, it's still on the phone, and t
     event = started(6)
     for judge in ["Bo", "Di"] { event.vote(judge, "Cy Ed Ann") }
     for judge in ["Cy", "Ed"] { event.vote(judge, "Bo Flo Di") }
-    (phone, di) = (event.open_as(event.cook("Ann")), event.pots("Di")[0])
+    (phone, di) = (event.open_as(event.cook("Ann")), event.pot("Di"))
     if is_placed { phone.click("Place pot {di}") }
     phone.type("Your notes on pot {di}", "Smoky")
     match change {
@@ -218,7 +218,7 @@ test "a note can be corrected in its middle, and shows in another tab" {
   play(() => {
     event = started(6)
     (one, other) = (event.open_as(event.cook("Ann")), event.open_as(event.cook("Ann")))
-    field = "Your notes on pot {event.pots("Di")[0]}"
+    field = "Your notes on pot {event.pot("Di")}"
     one.type(field, "Sky")
     for key in ["left", "left", "m", "o"] { one.press(key) }
     wait(1s)
@@ -230,7 +230,7 @@ test "a note that a full phone can't store raises the alarm, and is stored once 
   has_room_later = each(false, true)
   play(() => {
     event = started(6)
-    (phone, field) = (event.open_as(event.cook("Ann")), "Your notes on pot {event.pots("Di")[0]}")
+    (phone, field) = (event.open_as(event.cook("Ann")), "Your notes on pot {event.pot("Di")}")
     phone.set_storage_full(true)
     phone.type(field, "Smoky")
     expect phone.value(field) == "Smoky"

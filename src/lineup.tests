@@ -18,14 +18,14 @@ fn tables_on(tab: BrowserTab) -> (Text, Text) {
 
 test "the host moves and removes cooks, and can start once there are two halves" with test_tabs {
   play(() => {
-    event = with_cooks(5)
+    var event = with_cooks(5)
     tab = event.open_as(event.host)
     expect tables_on(tab) == ("Ann Cy Ed", "Bo Di")
     expect tab.texts(css("h3")) == ["Table A 3 cooks", "Table B 2 cooks"]
     expect tab.is_visible("It takes 6 cooks to start, so you need 1 more.")
     expect tab.is_disabled("Number the pots")
 
-    for name in ["Flo", "Abe"] { _ = event.entered(name) }
+    for name in ["Flo", "Abe"] { event.enter(name) }
     wait(2s)
     tab.click("Remove Bo")
     tab.click("Remove")
@@ -86,9 +86,9 @@ test "the same lineup can give any cook any pot number" {
 
 test "a start is refused if someone has entered since the host looked" {
   play(() => {
-    event = with_cooks(6)
+    var event = with_cooks(6)
     seen = Seen.of(event.seats())
-    _ = event.entered("Gus")
+    event.enter("Gus")
     expect event.host.send(Server.lineup.start(event.id, event.phase(), seen)) fails e
       and e.message == "The tables have changed. Check them, and start again."
   })
@@ -103,7 +103,7 @@ test "if a cook withdraws just as the host starts, exactly one of them succeeds"
         if i == 0 {
           event.host.post_call(starting)
         } else {
-          event.cooks[0].post_call(Server.entries.withdraw(event.id))
+          event.cook("Ann").post_call(Server.entries.withdraw(event.id))
         }
       })
 
@@ -118,7 +118,7 @@ test "once the pots have numbers, nobody enters, leaves or moves" {
     event.start()
     (id, ann_id) = (event.id, event.seats()[0].cook_id)
     too_late = "The pots have their numbers, so the tables can't change now."
-    expect event.cooks[0].send(Server.entries.withdraw(id)) fails e and e.message == too_late
+    expect event.cook("Ann").send(Server.entries.withdraw(id)) fails e and e.message == too_late
     expect event.host.send(Server.lineup.move(ann_id, id, :b)) fails e and e.message == too_late
     expect event.host.send(Server.lineup.remove(ann_id, id)) fails e and e.message == too_late
     expect event.host.send(Server.lineup.shuffle(id)) fails e and e.message == too_late
@@ -131,7 +131,7 @@ test "once the pots have numbers, nobody enters, leaves or moves" {
 test "a cook can't see the tables, or arrange them" {
   play(() => {
     event = with_cooks(6)
-    (ann, id, seats) = (event.cooks[0], event.id, event.seats())
+    (ann, id, seats) = (event.cook("Ann"), event.id, event.seats())
     expect ann.send(Server.lineup.get(id)) fails e and e.kind is :forbidden
     expect ann.send(Server.lineup.move(seats[0].cook_id, id, :b)) fails e and e.kind is :forbidden
     expect ann.send(Server.lineup.remove(seats[1].cook_id, id)) fails e and e.kind is :forbidden
@@ -143,14 +143,14 @@ test "a cook can't see the tables, or arrange them" {
 
 test "the host reopens entries for a latecomer, and the tasting starts afresh" with test_tabs {
   play(() => {
-    event = fair.started(6)
+    var event = fair.started(6)
     event.all_vote()
     (host, ann) = (event.open_as(event.host), event.open_as(event.cook("Ann")))
     for number in event.pots("Bo Di Flo") { ann.type("Your notes on pot {number}", "Salty") }
-    ann.click("Move pot {event.pots("Flo")[0]} up")
+    ann.click("Move pot {event.pot("Flo")} up")
     host.click("Reopen entries")
     host.click("Yes, reopen them")
-    _ = event.entered("Gus")
+    event.enter("Gus")
     event.start()
     wait(2s)
 
@@ -195,10 +195,9 @@ test "only the host reopens entries, and not from an old screen or after a count
 
 const only_to_even_out = "You have a dish in this and the pots have had numbers, so moving a cook could show you which pot is theirs. You can't shuffle, and can only move a cook from a table that has at least two more than the other."
 
-// Bo, Di, Flo, Hal and Ida are at Table A. Ann, Cy, Ed and Gus are at Table B.
+// Ann, Cy, Ed, Gus and Hal are at Table A. Bo, Di, Flo and Ida are at Table B.
 fn reopened_by_a_cook() -> fair.Fair {
-  event = fair.with_host_among(9)
-  event.start()
+  event = fair.started(9, host_cooks: true)
   event.reopen()
   event
 }
@@ -216,33 +215,33 @@ test "after a reopen, a host who cooks can only even the tables out" {
     event = reopened_by_a_cook()
     hal = event.host
     for call in [
-      moving(event, "Bo", :b),
+      moving(event, "Ann", :b),
       moving(event, "Hal", :b),
-      moving(event, "Cy", :a),
+      moving(event, "Di", :a),
       Server.lineup.shuffle(event.id),
     ] {
       expect hal.send(call) fails e and e.message == only_to_even_out
     }
 
-    hal.send(Server.lineup.remove(id_of(event, "Ann"), event.id))
-    for call in [moving(event, "Cy", :a), Server.lineup.shuffle(event.id)] {
+    hal.send(Server.lineup.remove(id_of(event, "Bo"), event.id))
+    for call in [moving(event, "Di", :a), Server.lineup.shuffle(event.id)] {
       expect hal.send(call) fails e and e.message == only_to_even_out
     }
 
-    hal.send(moving(event, "Bo", :b))
-    hal.send(moving(event, "Bo", :b))  // He's there already, so this moves nobody.
-    expect hal.send(moving(event, "Di", :b)) fails e and e.message == only_to_even_out
+    hal.send(moving(event, "Ann", :b))
+    hal.send(moving(event, "Ann", :b))  // He's there already, so this moves nobody.
+    expect hal.send(moving(event, "Cy", :b)) fails e and e.message == only_to_even_out
     event.start()
     expect event.seats().filter(seat => seat.table == :b).map(seat => seat.name)
-      == ["Bo", "Cy", "Ed", "Gus"]
+      == ["Ann", "Di", "Flo", "Ida"]
   })
 }
 
 test "of two moves at once that would each even the tables out, only one is made" {
   play(() => {
     event = reopened_by_a_cook()
-    event.host.send(Server.lineup.remove(id_of(event, "Ann"), event.id))
-    moves = [moving(event, "Bo", :b), moving(event, "Di", :b)]
+    event.host.send(Server.lineup.remove(id_of(event, "Bo"), event.id))
+    moves = [moving(event, "Ann", :b), moving(event, "Cy", :b)]
     replies = simulate(only: [], () => tasks.map_index(2, i => event.host.post_call(moves[i])))
     expect replies.count(reply => reply.status() == 200) == 1
     expect event.seats().count(seat => seat.table == :b) == 4
@@ -252,9 +251,9 @@ test "of two moves at once that would each even the tables out, only one is made
 test "a host moves and shuffles freely before the first numbering, or with no dish" {
   has_dish = each(true, false)
   play(() => {
-    event = if has_dish { fair.with_host_among(9) } else { reopened_by_a_cook() }
+    event = if has_dish { with_cooks(9, host_cooks: true) } else { reopened_by_a_cook() }
     if not has_dish { event.host.send(Server.entries.withdraw(event.id)) }
-    for name in ["Ann", "Cy"] { event.host.send(moving(event, name, :a)) }
+    for name in ["Bo", "Di"] { event.host.send(moving(event, name, :a)) }
     expect event.seats().count(seat => seat.table == :b) == 2
     event.host.send(Server.lineup.shuffle(event.id))
     expect event.seats().count(seat => seat.table == :b) == 4
@@ -276,7 +275,7 @@ test "a cookoff that was saved with a host's late dish goes on, with that dish i
 test "only a host who cooks is told, before a reopen, that moves will be limited" with test_tabs {
   has_dish = each(true, false)
   play(() => {
-    event = if has_dish { fair.with_cooking_host() } else { fair.started(6) }
+    event = fair.started(6, host_cooks: has_dish)
     tab = event.open_as(event.host)
     tab.click("Reopen entries")
     expect tab.screen().contains("The ballots so far won't count")
@@ -286,24 +285,24 @@ test "only a host who cooks is told, before a reopen, that moves will be limited
 
 test "after a reopen, a host who cooks is offered only the moves that even out" with test_tabs {
   play(() => {
-    event = reopened_by_a_cook()
+    var event = reopened_by_a_cook()
     tab = event.open_as(event.host)
     moves = css("[aria-label^=Move]")  // A row's button, or the handle that drags it.
     expect tab.is_visible(only_to_even_out) and not tab.is_visible("Shuffle tables")
-    expect tables_on(tab) == ("Bo Di Flo Hal Ida", "Ann Cy Ed Gus") and tab.count(moves) == 0
+    expect tables_on(tab) == ("Ann Cy Ed Gus Hal", "Bo Di Flo Ida") and tab.count(moves) == 0
 
-    tab.click("Remove Ann")
+    tab.click("Remove Bo")
     tab.click("Remove")
     expect tab.count(moves) == 5 and tab.count(css(".table-a [aria-label^=Move]")) == 5
 
     // A second move isn't offered, even while the first is on its way.
     tab.set_network(:late_request(5s))
-    tab.click("Move Bo to Table B")
+    tab.click("Move Ann to Table B")
     tab.set_network(:ok)
     expect tab.count(moves) == 0
     wait(7s)
-    for name in ["Abe", "Zed"] { _ = event.entered(name) }
+    for name in ["Abe", "Zed"] { event.enter(name) }
     wait(2s)
-    expect tables_on(tab) == ("Abe Di Flo Hal Ida", "Bo Cy Ed Gus Zed") and tab.count(moves) == 0
+    expect tables_on(tab) == ("Abe Cy Ed Gus Hal", "Ann Di Flo Ida Zed") and tab.count(moves) == 0
   })
 }

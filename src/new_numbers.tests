@@ -6,7 +6,6 @@ import ./loaded_dice { ChosenSeed, SeedChoice }
 import ./main { play, play_with_loaded_dice }
 import ./account
 import ./tasting
-import ./scratches
 
 with scenarios, test_tabs
 
@@ -18,26 +17,24 @@ fn has_notice(tab: BrowserTab) -> Bool {
 
 test "a cook who missed a reopen is told of the new numbers on any phone, until they vote" {
   play(() => {
-    var event = fair.with_host_among(8)
-    event.start()
-    ann = copy event.cooks[1]
-    before = event.open_as(ann)
+    var event = fair.started(8, host_cooks: true)
+    before = event.open_as(event.cook("Ann"))
     expect not has_notice(before)
-    event.first_vote(2)
+    event.these_vote(["Hal", "Ann"])
     before.close()
 
     event.reopen()
-    event.cooks.push(event.entered("Joy"))
+    event.enter("Joy")
     event.start()
-    (phone, joy, host) =
-      (event.open_as(ann), event.open_as(event.cooks[8]), event.open_as(event.host))
+    [phone, joy, host] =
+      ["Ann", "Joy", "Hal"].map(name => event.open_as(event.cook(name))) else never
     expect has_notice(phone) and has_notice(joy) and has_notice(host)
     phone.reload()
     other = test_tabs.open_tab("/cookoffs/{event.id}", browser: "other phone")
     account.sign_in_by_form(other, "Ann", "a-password")
     expect has_notice(phone) and has_notice(other)
 
-    list = ann.send(Server.tasting.sheet(event.id))?.list else never
+    list = event.sheet_of("Ann").list else never
     for sample in list.samples { phone.click("Place pot {sample.number}") }
     expect has_notice(phone)
     phone.click("Hand in my ballot")
@@ -63,22 +60,21 @@ test "a cook has the notice just when they haven't voted since a reopen, and nev
 ) with ChosenSeed = SeedChoice {} {
   set_time_limit(5m)
   play_with_loaded_dice(() => {
-    event = fair.with_host_entered()
+    event = fair.with_cooks(6, host_cooks: true)
     var seed: u64 = 0, is_behind = [false; 6]
     start_with(event, seed)
-    tabs = event.cooks.map(cook => event.open_as(cook))
+    cooks = event.cooks.keys()
+    tabs = cooks.map(name => event.open_as(event.cook(name)))
     for step in steps + [Step.renumber(true), Step.vote(0), Step.renumber(false)] {
       match step {
         :vote(index) => {
-          list = event.cooks[index].send(Server.tasting.sheet(event.id))?.list else never
+          list = event.sheet_of(cooks[index]).list else never
           ranking = list.samples.map(sample => sample.number)
-          event.cooks[index].send(Server.tasting.hand_in(event.id, list.draw, list.group, ranking))
+          event.cook(cooks[index])
+            .send(Server.tasting.hand_in(event.id, list.draw, list.group, ranking))
           is_behind[index] = false
         }
-        :scratch(index) => {
-          own = event.cooks[index].send(Server.tasting.sheet(event.id))?.own_pot.number else never
-          _ = event.cooks[index].post_call(Server.scratches.add(event.id, event.phase(), own))
-        }
+        :scratch(index) => _ = event.cook(cooks[index]).post_call(event.scratching(cooks[index]))
         :renumber(is_same_draw) => {
           event.reopen()
           if not is_same_draw { seed += 1 }
@@ -92,7 +88,7 @@ test "a cook has the notice just when they haven't voted since a reopen, and nev
     }
 
     // Ed is knocked out, and reaches the final without ever having voted under these numbers.
-    event.first_vote(4)
+    event.these_vote(["Ann", "Bo", "Cy", "Di"])
     event.close(:first_round)
     wait(2s)
     expect not tabs.any(has_notice)

@@ -4,10 +4,7 @@ import server/scenarios { wait }
 import ./fair { Fair, started }
 import ./lineup
 import ./main { play }
-import ./tasting
-import ./account
 import ./rounds
-import ./scratches
 
 with scenarios, test_tabs
 
@@ -27,8 +24,11 @@ fn Fair.remove(edit self, name: Str) {
   seats = @seats()
   seat = seats.first_where(it => it.name == name) else panic("no such cook")
   @host.send(Server.lineup.remove(seat.cook_id, @id))
-  @cooks.retain(cook => cook.send(Server.account.my_name()) != name)
+  @cooks.retain((other, _) => other != name)
 }
+
+// The last `count` cooks to enter, from the last back. So Hal is first, if he cooks.
+fn latest(event: Fair, count: Int) -> List<Text> { event.cooks.keys().reversed()[..count].list() }
 
 // Everyone who is left votes in both rounds.
 fn expect_results_with_no_warning(event: Fair, tab: BrowserTab) {
@@ -63,7 +63,7 @@ test "with one of six cooks away, the host is warned while entries can still be 
     tab.click("Reopen entries")
     tab.click("Yes, reopen them")
     event.remove("Ed")
-    event.cooks.push(event.entered("Gus"))
+    event.enter("Gus")
     event.start()
     expect_results_with_no_warning(event, tab)
   })
@@ -74,15 +74,14 @@ test "a host is warned in just the fields where those who came may not finish th
   set_time_limit(3m)
   (cook_count, host_cooks, away_count) = (each(6..=10), each(false, true), each(0..=3))
   play(() => {
-    event = if host_cooks { fair.with_host_among(cook_count) } else { fair.with_cooks(cook_count) }
-    event.start()
-    present = cook_count - away_count
-    event.first_vote(present)
+    event = started(cook_count, host_cooks: host_cooks)
+    present = latest(event, cook_count - away_count)
+    event.these_vote(present)
     tab = event.open_as(event.host)
     if tab.is_disabled("Close the first round") { return }
     is_warned = is_warned_by(tab, "Close the first round")
     tab.click("Count them")
-    event.first_vote(present)
+    event.these_vote(present)
     is_finished = event.host.post_call(Server.rounds.close(event.id, event.phase())).status() == 200
     expect is_warned != is_finished
   })
@@ -96,13 +95,13 @@ test "seven cooks can spare one, but not one from each table, scratched or not" 
       for name in fair.names[present..7] { event.host.send(event.scratching(name)) }
     }
 
-    event.first_vote(present)
+    event.these_vote(fair.names[..present])
     tab = event.open_as(event.host)
     expect card_gives(tab, 6) and is_warned_by(tab, "Close the first round") == (present == 5)
     if present == 5 { return }
 
     tab.click("Count them")
-    event.first_vote(present)
+    event.these_vote(fair.names[..present])
     expect not is_warned_by(tab, "Reveal the results")
     expect tab.texts(css(".turnout")) == ["The final 2 of 3 ballots"]
     tab.click("Count them")
@@ -113,16 +112,13 @@ test "seven cooks can spare one, but not one from each table, scratched or not" 
 test "a host who cooks is warned with six of eight ballots, and not once the two are removed" {
   is_reversed = each(false, true)
   play(() => {
-    var event = fair.with_host_among(8)
-    event.start()
+    var event = started(8, host_cooks: true)
     tab = event.open_as(event.host)
-    for cook in event.cooks[6..] {
-      own = cook.send(Server.tasting.sheet(event.id))?.own_pot.number else never
-      cook.send(Server.scratches.add(event.id, event.phase(), own))
-    }
+    for name in ["Flo", "Gus"] { event.scratch(name) }
 
-    if is_reversed { event.cooks[..6].reverse() }
-    event.first_vote(6)
+    // Hal's pot is ranked first, or else last.
+    present: List<Text> = ["Hal", "Ann", "Bo", "Cy", "Di", "Ed"]
+    event.these_vote(if is_reversed { present.reversed() } else { present })
     expect card_gives(tab, 7) and is_warned_by(tab, "Close the first round")
     tab.click("Cancel")
 
@@ -137,8 +133,7 @@ test "a host who cooks is warned with six of eight ballots, and not once the two
 
 test "the warning counts only the last draw's ballots, and the card goes with the first round" {
   play(() => {
-    event = fair.with_host_among(10)
-    event.start()
+    event = started(10, host_cooks: true)
     event.all_vote()
     event.reopen()
     event.start()
@@ -163,17 +158,16 @@ test "among sixty cooks, the card gives 33 to a host who cooks, and 6 to one wit
   set_time_limit(2m)
   (host_cooks, sure_at) = each((true, 33), (false, 6))
   play(() => {
-    event = if host_cooks { fair.with_host_among(60) } else { fair.with_cooks(60) }
-    event.start()
-    event.first_vote(sure_at - 1)
+    event = started(60, host_cooks: host_cooks)
+    event.these_vote(latest(event, sure_at - 1))
     tab = event.open_as(event.host)
     expect card_gives(tab, sure_at) and is_warned_by(tab, "Close the first round")
     tab.click("Cancel")
 
-    event.first_vote(sure_at)
+    event.these_vote(latest(event, sure_at))
     expect not is_warned_by(tab, "Close the first round")
     tab.click("Count them")
-    event.first_vote(sure_at)
+    event.these_vote(latest(event, sure_at))
     expect not is_warned_by(tab, "Reveal the results")
     tab.click("Count them")
     expect tab.texts(css("[aria-current=step]")) == ["Results"]
@@ -182,7 +176,7 @@ test "among sixty cooks, the card gives 33 to a host who cooks, and 6 to one wit
 
 test "no cook but the host is told how many ballots make the final sure" {
   play(() => {
-    event = fair.with_cooking_host()
+    event = started(6, host_cooks: true)
     asking = Server.rounds.progress(event.id)
     expect event.host.send(asking).outlook == rounds.Outlook { sure_at: 6, is_sure: false }
     expect event.cook("Ann").send(asking).outlook is none

@@ -9,7 +9,6 @@ import ./main { play }
 import ./results { Standings }
 import ./rounds
 import ./scratches
-import ./tasting
 
 with scenarios
 
@@ -36,7 +35,7 @@ fn undo_the_hosts_slip_at_table_a(event: Fair) {
   event.vote("Ida", "Ann Gus Ed Cy")
   event.host.send(event.scratching("Gus"))
   expect event.put_back("Gus") fails e
-    and e.message == "The host scratched pot {event.pots("Gus")[0]}, so only they can put it back."
+    and e.message == "The host scratched pot {event.pot("Gus")}, so only they can put it back."
 
   event.host.send(event.putting_back("Gus"))
   list = event.sheet_of("Ida").list else never
@@ -53,7 +52,7 @@ fn undo_one_of_two_scratches_at_table_b(event: Fair) {
 
   flos = event.putting_back("Flo")
   expect event.host.send(flos) fails e
-    and e.message == "Its cook scratched pot {event.pots("Flo")[0]}, so only they can put it back."
+    and e.message == "Its cook scratched pot {event.pot("Flo")}, so only they can put it back."
   expect event.cook("Bo").send(flos) fails e and e.message == not_yours
   expect joined("Mal").send(flos) fails e and e.kind is :not_found
 
@@ -65,7 +64,7 @@ fn undo_one_of_two_scratches_at_table_b(event: Fair) {
 
 fn undo_a_scratch_in_the_final(event: Fair) {
   expect event.put_back("Flo") fails e
-    and e.message == "Pot {event.pots("Flo")[0]} isn't being ranked now, so it can't be put back."
+    and e.message == "Pot {event.pot("Flo")} isn't being ranked now, so it can't be put back."
   event.vote("Cy", "Ed Ann Bo Ida")
   event.vote("Di", "Ed Bo Ida Ann")
   event.vote("Flo", "Bo Ed Ann Ida")
@@ -92,7 +91,7 @@ test "pots that are put back are counted from their old places, and other scratc
 
     for name in fair.names {
       for round in [in_final, event.phase()] {
-        late = Server.scratches.put_back(event.id, round, event.pots(name)[0])
+        late = Server.scratches.put_back(event.id, round, event.pot(name))
         for person in [event.cook(name), event.host] {
           expect person.send(late) fails e and e.kind is :invalid
         }
@@ -145,7 +144,7 @@ test "a pot stays out once a ballot is handed in without it, and that ballot cou
     event.scratch("Flo")
     expect event.put_back("Ida") fails e
       and e.message
-        == "A ballot has been handed in without pot {event.pots("Ida")[0]}, so it can't be put back."
+        == "A ballot has been handed in without pot {event.pot("Ida")}, so it can't be put back."
 
     // That ballot has Flo's pot, and isn't for Gus's table.
     for name in ["Flo", "Gus"] { event.put_back(name) }
@@ -162,7 +161,7 @@ test "a pot stays out once a ballot is handed in without it, and that ballot cou
 test "only whoever scratched a pot is told that a ballot has been handed in without it" {
   play(() => {
     event = started(8)
-    ida = event.pots("Ida")[0]
+    ida = event.pot("Ida")
     event.host.send(event.scratching("Ida"))
     event.vote("Ann", "Bo Di Flo")
     expect event.put_back("Ida") fails e
@@ -233,7 +232,7 @@ test "only whoever scratched a pot is offered its button, and the marks go when 
   play(() => {
     event = started(6)
     (ann, host, number) =
-      (event.open_as(event.cook("Ann")), event.open_as(event.host), event.pots("Ann")[0])
+      (event.open_as(event.cook("Ann")), event.open_as(event.host), event.pot("Ann"))
     tabs = [ann, host, event.open_as(event.cook("Bo")), event.open_as(event.cook("Cy"))]
     usual = tabs.map(tab => tab.screen())
     scratcher = if is_by_host { host } else { ann }
@@ -258,7 +257,7 @@ test "a finalist who puts their pot back is in the final again, and a table's po
     event.scratch_a_finalist()
     tabs = [event.cook("Ed"), event.cook("Gus"), event.host].map(person => event.open_as(person))
     expect tabs.map(offers) == [1, 0, 0]
-    tabs[0].click("Put back pot {event.pots("Ed")[0]}")
+    tabs[0].click("Put back pot {event.pot("Ed")}")
     expect tabs[0].texts(css("h2")) == ["You're in the final!"]
   })
 }
@@ -267,10 +266,9 @@ test "a finalist who puts their pot back is in the final again, and a table's po
 test "a host who cooks puts their pot back from their cook's screen, and not the board"
     with test_tabs {
   play(() => {
-    event = fair.with_cooking_host()
-    own = event.host.send(Server.tasting.sheet(event.id))?.own_pot.number else never
-    event.host.send(Server.scratches.add(event.id, event.phase(), own))
-    event.scratch("Ann")
+    event = started(6, host_cooks: true)
+    own = event.pot("Hal")
+    for name in ["Hal", "Ann"] { event.scratch(name) }
     expect event.host.send(event.putting_back("Ann")) fails e and e.message == not_yours
 
     tab = event.open_as(event.host)
@@ -286,7 +284,7 @@ test "a put-back that's refused is given the reason on the screen" with test_tab
   play(() => {
     event = started(6)
     event.host.send(event.scratching("Di"))
-    (tab, di) = (event.open_as(event.host), event.pots("Di")[0])
+    (tab, di) = (event.open_as(event.host), event.pot("Di"))
     event.vote("Ann", "Flo Bo")
     tab.click("Put back pot {di}")
     expect tab.screen().contains("A ballot has been handed in without pot {di}")

@@ -9,8 +9,6 @@ import ./cookoffs
 import ./entries
 import ./fair { Fair, in_final }
 import ./main { play }
-import ./scratches
-import ./tasting
 
 with scenarios
 
@@ -135,9 +133,8 @@ test "a final of two has a podium of two, and its scratched pots go by number" w
 
 test "a host's own pot is listed as scratched by its cook" with test_tabs {
   play(() => {
-    event = fair.with_cooking_host()
-    own = event.host.send(Server.tasting.sheet(event.id))?.own_pot.number else never
-    event.host.send(Server.scratches.add(event.id, event.phase(), own))
+    event = fair.started(6, host_cooks: true)
+    event.scratch("Hal")
     for round in [Stage.first_round, Stage.final] {
       event.all_vote()
       event.close(round)

@@ -55,8 +55,7 @@ const needs_most = "You have a dish in this, so more than half of each group's j
 test "among sixty cooks, a host who cooks needs 16 ballots for a table, and 29 for the final" {
   set_time_limit(2m)
   play(() => {
-    event = fair.with_host_among(60)
-    event.start()
+    event = started(60, host_cooks: true)
     for group in [Group.table_a, Group.table_b] { event.some_vote(group, 2) }
     expect event.close(:first_round) fails e
       and e.message == "Table A needs 14 more ballots. Table B needs 14 more ballots. {needs_most}"
@@ -91,12 +90,11 @@ test "among sixty cooks, a host with no dish needs only two ballots for each gro
 test "a host who cooks needs most of the final's ballots, whether or not their pot is in it" {
   is_finalist = each(true, false)
   play(() => {
-    var event = fair.with_host_among(8)
-    if not is_finalist { event.cooks.reverse() }  // Everyone then puts Hal's pot last.
-    event.start()
-    event.all_vote()
+    event = started(8, host_cooks: true)
+    hal_last = event.cooks.keys()
+    event.these_vote(if is_finalist { hal_last.reversed() } else { hal_last })
     event.close(:first_round)
-    expect (event.host.send(Server.tasting.sheet(event.id))?.list is none) == is_finalist
+    expect (event.sheet_of("Hal").list is none) == is_finalist
 
     event.some_vote(:final, 2)
     expect event.close(:final) fails e
@@ -133,8 +131,7 @@ test "a first round that was saved with few ballots stands, and its final takes 
 
 test "a host who cooks is shown which group is short, and by how many ballots" with test_tabs {
   play(() => {
-    event = fair.with_host_among(7)
-    event.start()
+    event = started(7, host_cooks: true)
     tab = event.open_as(event.host)
     expect tab.is_visible(
       "Table A needs 2 more ballots. Table B needs 3 more ballots. {needs_most}"
@@ -203,7 +200,7 @@ test "a stranger isn't told how a round is going" {
 
 test "a host who cooks isn't told whose pot is whose, or who was knocked out" {
   play(() => {
-    event = fair.with_cooking_host()
+    event = started(6, host_cooks: true)
     first_round = groups_for(event, event.host)
     expect first_round.map(it => it.awaited.join(" ")) == ["Bo Di Hal", "Ann Cy Ed"]
     event.all_vote()
@@ -251,7 +248,7 @@ test "a cook whose ballot arrives after the round has closed is told so" with te
     event = started(6)
     event.all_vote()
     tab = event.open_as(event.cook("Ed"))
-    tab.click("Move pot {event.pots("Flo")[0]} up")
+    tab.click("Move pot {event.pot("Flo")} up")
     tab.set_network(:late_request(5s))
     tab.click("Hand in my ballot")
     tab.set_network(:ok)
@@ -295,7 +292,7 @@ test "a question that was left open doesn't close the first round of a later dra
 
 test "a host who cooks is reminded of their own ballot" with test_tabs {
   play(() => {
-    event = fair.with_cooking_host()
+    event = started(6, host_cooks: true)
     tab = event.open_as(event.host)
     expect tab.is_visible("To do") and tab.count(css(".cook")) == 0
     event.all_vote()

@@ -7,7 +7,6 @@ import ./fair { Fair, started }
 import ./main { play }
 import ./older_data { change_as }
 import ./rounds
-import ./tasting
 
 with scenarios
 
@@ -28,7 +27,7 @@ test "ballots that are in are closed up, later ones leave the pot out, and the j
     event = fair.with_scratches()
     expect turnouts(event) == [(4, 4), (2, 4)]
     expect event.vote("Ed", "Bo Flo Di Ida") fails e
-      and e.message.starts_with("Pot {event.pots("Ida")[0]} was scratched.")
+      and e.message.starts_with("Pot {event.pot("Ida")} was scratched.")
     expect event.vote("Ed", "Bo Flo") fails e
       and e.message == "Place every pot on your tasting list exactly once."
 
@@ -46,8 +45,7 @@ test "in the final only a finalist is scratched, and nobody takes their place or
     for name in ["Ann", "Gus"] {
       for person in [event.cook(name), event.host] {
         expect person.send(event.scratching(name)) fails e
-          and e.message
-            == "Pot {event.pots(name)[0]} isn't being ranked now, so it can't be scratched."
+          and e.message == "Pot {event.pot(name)} isn't being ranked now, so it can't be scratched."
       }
     }
 
@@ -80,7 +78,7 @@ test "a scratch or a put-back is refused for its round, then its owner, and then
     first_round = event.phase()
     event.all_vote()
     event.close(:first_round)
-    (final, eds) = (event.phase(), event.pots("Ed")[0])  // Ed is out.
+    (final, eds) = (event.phase(), event.pot("Ed"))  // Ed is out.
     [late, in_time] = [first_round, final].map(round => {
       if is_put_back {
         Server.scratches.put_back(event.id, round, eds)
@@ -140,17 +138,15 @@ test "a table of two pots still needs two ballots, and a final keeps two pots" {
 
     for name in ["Cy", "Ed"] { event.scratch(name) }
     expect event.scratch("Bo") fails e
-      and e.message
-        == "The final has to keep 2 pots, so pot {event.pots("Bo")[0]} can't be scratched."
+      and e.message == "The final has to keep 2 pots, so pot {event.pot("Bo")} can't be scratched."
   })
 }
 
 test "a host who cooks scratches only their own pot, and is still a host who cooks" {
   play(() => {
-    event = fair.with_host_among(8)
-    event.start()
+    event = started(8, host_cooks: true)
     (id, round) = (event.id, event.phase())
-    own = event.host.send(Server.tasting.sheet(id))?.own_pot.number else never
+    own = event.pot("Hal")
     for number in 0..=9 {
       scratch = Server.scratches.add(id, round, number)
       expect joined("Mal{number}").send(scratch) fails e and e.kind is :not_found
@@ -159,12 +155,11 @@ test "a host who cooks scratches only their own pot, and is still a host who coo
       }
     }
 
-    expect event.cooks[1].send(Server.scratches.add(id, round, own)) fails e
-      and e.message == not_yours
-    event.host.send(Server.scratches.add(id, round, own))
+    expect event.cook("Ann").send(event.scratching("Hal")) fails e and e.message == not_yours
+    event.scratch("Hal")
     groups = event.host.send(Server.rounds.progress(id)).groups
     expect groups.all(it => it.pots.all(pot => pot.cook is none))
-    expect event.host.send(Server.tasting.sheet(id))?.list?.group == :table_b
+    expect event.sheet_of("Hal").list?.group == :table_a
 
     for group in [Group.table_a, Group.table_b] { event.some_vote(group, 2) }
     expect event.close(:first_round) fails e
@@ -191,7 +186,7 @@ test "reopening clears the scratches, and one from an earlier draw or round is r
     late = event.scratching("Ann")
     event.all_vote()
     event.close(:first_round)
-    expect finalists(event).has(event.pots("Ann")[0])
+    expect finalists(event).has(event.pot("Ann"))
     for person in [event.cook("Ann"), event.host] {
       expect person.send(late) fails e and e.message == moved_on
     }
@@ -220,7 +215,7 @@ test "a cook is asked before scratching their pot, and everyone then sees its nu
   play(() => {
     event = started(6)
     (tab, host, ann) =
-      (event.open_as(event.cook("Ann")), event.open_as(event.host), event.pots("Ann")[0])
+      (event.open_as(event.cook("Ann")), event.open_as(event.host), event.pot("Ann"))
     others = ["Bo", "Cy"].map(name => event.open_as(event.cook(name)))
     tab.click("Scratch pot {ann}")
     tab.click("Keep it")
@@ -237,7 +232,7 @@ test "a cook is asked before scratching their pot, and everyone then sees its nu
       expect not other.screen().contains("Ann")
     }
 
-    others[1].click("Scratch pot {event.pots("Cy")[0]}")
+    others[1].click("Scratch pot {event.pot("Cy")}")
     others[1].click("Scratch it")
     expect others[1].screen().contains("Table A has to keep 2 pots")
   })
@@ -266,7 +261,7 @@ test "a host is told when a scratch will do, and one who cooks is offered only t
     with test_tabs {
   has_dish = each(false, true)
   play(() => {
-    event = if has_dish { fair.with_cooking_host() } else { started(6) }
+    event = started(6, host_cooks: has_dish)
     event.scratch("Ann")
     tab = event.open_as(event.host)
     expect tab.screen().contains("scratching it will do, as long as its table keeps two.")
@@ -275,7 +270,7 @@ test "a host is told when a scratch will do, and one who cooks is offered only t
     expect tab.count(css(".pots button")) == if has_dish { 0 } else { 5 }
     if not has_dish { return }
 
-    own = event.host.send(Server.tasting.sheet(event.id))?.own_pot.number else never
+    own = event.pot("Hal")
     tab.click(css("[role=tab]:last-of-type"))
     tab.click("Scratch pot {own}")
     tab.click("Scratch it")
@@ -289,7 +284,7 @@ test "a question that was left open doesn't scratch a pot from the final" with t
     event = started(6)
     event.all_vote()
     tab = event.open_as(if is_host { event.host } else { event.cook("Ann") })
-    tab.click("Scratch pot {event.pots("Ann")[0]}")
+    tab.click("Scratch pot {event.pot("Ann")}")
     event.close(:first_round)
     wait(2s)
 

@@ -141,7 +141,7 @@ test "a host who cooks can't tell whose pot is whose, or who reached the final"
   set_time_limit(5m)
   is_final = each(false, true)
   two_worlds.run(play_with_loaded_dice, worlds => {
-    event = fair.with_host_entered()
+    event = fair.with_cooks(6, host_cooks: true)
     seats = event.seats()
     _ = worlds.secretly_either(
       owner: event.cook("Ann"),
@@ -153,7 +153,7 @@ test "a host who cooks can't tell whose pot is whose, or who reached the final"
     // Two names are left on each list of who has yet to vote, so that their order could tell.
     for judge in [event.host, event.cook("Cy")] { vote_by_number(event, judge) }
     if is_final {
-      for judge in event.cooks { vote_by_number(event, judge) }
+      for _, judge in event.cooks { vote_by_number(event, judge) }
       event.close(:first_round)
     }
 
@@ -225,7 +225,7 @@ test "no cook can tell whose pot was scratched or put back, even if one of them 
   set_time_limit(5m)
   (is_hosts, is_put_back) = (each(false, true), each(false, true))
   two_worlds.run(play_with_loaded_dice, worlds => {
-    event = fair.with_host_entered()
+    event = fair.with_cooks(6, host_cooks: true)
     seats = event.seats()
     var (kept, outsiders): (List<Text>, List<TestClient>) = (["Hal"], [event.host])
     if is_hosts {
@@ -245,9 +245,9 @@ test "no cook can tell whose pot was scratched or put back, even if one of them 
     put_back = Server.scratches.put_back(event.id, event.phase(), number)
 
     // Everyone tries before it's scratched or after, and only its cook succeeds.
-    expect event.cooks.count(cook => cook.post_call(scratch).status() == 200) == 1
+    expect event.cooks.values().count(cook => cook.post_call(scratch).status() == 200) == 1
     if is_put_back {
-      expect event.cooks.count(cook => cook.post_call(put_back).status() == 200) == 1
+      expect event.cooks.values().count(cook => cook.post_call(put_back).status() == 200) == 1
     }
 
     for outsider in outsiders {

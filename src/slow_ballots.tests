@@ -24,7 +24,7 @@ test "a judge's screen keeps their last order, and says that it's in only if it'
   set_time_limit(5m)
   (trouble, steps) = (each(Trouble.all), [each(Step.all), each(Step.all)])
   play(() => {
-    event = fair.with_cooking_host()
+    event = fair.started(6, host_cooks: true)
     event.all_vote()
     tab = event.open_as(event.host)
     tab.click(css("[role=tab]:last-of-type"))
@@ -57,7 +57,7 @@ test "a judge's screen keeps their last order, and says that it's in only if it'
       expect ballot_on(tab) == wanted and (wanted == sent or not tab.is_visible(is_in))
     }
 
-    expect event.host.send(Server.tasting.sheet(event.id))?.list?.ballot == sent
+    expect event.sheet_of("Hal").list?.ballot == sent
     expect tab.is_visible(if wanted == sent { is_in } else { wont_count })
   })
 }
@@ -68,7 +68,7 @@ test "an order that's taken back and never arrives leaves the ballot that's in a
     event.vote("Ann", "Bo Di Flo Ida")
     event.scratch("Flo")
     tab = event.open_as(event.cook("Ann"))
-    tab.click("Move pot {event.pots("Di")[0]} up")
+    tab.click("Move pot {event.pot("Di")} up")
     tab.set_network(:offline)
     tab.click("Hand in my ballot")
     tab.click("Undo my changes")
@@ -83,7 +83,7 @@ test "an order that's taken back and never arrives leaves the ballot that's in a
 
 test "a correction outlasts two ballots that are on their way at once" {
   play(() => {
-    event = fair.with_cooking_host()
+    event = fair.started(6, host_cooks: true)
     event.all_vote()
     tab = event.open_as(event.host)
     tab.click(css("[role=tab]:last-of-type"))
@@ -97,8 +97,7 @@ test "a correction outlasts two ballots that are on their way at once" {
 
     tab.click("Move pot {second} up")
     wait(10s)
-    expect event.host.send(Server.tasting.sheet(event.id))?.list?.ballot
-      == some([top, second, third])
+    expect event.sheet_of("Hal").list?.ballot == some([top, second, third])
     expect ballot_on(tab) == [second, top, third] and tab.is_visible(wont_count)
   })
 }

@@ -6,7 +6,6 @@ import ./entries
 import ./account { joined, sign_in_by_form }
 import ./fair { started }
 import ./main { play }
-import ./scratches
 
 with scenarios
 
@@ -23,7 +22,7 @@ test "each cook's tasting list is the other table, in the order of its numbers" 
 // The cooks whose tasting lists have the warning, in place of the promise of secrecy.
 fn warned(event: fair.Fair) -> Text {
   var found = List<Text>()
-  for name in fair.names[..event.cooks.size] {
+  for name in event.cooks.keys() {
     if event.sheet_of(name).list is none { continue }
     tab = event.open_as(event.cook(name))
     is_warned = tab.is_visible("With so few judges, the results may reveal how you voted.")
@@ -93,7 +92,7 @@ test "a cook drags a pot up their ballot" with test_tabs {
 test "an unfinished ballot and its notes outlast a reload" with test_tabs {
   play(() => {
     event = started(6)
-    (tab, di) = (event.open_as(event.cook("Ann")), event.pots("Di")[0])
+    (tab, di) = (event.open_as(event.cook("Ann")), event.pot("Di"))
     tab.type("Your notes on pot {di}", "Smoky")
     tab.click("Place pot {di}")
     tab.reload()
@@ -104,7 +103,7 @@ test "an unfinished ballot and its notes outlast a reload" with test_tabs {
 
 // Ann leaves a note on Di's pot, and places it first, but hands nothing in.
 pub fn phone_with_draft(event: fair.Fair) -> BrowserTab {
-  (phone, di) = (event.open_as(event.cook("Ann")), event.pots("Di")[0])
+  (phone, di) = (event.open_as(event.cook("Ann")), event.pot("Di"))
   phone.click("Place pot {di}")
   phone.type("Your notes on pot {di}", "Smoky")
   expect is_stored_on(phone, "Smoky") and is_stored_on(phone, "\"order\":[{di}]")
@@ -128,7 +127,7 @@ test "signing out takes an unfinished ballot and its notes off the phone" with t
   next_cook = each("Cy", "Ann")  // Cy has the same tasting list as Ann.
   play(() => {
     event = started(6)
-    (phone, di) = (phone_with_draft(event), event.pots("Di")[0])
+    (phone, di) = (phone_with_draft(event), event.pot("Di"))
     phone.click("Sign out")
     sign_in_by_form(phone, next_cook, "a-password")
     phone.click("County Fair")
@@ -139,7 +138,7 @@ test "signing out takes an unfinished ballot and its notes off the phone" with t
 test "if a cook never signed out, the next on that phone doesn't get their draft" with test_tabs {
   play(() => {
     event = started(6)
-    (phone, di) = (phone_with_draft(event), event.pots("Di")[0])
+    (phone, di) = (phone_with_draft(event), event.pot("Di"))
 
     // A new password, set on another device, ends the phone's session under its open screen.
     account.signed_in("Ann").send(Server.account.change_password("a-password", "another-password"))
@@ -169,7 +168,7 @@ test "the final starts with a blank ballot, and the notes from the first round" 
   play(() => {
     event = started(6)
     event.all_vote()
-    (tab, di) = (event.open_as(event.cook("Ed")), event.pots("Di")[0])
+    (tab, di) = (event.open_as(event.cook("Ed")), event.pot("Di"))
     tab.type("Your notes on pot {di}", "Smoky")
     tab.click("Move pot {di} up")
     event.close(:first_round)
@@ -183,7 +182,7 @@ test "a warning that's added during the tasting reaches the tasters" with test_t
   play(() => {
     event = started(6)
     tab = event.open_as(event.cook("Ann"))
-    tab.click("Place pot {event.pots("Bo")[0]}")
+    tab.click("Place pot {event.pot("Bo")}")
     plain = Dish { name: "Bo's Red" }
     change = calls.Edit.of(plain, Dish { ..plain, heat: :fiery, allergens: "peanuts" })
     _ = event.cook("Bo").send(Server.entries.change_dish(event.id, change))
@@ -250,7 +249,7 @@ test "a scratched pot drops out of a ballot that's in, which stays in" with test
     event = started(8)
     event.vote("Cy", "Ida Di Flo Bo")
     (judge, cook) = (event.open_as(event.cook("Cy")), event.open_as(event.cook("Ida")))
-    ida = event.pots("Ida")[0]
+    ida = event.pot("Ida")
     event.host.send(event.scratching("Ida"))
     wait(2s)
     expect ballot_on(judge) == event.pots("Di Flo Bo") and judge.is_visible(notice_of(ida))
@@ -287,7 +286,7 @@ test "a ballot that crosses a scratch is refused, and can be handed in again as 
     with test_tabs {
   play(() => {
     event = started(6)
-    (tab, di) = (event.open_as(event.cook("Ann")), event.pots("Di")[0])
+    (tab, di) = (event.open_as(event.cook("Ann")), event.pot("Di"))
     for number in event.pots("Flo Di Bo") { tab.click("Place pot {number}") }
     tab.set_network(:late_request(5s))
     tab.click("Hand in my ballot")
@@ -312,12 +311,12 @@ test "in the final, a scratched cook is told so, and only ranks it if they were 
     event.open_final_after_scratches()
     (gus, ed) = (event.open_as(event.cook("Gus")), event.open_as(event.cook("Ed")))
     expect gus.texts(css("h2"))
-      == ["You scratched your pot, number {event.pots("Gus")[0]}", "Your tasting list: The final"]
+      == ["You scratched your pot, number {event.pot("Gus")}", "Your tasting list: The final"]
     expect not gus.screen().contains("was scratched.")
     event.scratch_a_finalist()
     wait(2s)
-    expect ed.texts(css("h2")) == ["You scratched your pot, number {event.pots("Ed")[0]}"]
-    expect gus.is_visible(notice_of(event.pots("Ed")[0]))
+    expect ed.texts(css("h2")) == ["You scratched your pot, number {event.pot("Ed")}"]
+    expect gus.is_visible(notice_of(event.pot("Ed")))
     expect ballot_on(gus) == event.pots("Bo Di Cy")
   })
 }
@@ -328,7 +327,7 @@ test "a pot that's put back has its old place on a ballot that's in, which stays
   play(() => {
     event = started(8)
     event.vote("Ida", "Ann Gus Ed Cy")
-    (judge, ed) = (event.open_as(event.cook("Ida")), event.pots("Ed")[0])
+    (judge, ed) = (event.open_as(event.cook("Ida")), event.pot("Ed"))
     event.host.send(event.scratching("Gus"))
     wait(2s)
     if is_nudged {
@@ -346,20 +345,18 @@ test "a pot that's put back has its old place on a ballot that's in, which stays
 test "a pot that's put back has its old place and its note on an unfinished ballot" with test_tabs {
   meanwhile = each("nothing", "place", "rearrange")
   play(() => {
-    event = fair.with_host_among(8)
-    event.start()
-    pots = [0, 2, 4, 6].map(i => event.cooks[i].send(Server.tasting.sheet(event.id)) else never)
-    [hal, bo, di, flo] = pots.map(sheet => sheet.own_pot.number) else never
-    phone = event.open_as(event.cooks[1])
+    event = started(8, host_cooks: true)
+    [hal, bo, di, flo] = event.pots("Hal Bo Di Flo") else never
+    phone = event.open_as(event.cook("Ann"))
     for number in [bo, hal, di] { phone.click("Place pot {number}") }
     phone.type("Your notes on pot {hal}", "Smoky")
 
-    event.host.send(Server.scratches.add(event.id, event.phase(), hal))
+    event.scratch("Hal")
     wait(2s)
     expect ballot_on(phone) == [bo, di]
     if meanwhile == "place" { phone.click("Place pot {flo}") }
     if meanwhile == "rearrange" { phone.click("Move pot {di} up") }
-    event.host.send(Server.scratches.put_back(event.id, event.phase(), hal))
+    event.put_back("Hal")
     wait(2s)
 
     (order, left): (List<Int>, List<Int>) = match meanwhile {
@@ -386,7 +383,7 @@ test "a ballot that crosses a put-back is refused, and its order is kept" with t
     event.put_back("Di")
     wait(7s)
     expect tab.screen().contains("Place every pot on your tasting list exactly once.")
-    tab.click("Place pot {event.pots("Di")[0]}")
+    tab.click("Place pot {event.pot("Di")}")
     tab.click("Hand in my ballot")
     expect event.sheet_of("Ann").list?.ballot == event.pots("Flo Bo Di")
   })

@@ -13,7 +13,6 @@ import ./cookoffs
 import ./entries
 import ./lineup
 import ./results
-import ./rounds
 import ./scratches
 
 // This fails if a user can see or change what's another's, or use what's only for staff. It finds
@@ -97,7 +96,7 @@ fn hold_cookoffs(host: TestClient, name: Str) -> List<TestClient> {
   }
 
   reopened.start()
-  host.send(Server.lineup.reopen(reopened.id, 1))
+  reopened.reopen()
   for seat in seats.filter(it => it.table == :a) {
     host.send(Server.lineup.remove(seat.cook_id, reopened.id))
   }
@@ -115,8 +114,7 @@ fn scratch_in_each_round(host: TestClient, cooks: [TestClient], name: Str) {
   event.all_vote()
   scratch_twice(event, 1)
   event.close(:first_round)
-  last = host.send(Server.rounds.progress(event.id))
-  scratch_twice(event, last.groups[0].pots[0].number)
+  scratch_twice(event, event.progress().groups[0].pots[0].number)
 }
 
 fn scratch_twice(event: Fair, number: Int) {

@@ -12,7 +12,7 @@ pub fn joined(name: Str) -> TestClient {
   if not anyone_may_join { return invited(name).0 }
   since = checkpoint()
   _ = post_join(name, none)
-  as_user(name).with_login(post_join(name, mailed_code(name, since)))
+  as_user(name).with_login(post_join(name, mailed_code(name.lower_ascii(), since)))
 }
 
 fn post_join(name: Str, code: Text?) -> Reply {
@@ -20,11 +20,8 @@ fn post_join(name: Str, code: Text?) -> Reply {
 }
 
 // Returns the code in the newest mail to them, which starts with that or with a link that ends in
-// it.
-pub fn mailed_code(name: Str, since: Checkpoint) -> Text { code_sent_to(name.lower_ascii(), since) }
-
-// A reset link goes to the address as it was spelled when they joined.
-pub fn code_sent_to(name: Str, since: Checkpoint) -> Text {
+// it. A code to join goes to their address in lower case, and a link to it as it was spelled.
+pub fn mailed_code(name: Str, since: Checkpoint) -> Text {
   to_them: Text = "MAIL {name}@example.com"
   expect becomes_true(20s, () => not since.outgoing_calls(to_them).is_empty())
   line = copy last_as_reply(since.outgoing_calls(to_them)).body.lines()[0]
@@ -49,7 +46,7 @@ pub fn join_by_form(tab: BrowserTab, name: Str) {
   tab.type("Password", "a-password")
   since = checkpoint()
   tab.click("Join")
-  tab.type("Code", mailed_code(name, since))
+  tab.type("Code", mailed_code(name.lower_ascii(), since))
   tab.click("Join")
 }
 

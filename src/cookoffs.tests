@@ -167,7 +167,7 @@ test "canceling in the final deletes every dish and ballot, even those of an ear
   play(() => {
     event = fair.started(6)
     event.all_vote()
-    event.host.send(Server.lineup.reopen(event.id, 1))
+    event.reopen()
     event.start()
     event.all_vote()
     event.close(:first_round)

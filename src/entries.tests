@@ -97,7 +97,7 @@ test "a host keeps their dish through a reopen, but can't enter again once it's 
       if is_withdrawn {
         Server.entries.withdraw(event.id)
       } else {
-        Server.lineup.remove(event.seats()[5].cook_id, event.id)
+        Server.lineup.remove(event.id_of("Hal"), event.id)
       }
     )
 
@@ -154,10 +154,9 @@ test "a newcomer follows the host's link, joins, and enters a dish" with test_ta
 
 test "a cook who is removed is told so, and can enter again by the same link" with test_tabs {
   play(() => {
-    event = with_cooks(6)
+    var event = with_cooks(6)
     tab = event.open_as(event.cook("Ed"))
-    ed = event.seats().first_where(seat => seat.name == "Ed") else never
-    event.host.send(Server.lineup.remove(ed.cook_id, event.id))
+    event.remove("Ed")
     wait(2s)
     expect tab.is_visible("That cookoff has been canceled, or you aren't part of it.")
 

@@ -2,7 +2,7 @@
 import calls { ExportCall, Seen }
 import json { Json }
 import test_tabs { BrowserTab }
-import server/scenarios { TestClient }
+import server/scenarios { Reply, TestClient }
 import ../share/details { Details }
 import ../share/dish { Dish }
 import ../share/terms { Group, Phase, Stage }
@@ -10,9 +10,12 @@ import ./account { joined }
 import ./cookoffs
 import ./entries
 import ./lineup
+import ./loaded_dice { ChosenSeed }
 import ./rounds
 import ./scratches
 import ./tasting
+
+// ## The field
 
 pub const names: List<Text> = ["Ann", "Bo", "Cy", "Di", "Ed", "Flo", "Gus", "Ida"]
 
@@ -49,17 +52,31 @@ pub fn Fair.enter(edit self, name: Str) {
 
 pub fn Fair.cook(self, name: Str) -> TestClient { @cooks.get(name) else panic("no such cook") }
 
-pub fn Fair.open_as(self, person: TestClient) -> BrowserTab { person.open_tab("/cookoffs/{@id}") }
-
 pub fn Fair.seats(self) -> List<lineup.Seat> { @host.send(Server.lineup.get(@id)).seats }
 
-pub fn Fair.phase(self) -> Phase { @host.send(Server.rounds.progress(@id)).phase }
-
-pub fn Fair.start(self) {
-  @host.send(Server.lineup.start(@id, @phase(), Seen.of(@seats())))
+pub fn Fair.id_of(self, name: Str) -> Text {
+  @seats().first_where(seat => seat.name == name)?.cook_id else panic("no such cook")
 }
 
-pub fn Fair.reopen(self) { @host.send(Server.lineup.reopen(@id, @phase().draw)) }
+// The host removes the cook.
+pub fn Fair.remove(edit self, name: Str) {
+  @host.send(Server.lineup.remove(@id_of(name), @id))
+  @cooks.retain((other, _) => other != name)
+}
+
+// ## What people are shown
+
+pub fn Fair.open_as(self, person: TestClient) -> BrowserTab { person.open_tab("/cookoffs/{@id}") }
+
+// This is what the host is told.
+pub fn Fair.progress(self) -> rounds.Progress { @host.send(Server.rounds.progress(@id)) }
+
+pub fn Fair.phase(self) -> Phase { @progress().phase }
+
+// Each open group's number of ballots, and of judges.
+pub fn Fair.turnouts(self) -> List<(Int, Int)> {
+  @progress().groups.map(group => (group.ballot_count, group.judge_count))
+}
 
 pub fn Fair.sheet_of(self, name: Str) -> tasting.Sheet {
   @cook(name).send(Server.tasting.sheet(@id)) else panic("the pots have no numbers")
@@ -70,6 +87,32 @@ pub fn Fair.pot(self, cook: Str) -> Int { @sheet_of(cook).own_pot.number }
 
 // The same for several, as in "Bo Flo Di".
 pub fn Fair.pots(self, cooks: Str) -> List<Int> { cooks.split(' ').list().map(cook => @pot(cook)) }
+
+// ## Stages
+
+pub fn Fair.starting(self) -> ExportCall<()> {
+  Server.lineup.start(@id, @phase(), Seen.of(@seats()))
+}
+
+pub fn Fair.start(self) { @host.send(@starting()) }
+
+// This is for a scene in `play_with_loaded_dice`.
+pub fn Fair.start_with_seed(self, seed: u64) -> Reply {
+  starting = @starting()
+  ChosenSeed.set(seed)
+  reply = @host.post_call(starting)
+  ChosenSeed.set(none)
+  expect reply.status() == 200
+  reply
+}
+
+pub fn Fair.reopen(self) { @host.send(Server.lineup.reopen(@id, @phase().draw)) }
+
+pub fn Fair.close(self, round: Stage) {
+  @host.send(Server.rounds.close(@id, Phase { ..@phase(), stage: round }))
+}
+
+// ## Ballots
 
 pub fn Fair.ballot(self, group: Group, cooks: Str, draw: Int = 1) -> ExportCall<()> {
   Server.tasting.hand_in(@id, draw, group, @pots(cooks))
@@ -95,23 +138,20 @@ pub fn Fair.these_vote(self, present: [Text]) {
 // The same for everyone, in the order that they entered.
 pub fn Fair.all_vote(self) { @these_vote(@cooks.keys()) }
 
-// The group's first `count` judges hand in a ballot, or hand theirs in again.
+// This ballot doesn't depend on whose pot is whose, as a test of that secret needs.
+pub fn Fair.vote_by_number(self, judge: Str) {
+  list = @sheet_of(judge).list else panic("they have nothing to rank")
+  ranking = list.samples.map(sample => sample.number)
+  @cook(judge).send(Server.tasting.hand_in(@id, list.draw, list.group, ranking))
+}
+
+// The group's first `count` judges vote by number, whether or not they've voted before.
 pub fn Fair.some_vote(self, group: Group, count: Int) {
-  var left = count
-  for _, cook in @cooks {
-    list = cook.send(Server.tasting.sheet(@id))?.list else continue
-    if list.group != group { continue }
-    cook.send(Server.tasting.hand_in(@id, list.draw, group, list.samples.map(it => it.number)))
-    left -= 1
-    if left == 0 { return }
-  }
-
-  panic("the group hasn't that many judges")
+  judges = @cooks.keys().filter(name => @sheet_of(name).list?.group == group)
+  for judge in judges[..count] { @vote_by_number(judge) }
 }
 
-pub fn Fair.close(self, round: Stage) {
-  @host.send(Server.rounds.close(@id, Phase { ..@phase(), stage: round }))
-}
+// ## Scratches
 
 pub fn Fair.scratching(self, cook: Str) -> ExportCall<()> {
   Server.scratches.add(@id, @phase(), @pot(cook))
@@ -127,6 +167,8 @@ pub fn Fair.putting_back(self, cook: Str) -> ExportCall<()> {
 // The cook puts their own pot back.
 pub fn Fair.put_back(self, cook: Str) { @cook(cook).send(@putting_back(cook)) }
 
+// ## What was saved
+
 data SavedScore { pot: Int, total: Int, firsts: Int }
 data SavedTally { scores: List<SavedScore> }
 data SavedRound { a: SavedTally, b: SavedTally }
@@ -141,6 +183,8 @@ pub fn saved_figures() -> List<(Int, Int)> {
   scores = saved.final.scores + saved.first_round.a.scores + saved.first_round.b.scores
   scores.map(score => (score.total, score.firsts))
 }
+
+// ## Cookoffs that are under way
 
 // At Table A, Cy has 5, Gus 7, Ann 7 and Ed 11. Gus goes through, since Ann has no first place.
 // At Table B, Flo has 6, Bo 8 and Di 10.

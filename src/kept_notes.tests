@@ -2,7 +2,7 @@
 import calls
 import test_tabs { BrowserTab, css }
 import server/scenarios { becomes_true, checkpoint, wait }
-import ./account { code_sent_to, sign_in_by_form }
+import ./account { mailed_code, sign_in_by_form }
 import ./fair { Fair, started }
 import ./main { play }
 import ./tasting { ballot_on, expect_no_draft, is_in, is_stored_on, phone_with_draft, wont_count }
@@ -27,7 +27,7 @@ fn reset_password(phone: BrowserTab, name: Str) {
 
   phone.type("Email", "{name}@example.com")
   phone.click("Send a link")
-  phone.visit("/reset#{code_sent_to(name, since)}")
+  phone.visit("/reset#{mailed_code(name, since)}")
   phone.type("Password", "another-password")
   phone.click("Set password")
   wait(5s)

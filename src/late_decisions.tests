@@ -14,7 +14,7 @@ type Decision = start | reopen | close | cancel
 fn made_now(event: Fair, decision: Decision) -> ExportCall<()> {
   phase = event.phase()
   match decision {
-    :start => Server.lineup.start(event.id, phase, Seen.of(event.seats()))
+    :start => event.starting()
     :reopen => Server.lineup.reopen(event.id, phase.draw)
     :close => Server.rounds.close(event.id, phase)
     :cancel => Server.cookoffs.cancel(event.id, Seen.of(phase))

@@ -7,7 +7,6 @@ import ./entries
 import ./fair { with_cooks }
 import ./main { play }
 import ./older_data { change_as }
-import ./rounds
 import ./tasting
 
 with scenarios
@@ -71,13 +70,13 @@ test "the same lineup can give any cook any pot number" {
   play(() => {
     event = with_cooks(6)
     var pairs = Set<(Text?, Int)>()
-    for draw in 1..=100 {
+    for _ in 0..100 {
       event.start()
-      for group in event.host.send(Server.rounds.progress(event.id)).groups {
+      for group in event.progress().groups {
         for pot in group.pots { pairs.add((pot.cook, pot.number)) }
       }
 
-      event.host.send(Server.lineup.reopen(event.id, draw))
+      event.reopen()
     }
 
     expect pairs.size == 6 * 6
@@ -87,9 +86,9 @@ test "the same lineup can give any cook any pot number" {
 test "a start is refused if someone has entered since the host looked" {
   play(() => {
     var event = with_cooks(6)
-    seen = Seen.of(event.seats())
+    starting = event.starting()
     event.enter("Gus")
-    expect event.host.send(Server.lineup.start(event.id, event.phase(), seen)) fails e
+    expect event.host.send(starting) fails e
       and e.message == "The tables have changed. Check them, and start again."
   })
 }
@@ -97,7 +96,7 @@ test "a start is refused if someone has entered since the host looked" {
 test "if a cook withdraws just as the host starts, exactly one of them succeeds" {
   play(() => {
     event = with_cooks(6)
-    starting = Server.lineup.start(event.id, event.phase(), Seen.of(event.seats()))
+    starting = event.starting()
     simulate(only: [], () => {
       replies = tasks.map_index(2, i => {
         if i == 0 {
@@ -116,7 +115,7 @@ test "once the pots have numbers, nobody enters, leaves or moves" {
   play(() => {
     event = with_cooks(6)
     event.start()
-    (id, ann_id) = (event.id, event.seats()[0].cook_id)
+    (id, ann_id) = (event.id, event.id_of("Ann"))
     too_late = "The pots have their numbers, so the tables can't change now."
     expect event.cook("Ann").send(Server.entries.withdraw(id)) fails e and e.message == too_late
     expect event.host.send(Server.lineup.move(ann_id, id, :b)) fails e and e.message == too_late
@@ -131,13 +130,12 @@ test "once the pots have numbers, nobody enters, leaves or moves" {
 test "a cook can't see the tables, or arrange them" {
   play(() => {
     event = with_cooks(6)
-    (ann, id, seats) = (event.cook("Ann"), event.id, event.seats())
+    (ann, id) = (event.cook("Ann"), event.id)
     expect ann.send(Server.lineup.get(id)) fails e and e.kind is :forbidden
-    expect ann.send(Server.lineup.move(seats[0].cook_id, id, :b)) fails e and e.kind is :forbidden
-    expect ann.send(Server.lineup.remove(seats[1].cook_id, id)) fails e and e.kind is :forbidden
+    expect ann.send(Server.lineup.move(event.id_of("Ann"), id, :b)) fails e and e.kind is :forbidden
+    expect ann.send(Server.lineup.remove(event.id_of("Bo"), id)) fails e and e.kind is :forbidden
     expect ann.send(Server.lineup.shuffle(id)) fails e and e.kind is :forbidden
-    expect ann.send(Server.lineup.start(id, event.phase(), Seen.of(seats))) fails e
-      and e.kind is :forbidden
+    expect ann.send(event.starting()) fails e and e.kind is :forbidden
   })
 }
 
@@ -166,7 +164,7 @@ test "only the ballots of the last draw are counted" {
   play(() => {
     event = fair.started(6)
     event.all_vote()
-    event.host.send(Server.lineup.reopen(event.id, 1))
+    event.reopen()
     event.start()
     for judge in ["Ann", "Cy"] { event.vote(judge, "Flo Di Bo") }
     for judge in ["Bo", "Di"] { event.vote(judge, "Ed Cy Ann") }
@@ -202,18 +200,14 @@ fn reopened_by_a_cook() -> fair.Fair {
   event
 }
 
-fn id_of(event: fair.Fair, name: Str) -> Text {
-  event.seats().first_where(seat => seat.name == name)?.cook_id else panic("no such cook")
-}
-
 fn moving(event: fair.Fair, name: Str, table: Table) -> calls.ExportCall<()> {
-  Server.lineup.move(id_of(event, name), event.id, table)
+  Server.lineup.move(event.id_of(name), event.id, table)
 }
 
 test "after a reopen, a host who cooks can only even the tables out" {
   play(() => {
-    event = reopened_by_a_cook()
-    hal = event.host
+    var event = reopened_by_a_cook()
+    hal = copy event.host
     for call in [
       moving(event, "Ann", :b),
       moving(event, "Hal", :b),
@@ -223,7 +217,7 @@ test "after a reopen, a host who cooks can only even the tables out" {
       expect hal.send(call) fails e and e.message == only_to_even_out
     }
 
-    hal.send(Server.lineup.remove(id_of(event, "Bo"), event.id))
+    event.remove("Bo")
     for call in [moving(event, "Di", :a), Server.lineup.shuffle(event.id)] {
       expect hal.send(call) fails e and e.message == only_to_even_out
     }
@@ -239,8 +233,8 @@ test "after a reopen, a host who cooks can only even the tables out" {
 
 test "of two moves at once that would each even the tables out, only one is made" {
   play(() => {
-    event = reopened_by_a_cook()
-    event.host.send(Server.lineup.remove(id_of(event, "Bo"), event.id))
+    var event = reopened_by_a_cook()
+    event.remove("Bo")
     moves = [moving(event, "Ann", :b), moving(event, "Cy", :b)]
     replies = simulate(only: [], () => tasks.map_index(2, i => event.host.post_call(moves[i])))
     expect replies.count(reply => reply.status() == 200) == 1

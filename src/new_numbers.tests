@@ -5,7 +5,6 @@ import ./fair
 import ./loaded_dice { ChosenSeed, SeedChoice }
 import ./main { play, play_with_loaded_dice }
 import ./account
-import ./tasting
 
 with scenarios, test_tabs
 
@@ -48,12 +47,6 @@ type Cook = Int where 0 <= it < 6
 type Step = vote(Cook) | scratch(Cook) | renumber(is_same_draw: Bool)
 type Steps = List<Step> where it.size <= 8
 
-fn start_with(event: fair.Fair, seed: u64) {
-  ChosenSeed.set(seed)
-  event.start()
-  ChosenSeed.set(none)
-}
-
 // Each run ends with two reopens, the first of which gives every cook the same number again.
 test "a cook has the notice just when they haven't voted since a reopen, and never in the final" (
   steps: Steps,
@@ -62,23 +55,20 @@ test "a cook has the notice just when they haven't voted since a reopen, and nev
   play_with_loaded_dice(() => {
     event = fair.with_cooks(6, host_cooks: true)
     var seed: u64 = 0, is_behind = [false; 6]
-    start_with(event, seed)
+    _ = event.start_with_seed(seed)
     cooks = event.cooks.keys()
     tabs = cooks.map(name => event.open_as(event.cook(name)))
     for step in steps + [Step.renumber(true), Step.vote(0), Step.renumber(false)] {
       match step {
         :vote(index) => {
-          list = event.sheet_of(cooks[index]).list else never
-          ranking = list.samples.map(sample => sample.number)
-          event.cook(cooks[index])
-            .send(Server.tasting.hand_in(event.id, list.draw, list.group, ranking))
+          event.vote_by_number(cooks[index])
           is_behind[index] = false
         }
         :scratch(index) => _ = event.cook(cooks[index]).post_call(event.scratching(cooks[index]))
         :renumber(is_same_draw) => {
           event.reopen()
           if not is_same_draw { seed += 1 }
-          start_with(event, seed)
+          _ = event.start_with_seed(seed)
           is_behind.fill(true)
         }
       }

@@ -2,7 +2,6 @@
 import test_tabs { BrowserTab, css }
 import server/scenarios { wait }
 import ./fair { Fair, started }
-import ./lineup
 import ./main { play }
 import ./rounds
 
@@ -18,13 +17,6 @@ fn is_warned_by(tab: BrowserTab, button: Str) -> Bool {
   tab.click(button)
   expect tab.is_visible("Count them")
   tab.has_text(css("dialog"), "The final may never be finished, and it can't be reopened.")
-}
-
-fn Fair.remove(edit self, name: Str) {
-  seats = @seats()
-  seat = seats.first_where(it => it.name == name) else panic("no such cook")
-  @host.send(Server.lineup.remove(seat.cook_id, @id))
-  @cooks.retain((other, _) => other != name)
 }
 
 // The last `count` cooks to enter, from the last back. So Hal is first, if he cooks.

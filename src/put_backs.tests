@@ -15,10 +15,6 @@ with scenarios
 const not_yours = "You can only put back your own pot."
 const moved_on = "The cookoff has moved on, so the pot wasn't put back."
 
-fn turnouts(event: Fair) -> List<Int> {
-  event.host.send(Server.rounds.progress(event.id)).groups.map(it => it.ballot_count)
-}
-
 fn outcome(event: Fair) -> results.Results {
   event.host.send(Server.results.get(event.id)) else panic("the final hasn't been counted")
 }
@@ -39,7 +35,7 @@ fn undo_the_hosts_slip_at_table_a(event: Fair) {
 
   event.host.send(event.putting_back("Gus"))
   list = event.sheet_of("Ida").list else never
-  expect turnouts(event) == [4, 0] and list.scratched.is_empty()
+  expect event.turnouts() == [(4, 4), (0, 4)] and list.scratched.is_empty()
   expect list.ballot == event.pots("Ann Gus Ed Cy")
 }
 

@@ -4,7 +4,6 @@ import server/scenarios { TestClient, wait }
 import ../share/terms { Stage }
 import ./account { joined }
 import ./fair { Fair, in_final, started }
-import ./lineup
 import ./main { play }
 import ./older_data { change_as }
 import ./tasting
@@ -279,7 +278,7 @@ test "a question that was left open doesn't close the first round of a later dra
     event.all_vote()
     tab = event.open_as(event.host)
     tab.click("Close the first round")
-    event.host.send(Server.lineup.reopen(event.id, 1))
+    event.reopen()
     event.start()
     for judge in ["Ann", "Cy"] { event.vote(judge, "Bo Di Flo") }
     for judge in ["Bo", "Di"] { event.vote(judge, "Ann Cy Ed") }

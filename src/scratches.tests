@@ -13,19 +13,12 @@ with scenarios
 const not_yours = "You can only scratch your own pot."
 const moved_on = "The cookoff has moved on, so the pot wasn't scratched."
 
-fn turnouts(event: Fair) -> List<(Int, Int)> {
-  event.host.send(Server.rounds.progress(event.id)).groups
-    .map(it => (it.ballot_count, it.judge_count))
-}
-
-fn finalists(event: Fair) -> List<Int> {
-  event.host.send(Server.rounds.progress(event.id)).groups[0].pots.map(pot => pot.number)
-}
+fn finalists(event: Fair) -> List<Int> { event.progress().groups[0].pots.map(pot => pot.number) }
 
 test "ballots that are in are closed up, later ones leave the pot out, and the judges stay" {
   play(() => {
     event = fair.with_scratches()
-    expect turnouts(event) == [(4, 4), (2, 4)]
+    expect event.turnouts() == [(4, 4), (2, 4)]
     expect event.vote("Ed", "Bo Flo Di Ida") fails e
       and e.message.starts_with("Pot {event.pot("Ida")} was scratched.")
     expect event.vote("Ed", "Bo Flo") fails e
@@ -50,7 +43,7 @@ test "in the final only a finalist is scratched, and nobody takes their place or
     }
 
     event.scratch_a_finalist()
-    expect turnouts(event) == [(3, 4)] and event.sheet_of("Ed").list is none
+    expect event.turnouts() == [(3, 4)] and event.sheet_of("Ed").list is none
     expect event.sheet_of("Ida").list?.samples.map(it => it.number)
       == event.pots("Cy Bo Di").sorted()
     expect event.cook("Ed").send(event.ballot(:final, "Cy Bo Di")) fails e
@@ -134,7 +127,7 @@ test "a table of two pots still needs two ballots, and a final keeps two pots" {
     expect event.close(:first_round) fails e and e.message.starts_with("Table A needs at least 2")
     event.all_vote()
     event.close(:first_round)
-    expect finalists(event) == event.pots("Cy Ed Bo Di").sorted() and turnouts(event) == [(0, 2)]
+    expect finalists(event) == event.pots("Cy Ed Bo Di").sorted() and event.turnouts() == [(0, 2)]
 
     for name in ["Cy", "Ed"] { event.scratch(name) }
     expect event.scratch("Bo") fails e
@@ -157,7 +150,7 @@ test "a host who cooks scratches only their own pot, and is still a host who coo
 
     expect event.cook("Ann").send(event.scratching("Hal")) fails e and e.message == not_yours
     event.scratch("Hal")
-    groups = event.host.send(Server.rounds.progress(id)).groups
+    groups = event.progress().groups
     expect groups.all(it => it.pots.all(pot => pot.cook is none))
     expect event.sheet_of("Hal").list?.group == :table_a
 

@@ -146,14 +146,14 @@ test "a host who cooks can't tell whose pot is whose, or who reached the final"
     _ = worlds.secretly_either(
       owner: event.cook("Ann"),
       outsiders: [event.host],
-      () => start_with_seed(event, seats, 0),
-      () => start_with_seed(event, seats, lookalike_seed(seats, 0, ["Hal"])),
+      () => event.start_with_seed(0),
+      () => event.start_with_seed(lookalike_seed(seats, 0, ["Hal"])),
     )
 
     // Two names are left on each list of who has yet to vote, so that their order could tell.
-    for judge in [event.host, event.cook("Cy")] { vote_by_number(event, judge) }
+    for judge in ["Hal", "Cy"] { event.vote_by_number(judge) }
     if is_final {
-      for _, judge in event.cooks { vote_by_number(event, judge) }
+      for judge in event.cooks.keys() { event.vote_by_number(judge) }
       event.close(:first_round)
     }
 
@@ -227,16 +227,13 @@ test "no cook can tell whose pot was scratched or put back, even if one of them 
   two_worlds.run(play_with_loaded_dice, worlds => {
     event = fair.with_cooks(6, host_cooks: true)
     seats = event.seats()
-    var (kept, outsiders): (List<Text>, List<TestClient>) = (["Hal"], [event.host])
-    if is_hosts {
-      (kept, outsiders) = (["Ann", "Bo"], [event.cook("Ann"), event.cook("Bo")])
-    }
-
+    kept: List<Text> = if is_hosts { ["Ann", "Bo"] } else { ["Hal"] }
+    outsiders = kept.map(name => event.cook(name))
     _ = worlds.secretly_either(
       owner: event.cook("Di"),
       outsiders: outsiders,
-      () => start_with_seed(event, seats, 0),
-      () => start_with_seed(event, seats, lookalike_seed(seats, 0, kept)),
+      () => event.start_with_seed(0),
+      () => event.start_with_seed(lookalike_seed(seats, 0, kept)),
     )
 
     first_draw = Contest {}.with_next_draw(seats.map(seat => (seat.name, seat.table)), 0)
@@ -252,20 +249,12 @@ test "no cook can tell whose pot was scratched or put back, even if one of them 
 
     for outsider in outsiders {
       _ = outsider.post_call(put_back)
-      vote_by_number(event, outsider)
+      event.vote_by_number(outsider.name)
       for group in Group.all {
         _ = outsider.post_call(Server.tasting.hand_in(event.id, 1, group, [number]))
       }
     }
   })
-}
-
-fn start_with_seed(event: fair.Fair, seats: List<lineup.Seat>, seed: u64) -> Reply {
-  starting = Server.lineup.start(event.id, event.phase(), Seen.of(seats))
-  ChosenSeed.set(seed)
-  reply = event.host.post_call(starting)
-  ChosenSeed.set(none)
-  reply
 }
 
 // Finds a draw that leaves the `kept` cooks and each table their numbers, but moves everyone else.
@@ -282,10 +271,4 @@ fn lookalike_seed(seats: [lineup.Seat], seed: u64, kept: [Text]) -> u64 {
 
     if is_alike { return candidate }
   }
-}
-
-fn vote_by_number(event: fair.Fair, judge: TestClient) {
-  list = judge.send(Server.tasting.sheet(event.id))?.list else panic("they have nothing to rank")
-  ranking = list.samples.map(sample => sample.number)
-  judge.send(Server.tasting.hand_in(event.id, list.draw, list.group, ranking))
 }

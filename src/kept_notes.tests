@@ -3,12 +3,38 @@ import calls
 import test_tabs { BrowserTab, css }
 import server/scenarios { becomes_true, checkpoint, wait }
 import ./account { mailed_code, sign_in_by_form }
+import ./ballot_paper { ballot_on, is_in, wont_count }
 import ./fair { Fair, started }
 import ./main { play }
-import ./tasting { ballot_on, expect_no_draft, is_in, is_stored_on, phone_with_draft, wont_count }
 import ./cookoffs
 
 with scenarios, test_tabs
+
+// Ann leaves a note on Di's pot, and places it first, but hands nothing in.
+fn phone_with_draft(event: fair.Fair) -> BrowserTab {
+  (phone, di) = (event.open_as(event.cook("Ann")), event.pot("Di"))
+  phone.click("Place pot {di}")
+  phone.type("Your notes on pot {di}", "Smoky")
+  expect is_stored_on(phone, "Smoky") and is_stored_on(phone, "\"order\":[{di}]")
+  phone
+}
+
+// Looks in all the storage that the page can reach, whether or not a screen shows it.
+fn is_stored_on(phone: BrowserTab, text: Str) -> Bool {
+  test_tabs.TabStorageArea.all.any(area => {
+    phone.stored_keys(area).any(key => phone.stored(area, key)?.contains(text) == true)
+  })
+}
+
+fn expect_draft(phone: BrowserTab, pot: Int) {
+  expect ballot_on(phone) == [pot] and phone.value("Your notes on pot {pot}") == "Smoky"
+}
+
+fn expect_no_draft(phone: BrowserTab, pot: Int) {
+  expect phone.is_visible("3 pots left to place.") and ballot_on(phone).is_empty()
+  expect phone.value("Your notes on pot {pot}") == "" and not phone.screen().contains("Smoky")
+  expect not is_stored_on(phone, "Smoky") and not is_stored_on(phone, "\"order\"")
+}
 
 // A new password, set on another device, ends Ann's session under her phone's open screen.
 fn end_session(phone: BrowserTab) {
@@ -16,26 +42,32 @@ fn end_session(phone: BrowserTab) {
   expect becomes_true(2m, () => phone.is_visible("Your session has ended."))
 }
 
-// This ends at the form for signing in.
-fn reset_password(phone: BrowserTab, name: Str) {
-  since = checkpoint()
-  if phone.is_visible("Forgot your password?") {
-    phone.click("Forgot your password?")
-  } else {
-    phone.visit("/forgot-password")
-  }
+// ## Reloads, rounds and other devices
 
-  phone.type("Email", "{name}@example.com")
-  phone.click("Send a link")
-  phone.visit("/reset#{mailed_code(name, since)}")
-  phone.type("Password", "another-password")
-  phone.click("Set password")
-  wait(5s)
-  phone.click("Sign in with it")
+test "an unfinished ballot and its notes outlast a reload" {
+  play(() => {
+    event = started(6)
+    (tab, di) = (event.open_as(event.cook("Ann")), event.pot("Di"))
+    tab.type("Your notes on pot {di}", "Smoky")
+    tab.click("Place pot {di}")
+    tab.reload()
+    expect ballot_on(tab) == [di] and tab.value("Your notes on pot {di}") == "Smoky"
+    expect event.sheet_of("Ann").list?.ballot is none
+  })
 }
 
-fn expect_draft(phone: BrowserTab, pot: Int) {
-  expect ballot_on(phone) == [pot] and phone.value("Your notes on pot {pot}") == "Smoky"
+test "the final starts with a blank ballot, and the notes from the first round" {
+  play(() => {
+    event = started(6)
+    event.all_vote()
+    (tab, di) = (event.open_as(event.cook("Ed")), event.pot("Di"))
+    tab.type("Your notes on pot {di}", "Smoky")
+    tab.click("Move pot {di} up")
+    event.close(:first_round)
+    wait(2s)
+    expect tab.is_visible("4 pots left to place.")
+      and tab.value("Your notes on pot {di}") == "Smoky"
+  })
 }
 
 test "an order that wasn't handed in outlasts a ballot from another device, until it's undone" {
@@ -69,6 +101,42 @@ test "a note comes back exactly as it was typed, and one that was deleted stays 
   })
 }
 
+test "a note can be corrected in its middle, and shows in another tab" {
+  play(() => {
+    event = started(6)
+    (one, other) = (event.open_as(event.cook("Ann")), event.open_as(event.cook("Ann")))
+    field = "Your notes on pot {event.pot("Di")}"
+    one.type(field, "Sky")
+    for key in ["left", "left", "m", "o"] { one.press(key) }
+    wait(1s)
+    expect one.value(field) == "Smoky" and other.value(field) == "Smoky"
+  })
+}
+
+// ## Signing in and out
+
+test "signing out takes an unfinished ballot and its notes off the phone" {
+  next_cook = each("Cy", "Ann")  // Cy has the same tasting list as Ann.
+  play(() => {
+    event = started(6)
+    (phone, di) = (phone_with_draft(event), event.pot("Di"))
+    phone.click("Sign out")
+    sign_in_by_form(phone, next_cook, "a-password")
+    phone.click("County Fair")
+    expect_no_draft(phone, di)
+  })
+}
+
+test "if a cook never signed out, the next on that phone doesn't get their draft" {
+  play(() => {
+    event = started(6)
+    (phone, di) = (phone_with_draft(event), event.pot("Di"))
+    end_session(phone)
+    sign_in_by_form(phone, "Cy", "a-password")
+    expect_no_draft(phone, di)
+  })
+}
+
 test "another cook's wrong password leaves the first signed in, with their notes and their order" {
   play(() => {
     event = started(6)
@@ -80,6 +148,24 @@ test "another cook's wrong password leaves the first signed in, with their notes
     expect phone.texts(css(".own-dish h3")) == ["Ann's Red"]
     expect_draft(phone, di)
   })
+}
+
+// This ends at the form for signing in.
+fn reset_password(phone: BrowserTab, name: Str) {
+  since = checkpoint()
+  if phone.is_visible("Forgot your password?") {
+    phone.click("Forgot your password?")
+  } else {
+    phone.visit("/forgot-password")
+  }
+
+  phone.type("Email", "{name}@example.com")
+  phone.click("Send a link")
+  phone.visit("/reset#{mailed_code(name, since)}")
+  phone.type("Password", "another-password")
+  phone.click("Set password")
+  wait(5s)
+  phone.click("Sign in with it")
 }
 
 test "a cook who resets their password still has their notes and their unfinished ballot" {
@@ -137,6 +223,8 @@ test "a link that opens beside the tasting list keeps the draft for its cook, an
     }
   })
 }
+
+// ## The warning about unsaved text
 
 fn has_alarm(tab: BrowserTab) -> Bool {
   wait(2s)
@@ -211,18 +299,6 @@ test "a judge with notes on thirty pots has no alarm, up to the results" {
     event.all_vote()
     event.close(:final)
     expect not has_alarm(tab) and tab.texts(css("[aria-current=step]")) == ["Results"]
-  })
-}
-
-test "a note can be corrected in its middle, and shows in another tab" {
-  play(() => {
-    event = started(6)
-    (one, other) = (event.open_as(event.cook("Ann")), event.open_as(event.cook("Ann")))
-    field = "Your notes on pot {event.pot("Di")}"
-    one.type(field, "Sky")
-    for key in ["left", "left", "m", "o"] { one.press(key) }
-    wait(1s)
-    expect one.value(field) == "Smoky" and other.value(field) == "Smoky"
   })
 }
 

@@ -1,7 +1,6 @@
 // With eight cooks, Ann, Cy, Ed and Gus are at Table A, and Bo, Di, Flo and Ida at Table B.
 import tasks
-import test_tabs { BrowserTab, css }
-import server/scenarios { stored_rows, wait }
+import server/scenarios { stored_rows }
 import ../share/terms { Scratcher, Stage }
 import ./account { joined }
 import ./fair { Fair, started }
@@ -217,73 +216,5 @@ test "a put-back that's sent as the round closes is counted, or else refused" {
     expect replies[0].status() == 200 or replies[0].contains(moved_on)
     cooks = if replies[0].status() == 200 { "Ann Cy Bo Di" } else { "Cy Ed Bo Di" }
     expect event.sheet_of("Flo").list?.samples.map(it => it.number) == event.pots(cooks).sorted()
-  })
-}
-
-fn offers(tab: BrowserTab) -> Int { tab.count(css("button", text: "Put back")) }
-
-test "only whoever scratched a pot is offered its button, and the marks go when it's pressed"
-    with test_tabs {
-  is_by_host = each(false, true)
-  play(() => {
-    event = started(6)
-    (ann, host, number) =
-      (event.open_as(event.cook("Ann")), event.open_as(event.host), event.pot("Ann"))
-    tabs = [ann, host, event.open_as(event.cook("Bo")), event.open_as(event.cook("Cy"))]
-    usual = tabs.map(tab => tab.screen())
-    scratcher = if is_by_host { host } else { ann }
-    scratcher.click("Scratch pot {number}")
-    expect scratcher.screen().contains("You can put it back until the round closes, or until")
-    scratcher.click("Scratch it")
-    wait(2s)
-    expect tabs.map(offers) == if is_by_host { [0, 1, 0, 0] } else { [1, 0, 0, 0] }
-
-    scratcher.click("Put back pot {number}")
-    wait(2s)
-    expect tabs.map(tab => tab.screen()) == usual
-    expect tabs.all(tab => tab.count(css(".pot.scratched")) == 0)
-  })
-}
-
-test "a finalist who puts their pot back is in the final again, and a table's pot has no button"
-    with test_tabs {
-  play(() => {
-    event = fair.with_scratches()
-    event.open_final_after_scratches()
-    event.scratch_a_finalist()
-    tabs = [event.cook("Ed"), event.cook("Gus"), event.host].map(person => event.open_as(person))
-    expect tabs.map(offers) == [1, 0, 0]
-    tabs[0].click("Put back pot {event.pot("Ed")}")
-    expect tabs[0].texts(css("h2")) == ["You're in the final!"]
-  })
-}
-
-// Others may see the board, where the button would show them which pot is the host's.
-test "a host who cooks puts their pot back from their cook's screen, and not the board"
-    with test_tabs {
-  play(() => {
-    event = started(6, host_cooks: true)
-    own = event.pot("Hal")
-    for name in ["Hal", "Ann"] { event.scratch(name) }
-    expect event.host.send(event.putting_back("Ann")) fails e and e.message == not_yours
-
-    tab = event.open_as(event.host)
-    expect offers(tab) == 0 and tab.count(css(".pots .badge")) == 2
-    tab.click(css("[role=tab]:last-of-type"))
-    expect offers(tab) == 1
-    tab.click("Put back pot {own}")
-    expect tab.is_visible("Yours is pot {own}, at Table B")
-  })
-}
-
-test "a put-back that's refused is given the reason on the screen" with test_tabs {
-  play(() => {
-    event = started(6)
-    event.host.send(event.scratching("Di"))
-    (tab, di) = (event.open_as(event.host), event.pot("Di"))
-    event.vote("Ann", "Flo Bo")
-    tab.click("Put back pot {di}")
-    expect tab.screen().contains("A ballot has been handed in without pot {di}")
-    expect tab.count(css(".pots .badge")) == 1
   })
 }

@@ -1,7 +1,6 @@
 // With eight cooks, Ann, Cy, Ed and Gus are at Table A, and Bo, Di, Flo and Ida at Table B.
 import tasks
-import test_tabs { css }
-import server/scenarios { stored_rows, wait }
+import server/scenarios { stored_rows }
 import ./account { joined }
 import ./fair { Fair, started }
 import ./main { play }
@@ -200,95 +199,6 @@ test "a scratch that's sent as the round closes is left out of the count, or els
     expect replies[0].status() == 200 or replies[0].contains(moved_on)
     cooks = if replies[0].status() == 200 { "Cy Ed Bo Di" } else { "Ann Cy Bo Di" }
     expect event.sheet_of("Flo").list?.samples.map(it => it.number) == event.pots(cooks).sorted()
-  })
-}
-
-test "a cook is asked before scratching their pot, and everyone then sees its number"
-    with test_tabs {
-  play(() => {
-    event = started(6)
-    (tab, host, ann) =
-      (event.open_as(event.cook("Ann")), event.open_as(event.host), event.pot("Ann"))
-    others = ["Bo", "Cy"].map(name => event.open_as(event.cook(name)))
-    tab.click("Scratch pot {ann}")
-    tab.click("Keep it")
-    expect event.sheet_of("Ann").scratched_by is none
-    tab.click("Scratch pot {ann}")
-    tab.click("Scratch it")
-    wait(2s)
-    expect tab.is_visible("You scratched your pot, number {ann}")
-    expect not tab.is_visible("Scratch pot {ann}") and not host.is_visible("Scratch pot {ann}")
-    expect host.texts(css(".pots li:has(.badge) :is(.sr-only, .cook, .badge)"))
-      == ["Pot {ann}", "Ann", "Scratched"]
-    for other in others {
-      expect other.texts(css(".scratches")) == ["Pot {ann} was scratched."]
-      expect not other.screen().contains("Ann")
-    }
-
-    others[1].click("Scratch pot {event.pot("Cy")}")
-    others[1].click("Scratch it")
-    expect others[1].screen().contains("Table A has to keep 2 pots")
-  })
-}
-
-test "the host scratches a finalist, and only the final's scratches are shown" with test_tabs {
-  play(() => {
-    event = fair.with_scratches()
-    event.open_final_after_scratches()
-    [ann, bo, cy] = event.pots("Ann Bo Cy") else never
-    (host, finalist, judge) =
-      (event.open_as(event.host), event.open_as(event.cook("Cy")), event.open_as(event.cook("Ann")))
-    expect finalist.is_visible("Scratch pot {cy}") and not judge.is_visible("Scratch pot {ann}")
-    expect host.count(css(".pots .badge")) == 0 and host.count(css(".pots button")) == 4
-    host.click("Scratch pot {bo}")
-    host.click("Scratch it")
-    wait(2s)
-    expect event.sheet_of("Bo").scratched_by == :host
-    for tab in [finalist, judge] {
-      expect tab.texts(css(".scratches")) == ["Pot {bo} was scratched."]
-    }
-  })
-}
-
-test "a host is told when a scratch will do, and one who cooks is offered only their own"
-    with test_tabs {
-  has_dish = each(false, true)
-  play(() => {
-    event = started(6, host_cooks: has_dish)
-    event.scratch("Ann")
-    tab = event.open_as(event.host)
-    expect tab.screen().contains("scratching it will do, as long as its table keeps two.")
-    expect tab.screen().contains("ask its cook to scratch it") == has_dish
-    expect tab.count(css(".pots .badge")) == 1
-    expect tab.count(css(".pots button")) == if has_dish { 0 } else { 5 }
-    if not has_dish { return }
-
-    own = event.pot("Hal")
-    tab.click(css("[role=tab]:last-of-type"))
-    tab.click("Scratch pot {own}")
-    tab.click("Scratch it")
-    expect tab.is_visible("You scratched your pot, number {own}")
-  })
-}
-
-test "a question that was left open doesn't scratch a pot from the final" with test_tabs {
-  is_host = each(false, true)
-  play(() => {
-    event = started(6)
-    event.all_vote()
-    tab = event.open_as(if is_host { event.host } else { event.cook("Ann") })
-    tab.click("Scratch pot {event.pot("Ann")}")
-    event.close(:first_round)
-    wait(2s)
-
-    // The host's question goes with the first round's board, and the cook's stays.
-    expect tab.is_visible("Scratch it") != is_host
-    if not is_host {
-      tab.click("Scratch it")
-      expect tab.screen().contains(moved_on)
-    }
-
-    expect event.sheet_of("Ann").scratched_by is none
   })
 }
 

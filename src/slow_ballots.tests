@@ -1,11 +1,55 @@
 // What a judge's screen says while their ballot is on its way, whatever they do meanwhile.
 import test_tabs { BrowserTab, css }
 import server/scenarios { wait }
+import ./ballot_paper { ballot_on, is_in, wont_count }
 import ./fair
 import ./main { play }
-import ./tasting { ballot_on, is_in, wont_count }
 
 with scenarios, test_tabs
+
+test "a ballot whose reply is lost still counts, until another device replaces it" {
+  play(() => {
+    event = fair.started(6)
+    tab = event.open_as(event.cook("Ann"))
+    for number in event.pots("Flo Bo Di") { tab.click("Place pot {number}") }
+    tab.set_network(:lost_reply(1))
+    tab.click("Hand in my ballot")
+    wait(20s)
+    expect event.sheet_of("Ann").list?.ballot == event.pots("Flo Bo Di")
+
+    event.vote("Ann", "Di Flo Bo")
+    wait(2s)
+    expect ballot_on(tab) == event.pots("Di Flo Bo") and tab.count(css(".standing.success")) == 1
+  })
+}
+
+test "a correction that's made while a ballot is on its way stays on the screen" {
+  meanwhile = each("move back", "undo", "nothing")
+  play(() => {
+    event = fair.started(8)
+    event.vote("Ann", "Bo Di Flo Ida")
+    tab = event.open_as(event.cook("Ann"))
+    (first, second) = (event.pots("Bo Di Flo Ida"), event.pots("Di Bo Flo Ida"))
+    tab.click("Move pot {first[1]} up")
+    tab.set_network(:late_request(3s))
+    tab.click("Hand in my ballot")
+    if meanwhile == "nothing" {
+      wait(10s)
+      expect ballot_on(tab) == second and tab.is_visible(is_in)
+      return
+    }
+
+    tab.click(if meanwhile == "undo" { "Undo my changes" } else { "Move pot {first[1]} down" })
+    expect ballot_on(tab) == first and tab.is_visible(wont_count)
+    expect event.sheet_of("Ann").list?.ballot == first
+    wait(10s)
+    expect ballot_on(tab) == first and tab.is_visible(wont_count)
+    expect event.sheet_of("Ann").list?.ballot == second
+
+    tab.click("Hand in my ballot")
+    expect event.sheet_of("Ann").list?.ballot == first and tab.is_visible(is_in)
+  })
+}
 
 type Trouble = late_request | lost_request | late_reply | lost_reply
 type Step = swap_top | swap_bottom | undo | look_away

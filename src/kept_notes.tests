@@ -56,6 +56,17 @@ test "an unfinished ballot and its notes outlast a reload" {
   })
 }
 
+test "an order and a note that an earlier release left on a phone still open" {
+  play(() => {
+    event = started(6)
+    (phone, di) = (event.open_as(event.cook("Ann")), event.pot("Di"))
+    phone.store(:local, "draft/{event.id}/1/table_b", "\{\"order\":[{di}]\}")
+    phone.store(:local, "note/{event.id}/1/{di}", "\"Smoky\"")
+    phone.reload()
+    expect_draft(phone, di)
+  })
+}
+
 test "the final starts with a blank ballot, and the notes from the first round" {
   play(() => {
     event = started(6)

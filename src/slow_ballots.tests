@@ -1,4 +1,5 @@
 // What a judge's screen says while their ballot is on its way, whatever they do meanwhile.
+import test_server
 import test_tabs { BrowserTab, css }
 import server/scenarios { wait }
 import ./ballot_paper { ballot_on, is_in, wont_count }
@@ -122,6 +123,23 @@ test "an order that's taken back and never arrives leaves the ballot that's in a
     event.put_back("Flo")
     wait(1m)
     expect ballot_on(tab) == event.pots("Bo Di Flo Ida") and tab.is_visible(is_in)
+  })
+}
+
+test "an order that's taken back stays on the screen, if the page never learns that it arrived" {
+  play(() => {
+    event = fair.started(6)
+    event.vote("Ann", "Bo Di Flo")
+    tab = event.open_as(event.cook("Ann"))
+    tab.click("Move pot {event.pot("Di")} up")
+    tab.set_network(:lost_reply(test_server.every_time))
+    tab.click("Hand in my ballot")
+    tab.click("Undo my changes")
+    wait(2m)
+    tab.set_network(:ok)
+    wait(1m)
+    expect event.sheet_of("Ann").list?.ballot == event.pots("Di Bo Flo")
+    expect ballot_on(tab) == event.pots("Bo Di Flo") and tab.is_visible(wont_count)
   })
 }
 

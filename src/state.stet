@@ -145,245 +145,163 @@ pub State is saved_state.Stored {
   staff_role = Role.staff.rank()  // The lowest rank for an export that takes `Staff`.
 
   // This runs after every change, whichever mutation, job or sign-up made it. If a rule is broken,
-  // nothing is saved. state.tests breaks each one on purpose.
+  // nothing is saved. rules.stet has each one's condition, and state.tests breaks each on purpose.
   fn rules(before: State, after: State, edit tx: saved_state.Tx) {
-    // A new table won't compile until it's listed here. Give it a rule, or write `name: _`.
-    State { names, cookoffs, entries, ballots } = after
+    // A new table won't compile until it's listed here, so that you think of its rules.
+    State { names: _, cookoffs: _, entries: _, ballots: _ } = after
 
-    only_own_name = names.all_changes(before.names, (member_id, _, _) => member_id == tx.user_id)
-    tx.guard_rule(
-      "only staff can set someone else's name",
-      only_own_name or tx.role >= Role.staff.rank(),
-    )
+    // ## Accounts
 
-    only_host = cookoffs.all_changes(
-      before.cookoffs,
-      (_, was, now) => rules.is_host_or_only_scratches(tx.user_id, was, now),
-    )
-      and cookoffs.all_new_values(
-        before.cookoffs,
-        cookoff => cookoff.host_id,
-        id => id == tx.user_id,
-      )
+    only_own_name = rules.only_staff_name_others(before, after, tx.user_id, tx.role)
+    tx.guard_rule("only staff can set someone else's name", only_own_name)
+
+    // ## Hosts
+
+    only_host = rules.only_host_runs_cookoff(before, after, tx.user_id)
     kept_only_host = tx.keeps_rule("only its host can run a cookoff", only_host)
     proved require kept_only_host
 
-    results_stand =
-      cookoffs.all_changes(before.cookoffs, (_, was, now) => rules.keeps_results(was, now))
-    kept_results_stand =
-      tx.keeps_rule("a round's result never changes once it's counted", results_stand)
-    proved require kept_results_stand
+    host_enters_blind = rules.host_enters_before_first_draw(before, after)
+    kept_host_enters_blind =
+      tx.keeps_rule("a host only enters before the pots are first numbered", host_enters_blind)
+    proved require kept_host_enters_blind
 
-    results_are_counts = cookoffs.all_changes(before.cookoffs, (id, was, now) => {
-      rules.all_new_results(
-        was,
-        now,
-        (group, tally) => rules.is_the_count(before, id, group, tally),
-      )
-    })
+    only_evens_out = rules.cooking_host_only_evens_out(before, after)
+    kept_only_evens_out =
+      tx.keeps_rule("after a draw, a host who cooks only evens the tables out", only_evens_out)
+    proved require kept_only_evens_out
 
-    kept_results_are_counts =
-      tx.keeps_rule("a result is the count of its open group's ballots", results_are_counts)
-    proved require kept_results_are_counts
-
-    never_one_ballot = cookoffs.all_changes(before.cookoffs, (_, was, now) => {
-      rules.all_new_results(was, now, (_, tally) => tally.ballot_count >= 2)
-    })
-
-    kept_never_one_ballot = tx.keeps_rule("a result takes two ballots or more", never_one_ballot)
-    proved require kept_never_one_ballot
-
-    most_have_voted = cookoffs.all_changes(before.cookoffs, (id, was, now) => {
-      rules.cooking_host_waits_for_most(before, id, was, now)
-    })
-
+    most_have_voted = rules.cooking_host_waits_for_most(before, after)
     kept_most_have_voted =
       tx.keeps_rule("a host who cooks waits for most of each group's judges", most_have_voted)
     proved require kept_most_have_voted
 
-    numbers_stand =
-      cookoffs.all_changes(before.cookoffs, (_, was, now) => rules.keeps_numbers(was, now))
+    // ## Limits
+
+    within_limit = rules.sixty_cooks_at_most(before, after)
+    kept_within_limit = tx.keeps_rule("a cookoff has sixty cooks at most", within_limit)
+    proved require kept_within_limit
+
+    within_fifty = rules.fifty_unfinished_at_most(before, after)
+    kept_within_fifty = tx.keeps_rule("nobody adds to fifty unfinished cookoffs", within_fifty)
+    proved require kept_within_fifty
+
+    // ## Results
+
+    results_stand = rules.keeps_results(before, after)
+    kept_results_stand =
+      tx.keeps_rule("a round's result never changes once it's counted", results_stand)
+    proved require kept_results_stand
+
+    results_are_counts = rules.results_count_the_ballots(before, after)
+    kept_results_are_counts =
+      tx.keeps_rule("a result is the count of its open group's ballots", results_are_counts)
+    proved require kept_results_are_counts
+
+    never_one_ballot = rules.results_take_two_ballots(before, after)
+    kept_never_one_ballot = tx.keeps_rule("a result takes two ballots or more", never_one_ballot)
+    proved require kept_never_one_ballot
+
+    scratched_are_unplaced = rules.places_no_scratched_pot(before, after)
+    kept_scratched_are_unplaced =
+      tx.keeps_rule("a result gives no scratched pot a place", scratched_are_unplaced)
+    proved require kept_scratched_are_unplaced
+
+    // ## Entries
+
+    only_own_dish = rules.entries_are_theirs_to_change(before, after, tx.user_id)
+    kept_only_own_dish =
+      tx.keeps_rule("a dish is its cook's to change, and a table the host's", only_own_dish)
+    proved require kept_only_own_dish
+
+    field_is_fixed = rules.entries_change_in_time(before, after)
+    kept_field_is_fixed =
+      tx.keeps_rule("nobody enters, leaves or moves while the pots have numbers", field_is_fixed)
+    proved require kept_field_is_fixed
+
+    // ## Draws
+
+    numbers_stand = rules.keeps_numbers(before, after)
     kept_numbers_stand = tx.keeps_rule("pots only get other numbers in a new draw", numbers_stand)
     proved require kept_numbers_stand
 
-    pots_are_entries = cookoffs.all_changes(before.cookoffs, (id, was, now) => {
-      rules.draws_the_entries(after, id, was, now)
-    })
-
+    pots_are_entries = rules.draws_the_entries(before, after)
     kept_pots_are_entries =
       tx.keeps_rule("a draw gives each entry one pot, at its own table", pots_are_entries)
     proved require kept_pots_are_entries
 
-    two_halves =
-      cookoffs.all_changes(before.cookoffs, (_, was, now) => rules.draws_two_halves(was, now))
+    two_halves = rules.draws_two_halves(before, after)
     kept_two_halves = tx.keeps_rule("the tables are two halves, of three pots or more", two_halves)
     proved require kept_two_halves
 
-    scratches_stand =
-      cookoffs.all_changes(before.cookoffs, (_, was, now) => rules.keeps_scratches(was, now))
+    // ## Ballots
+
+    // This reads only the caller's ballots, so saving anyone else's breaks the next three rules.
+    reader = private_rows.read_as(tx.user_id)
+
+    own_and_in_time = rules.ballots_come_in_time(before, after, reader)
+    kept_own_and_in_time =
+      tx.keeps_rule("a cook hands in their own ballot, while its round is open", own_and_in_time)
+    proved require kept_own_and_in_time
+
+    never_own_dish = rules.only_impartial_cooks_rank(before, after, reader)
+    kept_never_own_dish =
+      tx.keeps_rule("only cooks rank, and never a group with their own dish", never_own_dish)
+    proved require kept_never_own_dish
+
+    each_pot_once = rules.ballots_place_each_pot_once(before, after, reader)
+    kept_each_pot_once =
+      tx.keeps_rule("a ballot places every pot left in its group exactly once", each_pot_once)
+    proved require kept_each_pot_once
+
+    // ## Scratches
+
+    scratches_stand = rules.keeps_scratches(before, after)
     kept_scratches_stand = tx.keeps_rule(
       "a pot is scratched once, until it's put back or entries are reopened",
       scratches_stand,
     )
     proved require kept_scratches_stand
 
-    theirs_to_scratch = cookoffs.all_changes(before.cookoffs, (id, was, now) => {
-      rules.all_new_scratches(was, now, (cookoff, scratch) => {
-        rules.is_theirs_to_scratch(before, tx.user_id, id, cookoff, scratch)
-      })
-    })
-
+    theirs_to_scratch = rules.scratches_are_theirs_to_make(before, after, tx.user_id)
     kept_theirs_to_scratch =
       tx.keeps_rule("only its cook or a host with no dish scratches a pot", theirs_to_scratch)
     proved require kept_theirs_to_scratch
 
-    scratched_in_time = cookoffs.all_changes(before.cookoffs, (_, was, now) => {
-      rules.all_new_scratches(was, now, (cookoff, scratch) => {
-        was?.contest.stage() == scratch.group.stage
-          and rules.is_being_ranked(cookoff.contest, scratch)
-      })
-    })
-
+    scratched_in_time = rules.scratches_come_in_time(before, after)
     kept_scratched_in_time =
       tx.keeps_rule("a pot is only scratched while its group is being ranked", scratched_in_time)
     proved require kept_scratched_in_time
 
-    two_pots_stay = cookoffs.all_changes(before.cookoffs, (_, was, now) => {
-      rules.all_new_scratches(was, now, (cookoff, scratch) => {
-        cookoff.contest.numbers_left_in(scratch.group).size >= 2
-      })
-    })
-
+    two_pots_stay = rules.scratches_leave_two_pots(before, after)
     kept_two_pots_stay = tx.keeps_rule("a scratch leaves its group two pots", two_pots_stay)
     proved require kept_two_pots_stay
 
-    theirs_to_put_back = cookoffs.all_changes(before.cookoffs, (id, was, now) => {
-      rules.all_put_backs(was, now, (cookoff, scratch) => {
-        rules.is_theirs_to_scratch(before, tx.user_id, id, cookoff, scratch)
-      })
-    })
+    // ## Put-backs
 
+    theirs_to_put_back = rules.put_backs_are_theirs_to_make(before, after, tx.user_id)
     kept_theirs_to_put_back =
       tx.keeps_rule("only whoever scratched a pot puts it back", theirs_to_put_back)
     proved require kept_theirs_to_put_back
 
-    put_back_in_time = cookoffs.all_changes(before.cookoffs, (_, was, now) => {
-      rules.all_put_backs(was, now, (cookoff, scratch) => {
-        was?.contest.stage() == scratch.group.stage
-          and rules.is_being_ranked(cookoff.contest, scratch)
-      })
-    })
-
+    put_back_in_time = rules.put_backs_come_in_time(before, after)
     kept_put_back_in_time =
       tx.keeps_rule("a pot is only put back while its group is being ranked", put_back_in_time)
     proved require kept_put_back_in_time
 
-    ballots_stay_whole = cookoffs.all_changes(before.cookoffs, (id, was, now) => {
-      rules.all_put_backs(was, now, (cookoff, scratch) => {
-        rules.every_ballot_places(after, id, cookoff.contest.draw, scratch)
-      })
-    })
-
+    ballots_stay_whole = rules.put_backs_are_on_every_ballot(before, after)
     kept_ballots_stay_whole =
       tx.keeps_rule("a pot is only put back if every ballot places it", ballots_stay_whole)
     proved require kept_ballots_stay_whole
 
-    scratched_are_unplaced = cookoffs.all_changes(
-      before.cookoffs,
-      (_, was, now) => rules.places_no_scratched_pot(was, now),
-    )
-    kept_scratched_are_unplaced =
-      tx.keeps_rule("a result gives no scratched pot a place", scratched_are_unplaced)
-    proved require kept_scratched_are_unplaced
+    // ## Canceling
 
-    only_own_dish = entries.all_changes(before.entries, (key, was, now) => {
-      rules.may_change_entry(before, tx.user_id, key, was, now)
-    })
-
-    kept_only_own_dish =
-      tx.keeps_rule("a dish is its cook's to change, and a table the host's", only_own_dish)
-    proved require kept_only_own_dish
-
-    field_is_fixed = entries.all_changes(before.entries, (key, was, now) => {
-      rules.entry_changes_in_time(cookoffs.get(key.0), was, now)
-    })
-
-    kept_field_is_fixed =
-      tx.keeps_rule("nobody enters, leaves or moves while the pots have numbers", field_is_fixed)
-    proved require kept_field_is_fixed
-
-    host_enters_blind = entries.all_changes(before.entries, (key, was, _) => {
-      was is not none or not rules.has_hosted_a_draw(cookoffs.get(key.0), key.1)
-    })
-
-    kept_host_enters_blind =
-      tx.keeps_rule("a host only enters before the pots are first numbered", host_enters_blind)
-    proved require kept_host_enters_blind
-
-    only_evens_out = entries.all_changes(before.entries, (key, was, now) => {
-      rules.cooking_host_only_evens_out(before, after, key.0, was, now)
-    })
-
-    kept_only_evens_out =
-      tx.keeps_rule("after a draw, a host who cooks only evens the tables out", only_evens_out)
-    proved require kept_only_evens_out
-
-    within_limit = entries.all_changes(before.entries, (key, was, _) => {
-      was is not none or entries.count_under(key.0) <= 60
-    })
-
-    kept_within_limit = tx.keeps_rule("a cookoff has sixty cooks at most", within_limit)
-    proved require kept_within_limit
-
-    // This reads only the caller's ballots, so saving anyone else's breaks the next three rules.
-    reader = private_rows.read_as(tx.user_id)
-
-    own_and_in_time = rules.all_new_ballots(before, after, reader, (current, ballot) => {
-      ballot.group.stage == current.stage()
-    })
-
-    kept_own_and_in_time =
-      tx.keeps_rule("a cook hands in their own ballot, while its round is open", own_and_in_time)
-    proved require kept_own_and_in_time
-
-    never_own_dish = rules.all_new_ballots(before, after, reader, (current, ballot) => {
-      rules.is_impartial_cook(current, tx.user_id, ballot)
-    })
-
-    kept_never_own_dish =
-      tx.keeps_rule("only cooks rank, and never a group with their own dish", never_own_dish)
-    proved require kept_never_own_dish
-
-    each_pot_once = rules.all_new_ballots(before, after, reader, (current, ballot) => {
-      scoring.places_each_once(ballot.ranking, current.numbers_left_in(ballot.group))
-    })
-
-    kept_each_pot_once =
-      tx.keeps_rule("a ballot places every pot left in its group exactly once", each_pot_once)
-    proved require kept_each_pot_once
-
-    ballots_stay = ballots.all_changes(before.ballots, (key, _, now) => {
-      now is not none or not cookoffs.has(key.0)
-    })
-
+    ballots_stay = rules.ballots_only_go_with_cookoff(before, after)
     kept_ballots_stay = tx.keeps_rule("a ballot is only thrown out with its cookoff", ballots_stay)
     proved require kept_ballots_stay
 
-    nothing_left = cookoffs.all_changes(before.cookoffs, (id, _, now) => {
-      now is not none or (entries.count_under(id) == 0 and ballots.count_under(id) == 0)
-    })
-
+    nothing_left = rules.canceling_leaves_nothing(before, after)
     kept_nothing_left = tx.keeps_rule("a canceled cookoff leaves no dish or ballot", nothing_left)
     proved require kept_nothing_left
-
-    // This tests only a new cookoff, so an account that's over the limit can go on with its own.
-    within_fifty = cookoffs.all_new_values(
-      before.cookoffs,
-      cookoff => cookoff.host_id,
-      host_id => after.unfinished_count(host_id) <= 50,
-    )
-
-    kept_within_fifty = tx.keeps_rule("nobody adds to fifty unfinished cookoffs", within_fifty)
-    proved require kept_within_fifty
   }
 }

@@ -482,10 +482,13 @@ test "a pot is only put back if every ballot places it" {
 
 // An earlier rule refuses this too, so the test asks this one directly.
 test "a result gives no scratched pot a place" {
-  was = Cookoff { ..hosted_by("hal"), contest: without(in_final(), :final, [4]) }
+  last = without(in_final(), :final, [4])
   rankings: List<Ranking> = [finalists, [2, 5, 6]]
   for ranking in rankings {
-    counted = Contest { ..was.contest, final: scoring.tally(ranking, [ranking, ranking]) }
-    expect rules.places_no_scratched_pot(was, Cookoff { ..was, contest: counted }) != ranking.has(4)
+    counted = Contest { ..last, final: scoring.tally(ranking, [ranking, ranking]) }
+    before = fair_with(last)
+    var after = copy before
+    set_contest(edit after, counted)
+    expect rules.places_no_scratched_pot(before, after) != ranking.has(4)
   }
 }

@@ -1,53 +1,19 @@
 // A cook's tasting list, which they turn into a ballot by placing each pot.
 import icons { Icon }
-import json { Json }
-import storage
 import extra/sortable { Sortable }
-import ../../share/terms { closed_up, scratch_notice }
+import ../../share/terms { scratch_notice }
 import ../../src/tasting { Sample, TastingList }
+import ./ballot_order { ballot_order }
 import ./places
 import ./sample { SampleCard }
 
-// An order that hasn't been handed in stays on this device. Without one, the saved ballot shows.
-data Draft { order: List<Int>? = none }
-Draft is Json
-
-// A slot reads its name once, so give this view the list's draw and group as its `key`.
+// Give this view the list's draw and group as its `key`.
 pub view BallotPaper(id: Str, list: TastingList) {
+  live order = ballot_order(id, list)
   live draw_id = Text("{id}/{list.draw}")
-  live draft = storage.slot("draft/{@draw_id}/{list.group.name}", Draft {})
-
-  // A draft keeps the pots that were scratched from it, so one that's put back has its old place.
-  live unstruck = @draft.value.order else list.ballot else []
-  live order = closed_up(@unstruck, list.scratched)
-  live placed = @order.filter_map(number => list.samples.first_where(it => it.number == number))
-  live unplaced = list.samples.filter(sample => not @order.has(sample.number))
-
-  // While a ballot is on its way, the saved one is about to be replaced.
-  live settled = if Server.tasting.hand_in.pending.is_empty() { list.ballot } else { none }
-  live is_handed_in = @settled == @order
-
-  // The saved ballot has a place for a pot that may be put back, so a copy of it mustn't hide it.
-  fn reorder(moved: List<Int>) {
-    @draft.set(if @settled == moved { Draft {} } else { Draft { order: moved } })
-  }
-
-  fn hand_in() {
-    (ranking, was_in) = (copy @order, copy list.ballot)
-    await Server.tasting.hand_in(id, list.draw, list.group, ranking) catch error {
-      if error.kind is not :uncertain and was_in is some(saved) { drop_copy_of(saved) }
-      fail error
-    }
-
-    drop_copy_of(ranking)
-  }
-
-  fn drop_copy_of(saved: [Int]) {
-    // This view may have gone by now, and its successor may have changed the draft or sent it.
-    if not Server.tasting.hand_in.pending.is_empty() { return }
-    @draft.read_again()
-    if @order == closed_up(saved, list.scratched) { @draft.set(Draft {}) }
-  }
+  live placed =
+    @order.shown.filter_map(number => list.samples.first_where(it => it.number == number))
+  live unplaced = list.samples.filter(sample => not @order.shown.has(sample.number))
 
   <div class="card cloth stack group-{list.group.name}">
     <hgroup>
@@ -66,27 +32,23 @@ pub view BallotPaper(id: Str, list: TastingList) {
       </p>
     }
     if not @unplaced.is_empty() {
-      <Unplaced
-        draw_id={@draw_id}
-        samples={@unplaced}
-        on.place={@draft.set(Draft { order: @unstruck + [value] })}
-      />
+      <Unplaced draw_id={@draw_id} samples={@unplaced} on.place={@order.place_last(value)}/>
     }
     <h3>"Your ballot, best first"</h3>
-    <Ranking draw_id={@draw_id} placed={@placed} on.reorder={reorder(value)}/>
+    <Ranking draw_id={@draw_id} placed={@placed} on.reorder={@order.rearrange(value)}/>
     <div class="row">
       <button
         class="primary"
-        disabled={@is_handed_in or not @unplaced.is_empty()}
-        on.click={await hand_in()}
+        disabled={@order.is_in or not @unplaced.is_empty()}
+        on.click={await @order.hand_in()}
       >
         "Hand in my ballot"
       </button>
-      if list.ballot is some(saved) and saved != @order {
-        <button class="ghost" on.click={reorder(saved)}>"Undo my changes"</button>
+      if list.ballot is some(saved) and saved != @order.shown {
+        <button class="ghost" on.click={@order.rearrange(saved)}>"Undo my changes"</button>
       }
     </div>
-    <Standing left={@unplaced.size} has_voted={list.ballot is not none} is_current={@is_handed_in}/>
+    <Standing left={@unplaced.size} has_voted={list.ballot is not none} is_in={@order.is_in}/>
   </div>
 }
 
@@ -164,14 +126,14 @@ view Ranking(draw_id: Str, placed: [Sample], on.reorder: List<Int>) {
   }
 }
 
-view Standing(left: Int, has_voted: Bool, is_current: Bool) {
+view Standing(left: Int, has_voted: Bool, is_in: Bool) {
   <p
     role="status"
     class="alert standing"
-    class.success={is_current}
-    class.warning={has_voted and not is_current}
+    class.success={is_in}
+    class.warning={has_voted and not is_in}
   >
-    if is_current {
+    if is_in {
       "Your ballot is in. You can change it until the host closes the round."
     } else if has_voted {
       "This order won't count until you hand it in."

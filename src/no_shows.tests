@@ -3,6 +3,7 @@ import test_tabs { BrowserTab, css }
 import server/scenarios { wait }
 import ./fair { Fair, started }
 import ./main { play }
+import ./outlook { Outlook }
 import ./rounds
 
 with scenarios, test_tabs
@@ -170,7 +171,7 @@ test "no cook but the host is told how many ballots make the final sure" {
   play(() => {
     event = started(6, host_cooks: true)
     asking = Server.rounds.progress(event.id)
-    expect event.host.send(asking).outlook == rounds.Outlook { sure_at: 6, is_sure: false }
+    expect event.host.send(asking).outlook == Outlook { sure_at: 6, handed_in: 0, is_sure: false }
     expect event.cook("Ann").send(asking).outlook is none
   })
 }

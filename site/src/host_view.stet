@@ -5,6 +5,7 @@ import widgets/dialog
 import ../../share/terms { Part, Phase, why_moves_are_limited }
 import ../../src/cookoffs { Overview }
 import ../../src/lineup
+import ../../src/outlook { Outlook }
 import ../../src/rounds { Progress }
 import ./invite_card { InviteCard }
 import ./lineup_board { LineupBoard }
@@ -31,8 +32,11 @@ pub view HostView(cookoff: Overview, progress: Progress) {
         <InviteCard cookoff={cookoff} code={current.code}/>
       }
       if cookoff.stage != :entries { <Discretion part={cookoff.part}/> }
-      if progress.outlook is some(outlook) {
-        <Reopen cookoff={cookoff} draw={progress.phase.draw} sure_at={outlook.sure_at}/>
+      if progress.phase.stage == :first_round {
+        <div class="card stack">
+          <NoShowAdvice may_scratch_any={cookoff.may_scratch_any} outlook={progress.outlook}/>
+          <div><ReopenButton cookoff={cookoff} draw={progress.phase.draw}/></div>
+        </div>
       }
       <Settings cookoff={cookoff} phase={progress.phase}/>
     </aside>
@@ -51,7 +55,28 @@ view Discretion(part: Part) {
   </hgroup>
 }
 
-view Reopen(cookoff: Overview, draw: Int, sure_at: Int) {
+view NoShowAdvice(may_scratch_any: Bool, outlook: Outlook?) {
+  <hgroup>
+    <h3>"A latecomer, or a no-show?"</h3>
+    <p>
+      "If a pot is spilled or runs dry, scratching it will do, as long as its table keeps two. The ballots and the numbers stay. "
+      if not may_scratch_any { "You have a dish in this, so ask its cook to scratch it." }
+    </p>
+    <p>
+      "A no-show's pot can be scratched too, but a scratched pot's cook still has to judge. "
+      if outlook?.sure_at is some(sure_at) {
+        <strong>
+          "The final is sure of its ballots once this round has {sure_at}, over both tables."
+        </strong>
+      }
+    </p>
+    <p>
+      "To add a cook, or remove one who isn't coming, you can go back and change the field until this round is counted."
+    </p>
+  </hgroup>
+}
+
+view ReopenButton(cookoff: Overview, draw: Int) {
   fn reopen() {
     asked_about = draw
     var detail = "The ballots so far won't count, and the pots will be numbered afresh when you start again. Any scratched pots will be back in."
@@ -69,25 +94,7 @@ view Reopen(cookoff: Overview, draw: Int, sure_at: Int) {
     if is_sure { await Server.lineup.reopen(cookoff.id, asked_about) }
   }
 
-  <div class="card stack">
-    <hgroup>
-      <h3>"A latecomer, or a no-show?"</h3>
-      <p>
-        "If a pot is spilled or runs dry, scratching it will do, as long as its table keeps two. The ballots and the numbers stay. "
-        if not cookoff.may_scratch_any { "You have a dish in this, so ask its cook to scratch it." }
-      </p>
-      <p>
-        "A no-show's pot can be scratched too, but a scratched pot's cook still has to judge. "
-        <strong>
-          "The final is sure of its ballots once this round has {sure_at}, over both tables."
-        </strong>
-      </p>
-      <p>
-        "To add a cook, or remove one who isn't coming, you can go back and change the field until this round is counted."
-      </p>
-    </hgroup>
-    <div><button class="small" on.click={await reopen()}>"Reopen entries"</button></div>
-  </div>
+  <button class="small" on.click={await reopen()}>"Reopen entries"</button>
 }
 
 view Settings(cookoff: Overview, phase: Phase) {

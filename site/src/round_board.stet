@@ -1,6 +1,7 @@
 // Where the host watches the ballots come in, and closes the round.
 import widgets/dialog
 import ../../share/terms { Phase }
+import ../../src/outlook { Outlook }
 import ../../src/rounds { Progress, Turnout }
 import ./pot { PotPicture }
 import ./scratch_button { PutBackButton, ScratchButton }
@@ -12,20 +13,9 @@ pub view RoundBoard(id: Str, progress: Progress, may_scratch: Bool) {
   fn close() {
     // The cookoff may be moved on from another device while the question is open.
     asked_about = progress.phase
-    missing = progress.groups.sum(turnout => turnout.judge_count - turnout.ballot_count)
-    var detail = "Nobody can vote in this round afterwards, and its result can't be changed."
-    if progress.outlook is some(outlook) and not outlook.is_sure {
-      handed_in = progress.groups.sum(turnout => turnout.ballot_count)
-      detail = "The final may never be finished, and it can't be reopened. It's only sure of its ballots if this round has {outlook.sure_at}, and {handed_in} are in. You can wait for more, or reopen entries. {detail}"
-    }
-
     is_sure = await dialog.confirm(
-      if missing == 0 {
-        "Count the ballots?"
-      } else {
-        "Count with {missing.with_noun("ballot", "ballots")} missing?"
-      },
-      detail: detail,
+      closing_question(progress.groups),
+      detail: closing_detail(progress.outlook),
       accept: "Count them",
     )
 
@@ -54,6 +44,25 @@ pub view RoundBoard(id: Str, progress: Progress, may_scratch: Bool) {
       </button>
     </div>
   </div>
+}
+
+fn closing_question(groups: [Turnout]) -> Text {
+  missing = groups.sum(turnout => turnout.judge_count - turnout.ballot_count)
+  if missing == 0 {
+    "Count the ballots?"
+  } else {
+    "Count with {missing.with_noun("ballot", "ballots")} missing?"
+  }
+}
+
+const no_going_back = "Nobody can vote in this round afterwards, and its result can't be changed."
+
+fn closing_detail(outlook: Outlook?) -> Text {
+  if outlook is some(ahead) and not ahead.is_sure {
+    "The final may never be finished, and it can't be reopened. It's only sure of its ballots if this round has {ahead.sure_at}, and {ahead.handed_in} are in. You can wait for more, or reopen entries. {no_going_back}"
+  } else {
+    no_going_back
+  }
 }
 
 view GroupCard(id: Str, round: Phase, turnout: Turnout, may_scratch: Bool) {

@@ -73,13 +73,14 @@ pub fn may_only_even_tables(mover: Part, current: Contest) -> Bool {
 // A host who cooks could otherwise remove their rivals.
 pub fn may_scratch_any(asker: Part) -> Bool { asker == :host }
 
-// Says as whom the user may scratch this pot, if they may.
+// Says as whom the user may scratch this pot or put it back, if they may.
 pub fn scratcher(user: User, asker: Part, current: Contest, number: Int) -> Scratcher? {
   if may_scratch_any(asker) { return :host }
   if current.pot_of(user.id)?.number == number { :cook } else { none }
 }
 
-// Whether it was the user who scratched this pot from the group.
+// Whether it was the user who scratched this pot from the group, so that it's theirs to put back.
+// The rules never give a pot two scratches there, but a proof starts from any rows at all.
 pub fn is_own_scratch(
   user: User,
   asker: Part,
@@ -87,13 +88,9 @@ pub fn is_own_scratch(
   group: Group,
   number: Int,
 ) -> Bool {
-  scratcher(user, asker, current, number) is some(by)
-    and current.scratches.has(Scratch { pot: number, group, by })
-}
-
-// Whether it was someone else who scratched this pot from the group, so that it's theirs to undo.
-pub fn is_anothers_scratch(current: Contest, own: Scratch) -> Bool {
-  current.scratches.any(it => it.pot == own.pot and it.group == own.group and it.by != own.by)
+  by = scratcher(user, asker, current, number) else return false
+  current.scratches.has(Scratch { pot: number, group, by })
+    and current.scratches.all(it => it.pot != number or it.group != group or it.by == by)
 }
 
 // ## Names

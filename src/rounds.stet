@@ -53,12 +53,13 @@ export query progress(user: User, db: State, id: Text) -> Progress {
   claim if succeeds {
     db.cookoffs.row(id)?.contest is some(saved) and every shown in result.groups {
       shown.pots.all(pot => {
+        by_host = saved.scratches.has(Scratch { pot: pot.number, group: shown.group, by: :host })
+        by_cook = saved.scratches.has(Scratch { pot: pot.number, group: shown.group, by: :cook })
         pot.is_your_scratch
           == if db.entries.row((id, user.id)) is none {
-            saved.scratches.has(Scratch { pot: pot.number, group: shown.group, by: :host })
+            by_host and not by_cook
           } else {
-            saved.pot_of(user.id)?.number == pot.number
-              and saved.scratches.has(Scratch { pot: pot.number, group: shown.group, by: :cook })
+            saved.pot_of(user.id)?.number == pot.number and by_cook and not by_host
           }
       })
     }

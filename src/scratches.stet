@@ -1,13 +1,58 @@
 // Taking a pot out of the tasting while the rest goes on, and putting it back.
 import calls
 import server/backend { User }
-import ../share/terms { Group, Phase, min_pots }
+import ../share/terms { Group, Part, Phase, min_pots }
 import ./access
 import ./contest { Contest, Scratch }
 import ./rules
 import ./state { Cookoff, State }
 
-// `round` is the one that the user is looking at, so a late press can't scratch from another.
+// The words that a refusal has for each request.
+table Request | verb: Str  | done: Str {
+  scratch     | "scratch"  | "scratched"
+  put_back    | "put back" | "put back"
+}
+
+// Returns the scratch that the user is asking to make or undo. `round` is the one that they're
+// looking at, so a late press can't count in another.
+fn requested_scratch(
+  request: Request,
+  user: User,
+  asker: Part,
+  current: Contest,
+  round: Phase,
+  number: Int,
+) -> Scratch {
+  if round != current.phase() {
+    fail calls.invalid("The cookoff has moved on, so the pot wasn't {request.done}.")
+  }
+
+  // This comes before any other test of the pot, so that a refusal tells a cook nothing about it.
+  by = access.scratcher(user, asker, current, number)
+    else fail calls.forbidden("You can only {request.verb} your own pot.")
+  group = current.open_group_of(number)
+    else fail calls.invalid("Pot {number} isn't being ranked now, so it can't be {request.done}.")
+  Scratch { pot: number, group, by }
+}
+
+// The same checks, for the claims below. Keep the two apart, so that one slip can't change both.
+spec fn may_ask(db: State, user_id: Str, id: Str, round: Phase, number: Int, group: Group) -> Bool {
+  cookoff = db.cookoffs.row(id) else return false
+  (current, has_dish) = (cookoff.contest, db.entries.row((id, user_id)) is not none)
+  is_theirs = if has_dish {
+    current.pot_of(user_id)?.number == number
+  } else {
+    cookoff.host_id == user_id
+  }
+
+  is_theirs
+    and round == current.phase()
+    and group.stage == round.stage
+    and any pot in current.pots { pot.number == number and current.is_in(pot, group) }
+}
+
+// ## Scratching
+
 export mutation add(user: User, edit db: State, id: Text, round: Phase, number: Int) {
   // The rules would let this refuse everything, or scratch another pot or none.
   claim succeeds == can_scratch(old db, user.id, id, round, number)
@@ -22,17 +67,10 @@ export mutation add(user: User, edit db: State, id: Text, round: Phase, number: 
     every scratch in saved.scratches { scratch.pot == number or was.scratches.has(scratch) }
   }
 
-  cookoff = access.cookoff(db, user, id)
+  (cookoff, part) = (access.cookoff(db, user, id), access.part(db, user, id))
   current = cookoff.contest
-  if round != current.phase() {
-    fail calls.invalid("The cookoff has moved on, so the pot wasn't scratched.")
-  }
-
-  // This comes before any other test of the pot, so that a refusal tells a cook nothing about it.
-  by = access.scratcher(user, access.part(db, user, id), current, number)
-    else fail calls.forbidden("You can only scratch your own pot.")
-  group = current.open_group_of(number)
-    else fail calls.invalid("Pot {number} isn't being ranked now, so it can't be scratched.")
+  scratch = requested_scratch(:scratch, user, part, current, round, number)
+  group = scratch.group
   if current.scratched_from(group).has(number) { return }
   if current.numbers_left_in(group).size <= min_pots {
     fail calls.invalid(
@@ -40,27 +78,19 @@ export mutation add(user: User, edit db: State, id: Text, round: Phase, number: 
     )
   }
 
-  scratched = current.with_scratch(Scratch { pot: number, group, by })
-  db.cookoffs.put(id, Cookoff { ..cookoff, contest: scratched })
+  db.cookoffs.put(id, Cookoff { ..cookoff, contest: current.with_scratch(scratch) })
 }
 
 spec fn can_scratch(db: State, user_id: Str, id: Str, round: Phase, number: Int) -> Bool {
-  cookoff = db.cookoffs.row(id) else return false
-  (current, has_dish) = (cookoff.contest, db.entries.row((id, user_id)) is not none)
-  is_theirs = if has_dish {
-    current.pot_of(user_id)?.number == number
-  } else {
-    cookoff.host_id == user_id
-  }
-
-  is_theirs and round == current.phase() and any group: Group {
-    group.stage == round.stage
-      and any pot in current.pots { pot.number == number and current.is_in(pot, group) }
+  current = db.cookoffs.row(id)?.contest else return false
+  any group: Group {
+    may_ask(db, user_id, id, round, number, group)
       and (current.scratched_from(group).has(number) or current.numbers_left_in(group).size > 2)
   }
 }
 
-// `round` is the one that the user is looking at, so a late press can't undo a scratch in another.
+// ## Putting back
+
 export mutation put_back(user: User, edit db: State, id: Text, round: Phase, number: Int) {
   // The rules would let this refuse everything, or put back another pot or none.
   claim succeeds == can_put_back(old db, user.id, id, round, number)
@@ -76,22 +106,13 @@ export mutation put_back(user: User, edit db: State, id: Text, round: Phase, num
       }
   }
 
-  cookoff = access.cookoff(db, user, id)
+  (cookoff, part) = (access.cookoff(db, user, id), access.part(db, user, id))
   current = cookoff.contest
-  if round != current.phase() {
-    fail calls.invalid("The cookoff has moved on, so the pot wasn't put back.")
-  }
-
-  // This comes before any other test of the pot, so that a refusal tells a cook nothing about it.
-  by = access.scratcher(user, access.part(db, user, id), current, number)
-    else fail calls.forbidden("You can only put back your own pot.")
-  group = current.open_group_of(number)
-    else fail calls.invalid("Pot {number} isn't being ranked now, so it can't be put back.")
+  scratch = requested_scratch(:put_back, user, part, current, round, number)
+  group = scratch.group
   if not current.scratched_from(group).has(number) { return }
-
-  scratch = Scratch { pot: number, group, by }
-  if access.is_anothers_scratch(current, scratch) {
-    other = if by == :cook { "The host" } else { "Its cook" }
+  if not access.is_own_scratch(user, part, current, group, number) {
+    other = if scratch.by == :cook { "The host" } else { "Its cook" }
     fail calls.forbidden("{other} scratched pot {number}, so only they can put it back.")
   }
 
@@ -104,22 +125,14 @@ export mutation put_back(user: User, edit db: State, id: Text, round: Phase, num
 }
 
 spec fn can_put_back(db: State, user_id: Str, id: Str, round: Phase, number: Int) -> Bool {
-  cookoff = db.cookoffs.row(id) else return false
-  (current, has_dish) = (cookoff.contest, db.entries.row((id, user_id)) is not none)
-  is_theirs = if has_dish {
-    current.pot_of(user_id)?.number == number
-  } else {
-    cookoff.host_id == user_id
-  }
-
-  is_theirs and round == current.phase() and any group: Group {
-    group.stage == round.stage
-      and any pot in current.pots { pot.number == number and current.is_in(pot, group) }
-      and every scratch in current.scratches {
-        if scratch.pot == number and scratch.group == group {
-          (scratch.by == :cook) == has_dish
-            and rules.every_ballot_places(db, id, current.draw, scratch)
-        }
+  current = db.cookoffs.row(id)?.contest else return false
+  has_dish = db.entries.row((id, user_id)) is not none
+  any group: Group {
+    may_ask(db, user_id, id, round, number, group) and every scratch in current.scratches {
+      if scratch.pot == number and scratch.group == group {
+        (scratch.by == :cook) == has_dish
+          and rules.every_ballot_places(db, id, current.draw, scratch)
       }
+    }
   }
 }

@@ -10,6 +10,7 @@ import ./home_screen
 import ./invitation_screen
 import ./people_screen
 import ./reset_screens
+import ./sign_in
 import ./welcome { Welcome }
 
 // A sign-out erases a cook's notes and their unfinished ballot, so only they may ask for one.

@@ -6,7 +6,7 @@ import widgets/toasts
 import ../../src/account
 import ./sign_in { SignInAgain }
 
-// Goes around every screen but those for resetting a password.
+// Goes around every screen but /sign-in and those for resetting a password.
 pub view Layout(children: view()) {
   <title>"Cooks Judge the Cookoff"</title>
   if Server.session_ended { <SignInAgain/> }

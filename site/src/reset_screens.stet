@@ -2,7 +2,6 @@
 import router
 import ../../src/reset
 import ./layout { Field, FormLayout }
-import ./sign_in { PasswordForm }
 
 view ForgotPassword() at "/forgot-password" in FormLayout {
   var is_sent = false
@@ -51,12 +50,4 @@ view ChoosePassword() at "/reset" in FormLayout {
       <a href="/forgot-password">"Get a new link"</a>
     </form>
   }
-}
-
-// Someone else may be signed in on this browser. They stay so, with their notes, until this is
-// sent.
-view SignInScreen() at "/sign-in" in FormLayout {
-  <title>"Sign in"</title>
-  <h1>"Sign in"</h1>
-  <div class="card"><PasswordForm on.signed_in={router.replace("/")}/></div>
 }

@@ -1,8 +1,10 @@
-// Signing in and joining. Either one loads the page afresh, at the same address.
+// Signing in and joining. A visitor does either at the address that they opened, and stays there.
+// After a password reset, /sign-in has the form alone, and leads to the home screen.
 import calls
+import router
 import ../../share/joining { anyone_may_join }
 import ../../src/account
-import ./layout { Field }
+import ./layout { Field, FormLayout }
 
 pub view SignInForm() {
   var is_joining = false
@@ -22,7 +24,15 @@ pub view SignInForm() {
   </div>
 }
 
-pub view PasswordForm(on.signed_in) {
+// Someone else may be signed in on this browser. They stay so, with their notes, until this is
+// sent.
+view SignInScreen() at "/sign-in" in FormLayout {
+  <title>"Sign in"</title>
+  <h1>"Sign in"</h1>
+  <div class="card"><PasswordForm on.signed_in={router.replace("/")}/></div>
+}
+
+view PasswordForm(on.signed_in) {
   <form
     on.submit={
       await Server.account.sign_in(form)

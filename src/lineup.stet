@@ -84,6 +84,7 @@ Shuffle is backend.Change {
     spec undealt = db.entries
     for index, seat in seats {
       invariant every key: (Text, Text) { key.0 == @id or db.entries.row(key) == undealt.row(key) }
+      invariant every key: (Text, Text) { db.entries.row(key)?.dish == undealt.row(key)?.dish }
 
       table = if index % 2 == 0 { Table.a } else { Table.b }
       _ = db.entries.update((@id, seat.cook_id), entry => { entry.table = table })

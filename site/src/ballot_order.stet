@@ -10,15 +10,14 @@ import ../../share/terms { closed_up }
 import ../../src/tasting { TastingList }
 
 // This keeps the pots that are scratched from it, so one that's put back has its old place.
-data Draft { order: List<Int>? = none }
-Draft is Json
+pub data Draft { order: List<Int>? = none }
+pub Draft is Json
 
-// A slot reads its name once, so the view that has this needs the draw and the group as its `key`.
-pub helper ballot_order(id: Str, list: TastingList) {
-  live draft = storage.slot("draft/{id}/{list.draw}/{list.group.name}", Draft {})
-
+// Only this reads or changes the `draft`. Its caller makes the slot, because with one made here,
+// `stet build` wrongly reports that the claim in lineup.stet's `Start.save` is broken.
+pub helper ballot_order(id: Str, list: TastingList, draft: storage.slot<Draft>) {
   // The pots that are placed and not scratched, with the best first.
-  pub live shown = closed_up(@draft.value.order else list.ballot else [], list.scratched)
+  pub live shown = closed_up(draft.value.order else list.ballot else [], list.scratched)
   pub live is_in = counts_as_in(@shown, list.ballot)
 
   // A ballot that's on its way is about to replace the `saved` one.
@@ -27,11 +26,11 @@ pub helper ballot_order(id: Str, list: TastingList) {
   }
 
   pub fn place_last(number: Int) {
-    @draft.set(Draft { order: (@draft.value.order else @shown) + [number] })
+    draft.set(Draft { order: (draft.value.order else @shown) + [number] })
   }
 
   pub fn rearrange(order: List<Int>) {
-    @draft.set(if counts_as_in(order, list.ballot) { Draft {} } else { Draft { order } })
+    draft.set(if counts_as_in(order, list.ballot) { Draft {} } else { Draft { order } })
   }
 
   pub fn hand_in() {
@@ -50,8 +49,8 @@ pub helper ballot_order(id: Str, list: TastingList) {
   // what's `saved`, and its successor may have changed the draft or be sending it.
   fn drop_draft_if_in(saved: List<Int>?) {
     if saved is none or is_sending() { return }
-    @draft.read_again()
-    if counts_as_in(@shown, saved) { @draft.set(Draft {}) }
+    draft.read_again()
+    if counts_as_in(@shown, saved) { draft.set(Draft {}) }
   }
 }
 

@@ -1,16 +1,18 @@
 // A cook's tasting list, which they turn into a ballot by placing each pot.
 import icons { Icon }
+import storage
 import extra/sortable { Sortable }
 import ../../share/terms { scratch_notice }
 import ../../src/tasting { Sample, TastingList }
-import ./ballot_order { ballot_order }
+import ./ballot_order { Draft, ballot_order }
 import ./places
 import ./sample { SampleCard }
 
-// Give this view the list's draw and group as its `key`.
+// A slot reads its name once, so give this view the list's draw and group as its `key`.
 pub view BallotPaper(id: Str, list: TastingList) {
-  live order = ballot_order(id, list)
   live draw_id = Text("{id}/{list.draw}")
+  live draft = storage.slot("draft/{@draw_id}/{list.group.name}", Draft {})
+  live order = ballot_order(id, list, @draft)
   live placed =
     @order.shown.filter_map(number => list.samples.first_where(it => it.number == number))
   live unplaced = list.samples.filter(sample => not @order.shown.has(sample.number))
